@@ -1,0 +1,51 @@
+// The die is the engraved face of the signet.
+import ./grid { Cell, cell_count }
+
+// Wax can enter a cell once in every `pace` ticks, and loses `chill` degrees as it does. `scar` is
+// how much a cell of groove mars the seal.
+pub table Cut | pace: Int | chill: Int | scar: Int {
+  metal       | 1         | 1          | 0
+  well        | 1         | 1          | 0
+  hollow      | 2         | 1          | 0
+  wide        | 1         | 1          | 2
+  narrow      | 4         | 8          | 1
+}
+
+pub fn Cut.is_groove(self) -> Bool { self is :wide | :narrow }
+
+pub table Tool | leaves: Cut {
+  wide         | :wide
+  narrow       | :narrow
+  burnish      | :metal
+}
+
+// The wax comes in at `gate`, which is the middle of the well.
+pub type Die { pub readonly cuts: List<Cut>, pub readonly gate: Cell }
+  claim @cuts.size == cell_count
+
+pub fn Die.new(gate: Cell, hollows: [Cell]) -> Die {
+  var cuts = List.filled(cell_count, Cut.metal)
+  for cell in hollows { cuts[cell] = :hollow }
+  for cell in grid.neighbors(gate) { cuts[cell] = :well }
+  cuts[gate] = :well
+  Die { cuts, gate }
+}
+
+pub fn Die.can_engrave(self, cell: Cell) -> Bool {
+  grid.is_on_face(cell) and @cuts[cell] is not :hollow | :well
+}
+
+// Runs a tool over some cells. It passes over the crest, the well and whatever is off the face.
+pub fn Die.engrave(edit self, cells: [Cell], tool: Tool) {
+  // No tool can add to the crest or take from it, so nobody can win by making it smaller.
+  claim every cell in 0..cell_count { (@cuts[cell] == :hollow) == (old @cuts[cell] == :hollow) }
+  claim @gate == old @gate
+
+  for cell in cells {
+    if @can_engrave(cell) { @cuts[cell] = tool.leaves }
+  }
+}
+
+pub fn Die.scars(self) -> Int { @cuts.sum(cut => cut.scar) }
+
+pub fn Die.cells_of(self, cut: Cut) -> List<Cell> { grid.cells_where(cell => @cuts[cell] == cut) }

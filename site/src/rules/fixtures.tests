@@ -1,0 +1,12 @@
+// Small dies for tests. Most lie along the middle column, where answers are easy to work out.
+import ./die { Die }
+import ./grid { Cell }
+import ./point { Point }
+
+// The cell of the middle column at this height. The rim is at -23 and 23.
+pub fn at(y: Int) -> Cell { grid.cell_at(Point(0.0, F64(y))) }
+
+pub fn column(from: Int, to: Int) -> List<Cell> { grid.line(at(from), at(to)) }
+
+// The well is in the center, from -1 to 1, and a hollow of four cells runs from 6 to 9.
+pub fn blank() -> Die { Die(at(0), column(6, 9)) }
