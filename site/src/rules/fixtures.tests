@@ -1,5 +1,5 @@
 // Small dies for tests. Most lie along the middle column, where answers are easy to work out.
-import ./die { Die }
+import ./die { Die, Tool }
 import ./grid { Cell }
 import ./point { Point }
 
@@ -10,3 +10,11 @@ pub fn column(from: Int, to: Int) -> List<Cell> { grid.line(at(from), at(to)) }
 
 // The well is in the center, from -1 to 1, and a hollow of four cells runs from 6 to 9.
 pub fn blank() -> Die { Die(at(0), column(6, 9)) }
+
+// The blank die with a runner from 2 to 5, and a vent from 10 to the rim.
+pub fn engraved(runner: Tool, vent: Tool) -> Die {
+  var die = blank()
+  die.engrave(column(2, 5), runner)
+  die.engrave(column(10, 23), vent)
+  die
+}

@@ -34,6 +34,10 @@ pub fn spread(open: [Bool], sources: [Bool]) -> List<Bool> {
   require open.size == cell_count and sources.size == cell_count
   claim avoids_sealed_regions(result, open, sources)
 
+  claim every cell in 0..cell_count {
+    if result[cell] { open[cell] }
+  }
+
   // It starts from every open source, and never stops short.
   claim every cell in 0..cell_count {
     if open[cell] and sources[cell] { result[cell] }

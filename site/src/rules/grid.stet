@@ -53,6 +53,8 @@ pub fn is_on_face(cell: Cell) -> Bool { face[cell] }
 pub const rim: List<Bool> =
   List.filled_by(cell_count, cell => is_on_face(cell) and not neighbors(cell).all(is_on_face))
 
+pub const rim_cells: List<Cell> = cells_where(cell => rim[cell])
+
 pub fn cells_where(is_wanted: fn(Cell) -> Bool) -> List<Cell> {
   var cells = List<Cell>()
   for cell in 0..cell_count {
