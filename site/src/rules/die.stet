@@ -1,4 +1,5 @@
 // The die is the engraved face of the signet.
+import ./flood
 import ./grid { Cell, cell_count }
 
 // Wax can enter a cell once in every `pace` ticks, and loses `chill` degrees as it does. `scar` is
@@ -49,3 +50,9 @@ pub fn Die.engrave(edit self, cells: [Cell], tool: Tool) {
 pub fn Die.scars(self) -> Int { @cuts.sum(cut => cut.scar) }
 
 pub fn Die.cells_of(self, cut: Cut) -> List<Cell> { grid.cells_where(cell => @cuts[cell] == cut) }
+
+pub fn Die.joined_to_well(self) -> List<Bool> { flood.spread(@open(), flood.flags([@gate])) }
+
+pub fn Die.joined_to_rim(self) -> List<Bool> { flood.spread(@open(), grid.rim) }
+
+fn Die.open(self) -> List<Bool> { @cuts.map(cut => cut != :metal) }

@@ -1,0 +1,53 @@
+import ./fixtures { at, column, engraved }
+import ./verdict { Verdict }
+
+const plenty = Blob { cells: 40, heat: 120 }
+
+fn all_of(cells: [Cell], flaw: Flaw) -> Map<Cell, Flaw> { Map.of(cells, cell => (cell, flaw)) }
+
+test "a good die casts without a flaw" {
+  casting = Casting(engraved(:wide, :narrow), plenty)
+  expect casting.flaws.is_empty()
+  expect verdict.judge(casting, 22) == Verdict { stars: 3, percent: 100, scars: 22 }
+}
+
+test "each empty cell of the crest is blamed on its cause" {
+  expect Casting(engraved(:burnish, :narrow), plenty).flaws == all_of(column(6, 9), :no_runner)
+  expect Casting(engraved(:wide, :burnish), plenty).flaws == all_of(column(6, 9), :trapped_air)
+
+  small = Casting(engraved(:wide, :narrow), Blob { cells: 12, heat: 120 })
+  expect small.flaws == all_of(column(7, 9), :ran_out)
+  expect verdict.judge(small, 22).percent == 25
+
+  cool = Casting(engraved(:narrow, :narrow), Blob { cells: 40, heat: 30 })
+  expect cool.flaws == all_of(column(6, 9), :too_cold)
+}
+
+test "a runner that froze is blamed on the cold, even if the rest of the wax was spilled" {
+  var die = engraved(:narrow, :narrow)
+  die.engrave(column(-2, -23), :wide)
+  casting = Casting(die, Blob { cells: 34, heat: 34 })
+  expect casting.tallies.last() == Tally { poured: 34, in_seal: 31, spilled: 3, left_over: 0 }
+  expect casting.flaws == all_of(column(6, 9), :too_cold)
+}
+
+test "the record says when each cell filled and set, just as the pour had it" {
+  die = engraved(:narrow, :wide)
+  casting = Casting(die, plenty)
+  var pour = Pour(die, plenty)
+  for tick in 1..=casting.last_tick() {
+    pour.step()
+    for cell, wax in pour.wax {
+      arrival = casting.arrivals[cell]
+      expect (wax != :empty) == (arrival is some(came) and came.tick <= tick)
+      expect (wax == :set) == (arrival is some(came) and came.sets_at() <= tick)
+    }
+  }
+}
+
+test "the wax is still once the last of it has left the blob" {
+  // The gate fills at tick 1, the rest of the well at 2, and two cells of runner by 4.
+  casting = Casting(engraved(:wide, :narrow), Blob { cells: 9, heat: 120 })
+  expect casting.stills_at() == 4
+  expect casting.arrivals[at(3)] == Arrival { tick: 4, heat: 116 }
+}
