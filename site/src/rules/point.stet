@@ -16,3 +16,10 @@ pub fn Point.distance_to(self, other: Point) -> F64 { Point(@x - other.x, @y - o
 pub fn Point.toward(self, other: Point, share: F64) -> Point {
   Point(@x + (other.x - @x) * share, @y + (other.y - @y) * share)
 }
+
+pub fn Point.distance_to_segment(self, from: Point, to: Point) -> F64 {
+  dx = to.x - from.x
+  dy = to.y - from.y
+  along = ((@x - from.x) * dx + (@y - from.y) * dy) / max(dx * dx + dy * dy, 1e-12)
+  @distance_to(from.toward(to, along.clamp(0.0, 1.0)))
+}
