@@ -1,0 +1,17 @@
+import ./fixtures { at, blank, column }
+
+test "the master joins a hollow to the well, and vents its far end" {
+  var rng = random.new(1)
+  plan = attempt(blank(), edit rng) else panic("this die is easy")
+  expect plan.die.cells_of(:wide) == column(2, 5)
+  expect plan.die.joined_to_rim()[at(9)]
+  expect Casting(plan.die, plan.blob).flaws.is_empty()
+
+  // The well, the runner and the hollow hold 15 cells, and 20 more are allowed.
+  expect plan.blob.cells == 35
+}
+
+test "there's no plan for a crest that no blob could fill" {
+  var rng = random.new(1)
+  expect attempt(Die(at(0), grid.cells_where(grid.is_on_face)), edit rng) is none
+}
