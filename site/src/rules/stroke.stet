@@ -1,0 +1,28 @@
+// One pass of a tool, from when it's pressed to the metal until it's raised.
+import ./die { Tool }
+import ./grid { Cell }
+
+pub type Stroke { pub readonly tool: Tool, pub readonly cells: List<Cell> }
+
+pub fn Stroke.new(tool: Tool, start: Cell) -> Stroke { Stroke { tool, cells: [start] } }
+
+// A hand can move many cells between two events, so this goes through all that lie between.
+pub fn Stroke.move_to(edit self, target: Cell) {
+  for cell in grid.line(@cells[@cells.size - 1], target)[1..] {
+    if @tool == :burnish { @cells.push(cell) } else { @steady(cell) }
+  }
+}
+
+// Every cell of groove is a scar, so a wobble is straightened and a step backward is taken back.
+fn Stroke.steady(edit self, cell: Cell) {
+  while @cells.size >= 2 and is_within_reach(@cells[@cells.size - 2], cell) { _ = @cells.pop() }
+
+  if @cells.last() != cell { @cells.push(cell) }
+}
+
+fn is_within_reach(from: Cell, to: Cell) -> Bool { from == to or grid.are_adjacent(from, to) }
+
+// The burnisher is broad, since nobody can retrace a groove cell for cell.
+pub fn Stroke.covered(self) -> List<Cell> {
+  if @tool == :burnish { @cells + @cells.flat_map(grid.neighbors) } else { @cells }
+}

@@ -1,0 +1,28 @@
+import ./fixtures { at, column }
+import ./point { Point }
+
+fn through(tool: Tool, stops: [Cell]) -> Stroke {
+  var stroke = Stroke(tool, at(0))
+  for stop in stops { stroke.move_to(stop) }
+
+  stroke
+}
+
+test "a quick stroke leaves no gaps" { expect through(:wide, [at(9)]).covered() == column(0, 9) }
+
+test "a wobble is straightened" {
+  expect through(:narrow, [grid.cell_at(Point(0.9, 0.5)), at(1), at(2)]).covered() == column(0, 2)
+}
+
+test "going back along a groove takes it back, but a burnisher can scrub to and fro" {
+  expect through(:wide, [at(9), at(4)]).covered() == column(0, 4)
+  expect through(:burnish, [at(9), at(4)]).covered().has(at(10))
+}
+
+test "however a hand wanders, its groove runs unbroken from where it began to where it is" (
+  stops: List<Cell>,
+) {
+  cells = through(:narrow, stops.map(stop => grid.cell_at(grid.center_of(stop))) + [at(7)]).cells
+  expect cells.first() == at(0) and cells.last() == at(7)
+  for i in 1..cells.size { expect grid.are_adjacent(cells[i - 1], cells[i]) }
+}
