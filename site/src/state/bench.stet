@@ -1,0 +1,29 @@
+// The commission that's on the bench.
+import worker
+import ../canvas/layer
+import ../canvas/lettering
+import ../heraldry/commission { Commission, Order }
+import ../picture/artwork { Artwork }
+import ../picture/brass
+import ../picture/image { Image }
+import ../picture/relief { Relief }
+
+// A commission, with the parts of its picture that never change.
+pub data Job { commission: Commission, artwork: Artwork, blank_die: Image }
+
+pub var job: Frozen<Job>? = none
+
+pub action open(order: Order) {
+  restart if running
+
+  @job = none
+  legend = lettering.relief_of(order.legend(), layer.size)
+  prepared = await worker.run(() => prepare(order, legend)) else prepare(order, legend)
+  @job = Frozen.of(prepared)
+}
+
+fn prepare(order: Order, legend: Relief) -> Job {
+  puzzle = Commission(order)
+  art = Artwork(puzzle.arms, legend)
+  Job { commission: puzzle, blank_die: brass.blank_die(art), artwork: art }
+}
