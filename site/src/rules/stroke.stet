@@ -8,9 +8,21 @@ pub fn Stroke.new(tool: Tool, start: Cell) -> Stroke { Stroke { tool, cells: [st
 
 // A hand can move many cells between two events, so this goes through all that lie between.
 pub fn Stroke.move_to(edit self, target: Cell) {
-  for cell in grid.line(@cells[@cells.size - 1], target)[1..] {
+  last = @cells[@cells.size - 1]
+  if skirts_the_rim(last, target) {
+    @cells.push(target)
+    return
+  }
+
+  for cell in grid.line(last, target)[1..] {
     if @tool == :burnish { @cells.push(cell) } else { @steady(cell) }
   }
+}
+
+// A hand that moves round the outside of the die mustn't cut the corner and nick it.
+fn skirts_the_rim(from: Cell, to: Cell) -> Bool {
+  is_outside = not grid.is_on_face(from) and not grid.is_on_face(to)
+  is_outside and 0.0 < grid.center_of(from).distance_to(grid.center_of(to)) < grid.radius
 }
 
 // Every cell of groove is a scar, so a wobble is straightened and a step backward is taken back.

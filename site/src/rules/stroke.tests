@@ -24,5 +24,12 @@ test "however a hand wanders, its groove runs unbroken from where it began to wh
 ) {
   cells = through(:narrow, stops.map(stop => grid.cell_at(grid.center_of(stop))) + [at(7)]).cells
   expect cells.first() == at(0) and cells.last() == at(7)
-  for i in 1..cells.size { expect grid.are_adjacent(cells[i - 1], cells[i]) }
+  for i in 1..cells.size {
+    if cells[i - 1..=i].any(grid.is_on_face) { expect grid.are_adjacent(cells[i - 1], cells[i]) }
+  }
+}
+
+test "a hand that overshoots the rim and drifts sideways cuts nothing more" {
+  cells = through(:narrow, [at(30), grid.cell_at(Point(12.0, 28.0))]).covered()
+  expect cells.filter(grid.is_on_face) == column(0, 23)
 }
