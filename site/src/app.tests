@@ -1,9 +1,50 @@
-import test_tabs { becomes_true, css, open_tab }
+import test_tabs { BrowserTab }
+import ./player { color_at, cut, open_bench, pixels, point_at, scars, stage, text_of }
 
-test "the die is bright brass, with dark hollows" with test_tabs {
-  tab = open_tab("/")
-  expect becomes_true(5s, () => tab.is_visible("In pale, an acorn above a rose"))
-  width = tab.bounding_box(css("#brass")).width
-  expect tab.color_at(css("#brass"), width * 0.35, width * 0.45).r > 180
-  expect tab.color_at(css("#brass"), width * 0.49, width * 0.36).r < 110
+with test_tabs
+
+test "the first die is bright brass with dark hollows, and has no grooves" {
+  tab = open_bench()
+  expect text_of(tab, ".blazon") == "In pale, an acorn above a rose"
+  expect text_of(tab, ".figures dd") == "215 | 85° | 0 | 49"
+  expect color_at(tab, "brass", -8.5, -3.0).r > 180
+  expect color_at(tab, "brass", -0.5, -8.0).r < 110
+  expect tab.is_disabled("Undo") and tab.is_disabled("Redo") and tab.is_disabled("Clear")
+}
+
+fn has_groove(tab: BrowserTab, x: F64, y: F64) -> Bool { color_at(tab, "grooves", x, y).a > 0 }
+
+test "each tool does what it says, where the pointer is dragged" {
+  tab = open_bench()
+  cut(tab, "Wide", (8.66, -5.0), (8.66, 4.0))
+  expect scars(tab) == 20 and has_groove(tab, 9.05, 0.0)
+  cut(tab, "Narrow", (-8.66, -5.0), (-8.66, 4.0))
+  expect scars(tab) == 30 and has_groove(tab, -8.66, 0.0) and not has_groove(tab, -9.05, 0.0)
+  cut(tab, "Burnish", (9.5, -5.5), (9.5, 4.5))
+  expect scars(tab) == 10 and not has_groove(tab, 9.05, 0.0)
+}
+
+test "a stroke is one step to undo, and so is Clear" {
+  tab = open_bench()
+  cut(tab, "Wide", (8.66, -5.0), (8.66, 4.0))
+  cut(tab, "Narrow", (-8.66, -5.0), (-8.66, 4.0))
+  tab.click("Clear")
+  expect scars(tab) == 0
+  tab.click("Undo")
+  tab.click("Undo")
+  expect scars(tab) == 20 and not has_groove(tab, -8.66, 0.0)
+  tab.click("Redo")
+  expect scars(tab) == 30
+}
+
+test "a second finger is ignored, and a touch that's canceled cuts nothing" {
+  tab = open_bench()
+  tab.finger_down(stage, pixels(tab, 8.66), pixels(tab, -5.0))
+  tab.finger_down(stage, pixels(tab, -8.66), pixels(tab, 0.0), finger: 2)
+  tab.finger_move(stage, pixels(tab, -8.66), pixels(tab, 9.0), finger: 2)
+  tab.finger_up(finger: 2)
+  tab.finger_move(stage, pixels(tab, 8.66), pixels(tab, 4.0))
+  expect scars(tab) == 20
+  tab.cancel_touch()
+  expect scars(tab) == 0 and tab.is_disabled("Undo")
 }

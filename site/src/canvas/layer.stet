@@ -9,6 +9,7 @@ pub fn pen_of(id: Str) -> CanvasRenderingContext2D? {
   (try (try document.get_element_by_id(id)).as<HTMLCanvasElement>()).get_context("2d")
 }
 
-pub fn show(pen: CanvasRenderingContext2D, picture: Image) {
+pub fn show(id: Str, picture: Image) {
+  pen = pen_of(id) else return
   pen.put_image_data(ImageData(Uint8ClampedArray(picture.bytes), picture.size), 0, 0)
 }

@@ -1,7 +1,9 @@
 // Pictures of the die.
+import ../rules/die { Die }
 import ../rules/grid
 import ../rules/point { Point }
 import ./artwork { Artwork }
+import ./grooves
 import ./image { Color, Image, bench_lamp }
 import ./relief { Relief, ease }
 
@@ -27,6 +29,22 @@ pub fn blank_die(art: Artwork) -> Image {
       picture.put(index, color, ease(distance, edge, edge - 0.1))
     }
   })
+
+  picture
+}
+
+// Only the grooves, to lay over the blank die. This is painted at each move of the graver.
+pub fn cut_grooves(art: Artwork, die: Die) -> Image {
+  depths = grooves.cut_into(art.cavity, die)
+  var picture = Image(depths.size)
+  for link in grooves.links_of(die) {
+    relief.each_pixel(depths.size, link.from, link.to, link.radius(), (index, point) => {
+      depth = depths.heights[index]
+      if depth > max(art.cavity.heights[index], 0.0) and point.length() < edge {
+        picture.put(index, sunken(depths, index), ease(depth, 0.0, 0.2))
+      }
+    })
+  }
 
   picture
 }

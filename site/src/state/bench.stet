@@ -7,6 +7,7 @@ import ../picture/artwork { Artwork }
 import ../picture/brass
 import ../picture/image { Image }
 import ../picture/relief { Relief }
+import ./engraving
 
 // A commission, with the parts of its picture that never change.
 pub data Job { commission: Commission, artwork: Artwork, blank_die: Image }
@@ -19,6 +20,7 @@ pub action open(order: Order) {
   @job = none
   legend = lettering.relief_of(order.legend(), layer.size)
   prepared = await worker.run(() => prepare(order, legend)) else prepare(order, legend)
+  engraving.begin(prepared.commission.arms.blank_die())
   @job = Frozen.of(prepared)
 }
 

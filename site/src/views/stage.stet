@@ -1,14 +1,36 @@
 // The signet itself.
 import ../canvas/layer
+import ../picture/brass
 import ../state/bench { Job }
+import ../state/engraving
+import ../state/hand
 
 pub view Stage(job: Frozen<Job>) {
   task paint_brass {
     await next_draw()
-    layer.show(layer.pen_of("brass") else return, job.blank_die)
+    layer.show("brass", job.blank_die)
   }
 
-  <div class="stage" role="img" aria-label="The signet">
-    <canvas id="brass" width={layer.size} height={layer.size}></canvas>
+  task paint_grooves {
+    restart on engraving.die
+
+    await next_draw()
+    layer.show("grooves", brass.cut_grooves(job.artwork, engraving.die))
+  }
+
+  <div
+    class="stage"
+    id="stage"
+    role="img"
+    aria-label="The signet"
+    on.pointerdown={hand.pointer_down(event)}
+    on.pointermove={hand.pointer_move(event)}
+    on.pointerup={hand.pointer_up(event)}
+    on.pointercancel={hand.pointer_cancel(event)}
+  >
+    <div class="signet">
+      <canvas id="brass" width={layer.size} height={layer.size}></canvas>
+      <canvas id="grooves" width={layer.size} height={layer.size}></canvas>
+    </div>
   </div>
 }

@@ -1,0 +1,39 @@
+// Steps that the page tests share. Places are in cells from the middle of the die.
+import test_tabs { BrowserTab, TestColor, becomes_true, css, open_tab }
+
+pub const stage = css("#stage")
+
+// Wat's well is at (0, -17). His acorn runs down the middle from -11 to -1, and his rose from 4
+// to 13.
+pub fn open_bench(address: Str = "/") -> BrowserTab {
+  tab = open_tab(address)
+  tab.set_frame_rate(5)
+  wait_for_die(tab)
+  tab
+}
+
+pub fn wait_for_die(tab: BrowserTab) { expect becomes_true(5s, () => tab.is_visible(stage)) }
+
+pub fn pixels(tab: BrowserTab, cells: F64) -> F64 {
+  (cells / 56.0 + 0.5) * tab.bounding_box(stage).width
+}
+
+pub fn point_at(tab: BrowserTab, x: F64, y: F64) {
+  tab.point_at(stage, pixels(tab, x), pixels(tab, y))
+}
+
+pub fn cut(tab: BrowserTab, tool: Str, from: (F64, F64), to: (F64, F64)) {
+  tab.click(tool)
+  point_at(tab, from.0, from.1)
+  tab.pointer_down()
+  point_at(tab, to.0, to.1)
+  tab.pointer_up()
+}
+
+pub fn color_at(tab: BrowserTab, layer: Str, x: F64, y: F64) -> TestColor {
+  tab.color_at(css("#{layer}"), pixels(tab, x), pixels(tab, y))
+}
+
+pub fn text_of(tab: BrowserTab, selector: Str) -> Text { tab.texts(css(selector)).join(" | ") }
+
+pub fn scars(tab: BrowserTab) -> Int? { text_of(tab, "#scars").to_int() }

@@ -1,0 +1,65 @@
+// The die as the player has cut it, and the tool in their hand.
+import extra/undo as undoing
+import ../rules/die { Die, Tool }
+import ../rules/grid { Cell }
+import ../rules/point { Point }
+import ../rules/stroke { Stroke }
+
+pub var tool = Tool.wide
+
+var finished = Die(grid.cell_at(Point {}), [])
+var stroke: Stroke? = none
+var history = undoing.History<Die>.new(max_steps: 200)
+
+// This includes the stroke that's under way.
+pub live die = with_stroke(@finished, @stroke)
+pub live is_cutting = @stroke is not none
+pub live can_undo = @history.can_undo()
+pub live can_redo = @history.can_redo()
+
+fn with_stroke(take base: Die, pass: Stroke?) -> Die {
+  if pass is some(it) { base.engrave(it.covered(), it.tool) }
+  base
+}
+
+pub fn begin(take blank: Die) {
+  @finished = blank
+  @stroke = none
+  @tool = :wide
+  @history.clear()
+}
+
+pub fn choose(chosen: Tool) { @tool = chosen }
+
+pub fn press(cell: Cell) {
+  raise()
+  @stroke = Stroke(@tool, cell)
+}
+
+pub fn move_to(cell: Cell) {
+  if @stroke?.cells.last() != cell and edit @stroke is some(it) { it.move_to(cell) }
+}
+
+pub fn raise() {
+  if @stroke.take() is some(it) { apply(it.covered(), it.tool) }
+}
+
+pub fn abandon_stroke() { @stroke = none }
+
+pub fn clear() {
+  abandon_stroke()
+  apply(grid.cells_where(grid.is_on_face), :burnish)
+}
+
+fn apply(cells: [Cell], used: Tool) {
+  @history.change(edit @finished, it => it.engrave(cells, used))
+}
+
+// In the middle of a stroke, that stroke is what gets undone.
+pub fn undo() {
+  if @is_cutting { abandon_stroke() } else { @history.undo(edit @finished) }
+}
+
+pub fn redo() {
+  if not @is_cutting { @history.redo(edit @finished) }
+}

@@ -1,0 +1,27 @@
+.stage {
+  position: relative;
+  width: 100%;
+  aspect-ratio: 1;
+  border-radius: 50%;
+  cursor: crosshair;
+  touch-action: none;
+  user-select: none;
+}
+
+.signet,
+canvas {
+  position: absolute;
+  inset: 0;
+  width: 100%;
+  height: 100%;
+  pointer-events: none;
+}
+
+/* This is the side of the die, and its shadow on the bench. */
+.signet::before {
+  content: "";
+  position: absolute;
+  inset: 6.2%;
+  border-radius: 50%;
+  box-shadow: 2px 5px 0 #4d3718, 10px 22px 36px 4px rgb(0 0 0 / 0.65);
+}

@@ -1,0 +1,45 @@
+// The engraver's tools.
+import icons { Icon }
+import ../rules/die { Tool }
+import ../state/engraving
+
+pub table name_of(tool: Tool) -> Str {
+  :wide    => "Wide"
+  :narrow  => "Narrow"
+  :burnish => "Burnish"
+}
+
+table use_of(tool: Tool) -> Str {
+  :wide    => "For runners. Wax races through and stays hot. Two scars a cell."
+  :narrow  => "For vents. Air passes freely, but wax crawls and soon sets. One scar a cell."
+  :burnish => "Rubs grooves out, and their scars with them."
+}
+
+pub view Toolbox() {
+  <section class="toolbox" aria-label="Tools">
+    <div class="tools">
+      for tool in Tool.all {
+        <button aria-pressed={engraving.tool == tool} on.click={engraving.choose(tool)}>
+          <span class="nib nib-{tool.name}"></span>
+          {name_of(tool)}
+        </button>
+      }
+    </div>
+    <p class="muted">{use_of(engraving.tool)}</p>
+    <div class="edits">
+      <button class="ghost small" disabled={not engraving.can_undo} on.click={engraving.undo()}>
+        <Icon name={icons.undo_2}/>"Undo"
+      </button>
+      <button class="ghost small" disabled={not engraving.can_redo} on.click={engraving.redo()}>
+        <Icon name={icons.redo_2}/>"Redo"
+      </button>
+      <button
+        class="ghost small"
+        disabled={engraving.die.scars() == 0}
+        on.click={engraving.clear()}
+      >
+        <Icon name={icons.eraser}/>"Clear"
+      </button>
+    </div>
+  </section>
+}
