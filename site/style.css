@@ -57,6 +57,16 @@ h2 { margin-top: 0.4rem; font-size: 1.9rem; font-weight: 400; line-height: 1.15;
 .figures dt { color: var(--muted-foreground); font-size: 0.85rem }
 .figures dd { margin: 0; font-size: 1.35rem; font-variant-numeric: lining-nums tabular-nums; line-height: 1.2 }
 
+.figures [data-sign]::before {
+  content: attr(data-sign);
+  position: absolute;
+  inset: auto auto 0 0;
+  translate: -50%;
+  color: var(--muted-foreground);
+}
+
+.panel .next-step { min-height: 3rem; font-size: 1.15rem }
+
 @media (max-width: 52rem) {
   .bench {
     grid-template: "title" "work" "panel" / minmax(0, min(40rem, 92svh));

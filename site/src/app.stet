@@ -1,9 +1,8 @@
 // Engrave the Signet: cut runners and vents, so that one blob of wax fills a whole crest.
 import ./heraldry/commission { Patron }
 import ./state/bench
-import ./state/engraving
+import ./views/panel { Panel }
 import ./views/stage { Stage }
-import ./views/toolbox { Toolbox }
 
 task open_first_order { bench.open(Patron.wat.order()) }
 
@@ -17,15 +16,7 @@ view Page() {
           <p class="blazon">{job.commission.arms.blazon}</p>
         </header>
         <div class="work"><Stage job={job}/></div>
-        <div class="panel">
-          <Toolbox/>
-          <dl class="figures">
-            <div><dt>"Wax"</dt><dd>{job.commission.plan.blob.cells}</dd></div>
-            <div><dt>"Heat"</dt><dd>"{job.commission.plan.blob.heat}°"</dd></div>
-            <div><dt>"Scars"</dt><dd id="scars">{engraving.die.scars()}</dd></div>
-            <div><dt>"Par"</dt><dd>{job.commission.par()}</dd></div>
-          </dl>
-        </div>
+        <Panel job={job}/>
       </div>
     }
   </main>

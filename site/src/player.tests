@@ -37,3 +37,14 @@ pub fn color_at(tab: BrowserTab, layer: Str, x: F64, y: F64) -> TestColor {
 pub fn text_of(tab: BrowserTab, selector: Str) -> Text { tab.texts(css(selector)).join(" | ") }
 
 pub fn scars(tab: BrowserTab) -> Int? { text_of(tab, "#scars").to_int() }
+
+// A runner from the well through the acorn to the rose, and a vent from the rose to the rim.
+pub fn cut_down_the_middle(tab: BrowserTab, vent: Str = "Narrow") {
+  cut(tab, "Wide", (0.0, -17.0), (0.0, 8.0))
+  cut(tab, vent, (0.0, 10.0), (0.0, 26.0))
+}
+
+pub fn pour(tab: BrowserTab) {
+  tab.click("Pour the wax")
+  if tab.is_visible("Let it set") { tab.click("Let it set") }
+}

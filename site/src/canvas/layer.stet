@@ -1,6 +1,9 @@
 // The stage is a stack of canvases, so that each is painted only when what it shows has changed.
 import browser
+import math { tau }
 import ../picture/image { Image }
+import ../picture/relief
+import ../rules/point { Point }
 
 // The width of each layer, in pixels.
 pub const size = 896
@@ -12,4 +15,17 @@ pub fn pen_of(id: Str) -> CanvasRenderingContext2D? {
 pub fn show(id: Str, picture: Image) {
   pen = pen_of(id) else return
   pen.put_image_data(ImageData(Uint8ClampedArray(picture.bytes), picture.size), 0, 0)
+}
+
+// Returns a pen that measures in cells from the middle of the die.
+pub fn cell_pen(id: Str) -> CanvasRenderingContext2D? {
+  pen = try pen_of(id)
+  width = F64(pen.canvas.width)
+  pen.set_transform(width / relief.span, 0, 0, width / relief.span, width / 2.0, width / 2.0)
+  pen
+}
+
+pub fn trace_circle(pen: CanvasRenderingContext2D, center: Point, radius: F64) {
+  pen.begin_path()
+  pen.arc(center.x, center.y, radius, 0, tau)
 }

@@ -7,7 +7,9 @@ import ../picture/artwork { Artwork }
 import ../picture/brass
 import ../picture/image { Image }
 import ../picture/relief { Relief }
+import ../rules/casting { Casting }
 import ./engraving
+import ./pouring
 
 // A commission, with the parts of its picture that never change.
 pub data Job { commission: Commission, artwork: Artwork, blank_die: Image }
@@ -18,10 +20,17 @@ pub action open(order: Order) {
   restart if running
 
   @job = none
+  pouring.forget()
   legend = lettering.relief_of(order.legend(), layer.size)
   prepared = await worker.run(() => prepare(order, legend)) else prepare(order, legend)
   engraving.begin(prepared.commission.arms.blank_die())
   @job = Frozen.of(prepared)
+}
+
+pub fn pour() {
+  current = @job else return
+  engraving.raise()
+  pouring.start(Casting(engraving.die, current.commission.plan.blob))
 }
 
 fn prepare(order: Order, legend: Relief) -> Job {

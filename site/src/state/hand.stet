@@ -3,6 +3,7 @@ import ../picture/relief
 import ../rules/grid { Cell }
 import ../rules/point { Point }
 import ./engraving
+import ./pouring
 
 // The pointer that's cutting. Any other, such as a resting palm, is ignored.
 var holder: Int? = none
@@ -12,7 +13,8 @@ fn point_of(event: PointerEvent) -> Point {
 }
 
 pub fn pointer_down(event: PointerEvent) {
-  if event.button != 0 or (@holder is not none and engraving.is_cutting) { return }
+  if pouring.phase != :engraving or event.button != 0 { return }
+  if @holder is not none and engraving.is_cutting { return }
   @holder = event.id
   engraving.press(grid.cell_at(point_of(event)))
 }

@@ -3,13 +3,13 @@
   width: 100%;
   aspect-ratio: 1;
   border-radius: 50%;
-  cursor: crosshair;
-  touch-action: none;
   user-select: none;
 }
 
+.stage[data-phase="engraving"] { cursor: crosshair; touch-action: none }
+
 .signet,
-canvas {
+.stage :global(canvas) {
   position: absolute;
   inset: 0;
   width: 100%;

@@ -4,6 +4,8 @@ import ../picture/brass
 import ../state/bench { Job }
 import ../state/engraving
 import ../state/hand
+import ../state/pouring
+import ./wax { FlowingWax }
 
 pub view Stage(job: Frozen<Job>) {
   task paint_brass {
@@ -20,6 +22,7 @@ pub view Stage(job: Frozen<Job>) {
 
   <div
     class="stage"
+    data-phase={pouring.phase.name}
     id="stage"
     role="img"
     aria-label="The signet"
@@ -31,6 +34,9 @@ pub view Stage(job: Frozen<Job>) {
     <div class="signet">
       <canvas id="brass" width={layer.size} height={layer.size}></canvas>
       <canvas id="grooves" width={layer.size} height={layer.size}></canvas>
+      if pouring.phase != :engraving and pouring.latest is some(cast) {
+        <FlowingWax job={job} cast={cast}/>
+      }
     </div>
   </div>
 }

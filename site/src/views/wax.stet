@@ -1,0 +1,43 @@
+// The layers of the stage that show wax.
+import browser
+import ../canvas/layer
+import ../picture/flow
+import ../picture/grooves
+import ../picture/image { Color, Image }
+import ../picture/spills { Drop }
+import ../rules/casting { Casting }
+import ../rules/point { Point }
+import ../state/bench { Job }
+import ../state/pouring
+
+pub view FlowingWax(job: Frozen<Job>, cast: Frozen<Casting>) {
+  task paint {
+    pigment = job.commission.order.pigment
+    specks = flow.specks_of(cast, grooves.cut_into(job.artwork.cavity, cast.die))
+    var picture = Image(layer.size)
+    await next_draw()
+    loop {
+      shown = pouring.time
+      flow.paint(edit picture, specks, pigment, shown)
+      layer.show("wax", picture)
+      for drop in spills.drops_at(cast, pouring.tick) { draw_drop(drop, flow.color_of(pigment)) }
+
+      await until pouring.time != shown
+    }
+  }
+
+  <canvas id="wax" width={layer.size} height={layer.size}></canvas>
+}
+
+fn draw_drop(drop: Drop, color: Color) {
+  pen = layer.cell_pen("wax") else return
+  glint = drop.center.plus(Point(-0.3, -0.35).times(drop.radius))
+  shading =
+    pen.create_radial_gradient(glint.x, glint.y, 0, drop.center.x, drop.center.y, drop.radius)
+  shading.add_color_stop(0, "#ffe9d6")
+  shading.add_color_stop(0.25, color.times(1.25).css())
+  shading.add_color_stop(1, color.times(0.6).css())
+  pen.fill_style = shading
+  layer.trace_circle(pen, drop.center, drop.radius)
+  pen.fill()
+}
