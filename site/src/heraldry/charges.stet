@@ -27,7 +27,7 @@ pub fn Charge.figure(self) -> Figure {
     :roundel => Figure("O 0 0 82", "O 0 0 60 M 0 -38 L 0 38 M -38 0 L 38 0")
     :lozenge => symmetric("M 0 -100 L 72 0 L 0 100", "M 0 -52 L 37 0 L 0 52")
     :acorn => symmetric(
-      "M 0 -100 Q 54 -74 52 -4 Q 70 -2 66 20 Q 56 64 13 70 L 10 100 L 0 100",
+      "M 0 -100 Q 54 -74 52 -4 Q 70 -2 66 20 Q 56 64 11 70 Q 8 100 0 100",
       "M 0 2 Q 30 2 52 -4 M 0 24 Q 34 24 62 18 M 0 46 Q 28 46 52 40",
     )
     :heart => symmetric("M 0 -48 Q 18 -88 52 -84 Q 96 -76 90 -26 Q 82 24 0 96", "")

@@ -22,11 +22,11 @@ pub fn Order.legend(self) -> Text { "SIGILLVM · {unicode.upper(@name)}" }
 pub table Patron | title: Str                   | layout: Layout | seed: Int | pigment: Pigment {
   wat            | "Wat the Forester"           | :pair          | 127       | :vermilion
   margery        | "Margery the Pilgrim"        | :bend          | 134       | :verdigris
-  osric          | "Osric the Stargazer"        | :trio          | 13        | :woad
+  anselm         | "Bishop Anselm"              | :cross         | 15        | :orchil
   joan           | "Dame Joan Swift"            | :chevron       | 55        | :madder
-  hugh           | "Sir Hugh of the Keep"       | :fess          | 63        | :vermilion
-  hild           | "Abbess Hildegard"           | :saltire       | 158       | :orchil
-  anselm         | "Bishop Anselm"              | :cross         | 173       | :verdigris
+  hugh           | "Sir Hugh of the Keep"       | :fess          | 31        | :vermilion
+  osric          | "Osric the Stargazer"        | :trio          | 13        | :woad
+  hild           | "Abbess Hildegard"           | :saltire       | 158       | :verdigris
   isolde         | "Isolde, Queen of the Isles" | :pile          | 103       | :madder
 }
 

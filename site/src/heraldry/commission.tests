@@ -19,11 +19,11 @@ test "the patrons' arms don't change" {
   expect Patron.all.map(patron => Commission(patron.order()).arms.blazon) == [
     "In pale, an acorn above a rose",
     "A bend between a martlet and an escallop",
-    "In chief two stars, in base an owl",
+    "In pale two towers, in fess two bells",
     "A chevron between three martlets",
-    "A fess between two stars and a tower",
+    "A fess between two crescents and a tower",
+    "In chief two stars, in base an owl",
     "Four roses about a fleur-de-lis",
-    "In pale two stars, in fess two bells",
     "Three crowns in chief, above three fish",
   ]
 }

@@ -4,7 +4,7 @@ import ../rules/grid { Cell }
 import ../rules/point { Point }
 
 // A cell belongs to a figure if its center is inside the outline, or this close to it.
-pub const cell_margin = 0.3
+const cell_margin = 0.3
 
 // The details are lines that decorate the figure, and make no difference to the wax.
 pub data Figure { outline: List<Point>, details: List<List<Point>> }
@@ -98,7 +98,23 @@ fn passes_right_of(point: Point, from: Point, to: Point) -> Bool {
     and point.x < from.x + (point.y - from.y) / (to.y - from.y) * (to.x - from.x)
 }
 
+// A cell that lies outside the outline and juts out from the rest would trap air in a corner that
+// the player can't see. So it's left off, unless a groove needs it to reach a sharp tip.
 pub fn Figure.cells(self) -> List<Cell> {
+  near = @nearby_cells()
+  body = near.filter(cell => {
+    grid.neighbors(cell).count(next => near.has(next)) > 2 or @depth_at(grid.center_of(cell)) >= 0.0
+  })
+
+  tips = @outline.map(grid.cell_at).filter(tip => not touches(tip, body))
+  near.filter(cell => body.has(cell) or touches(cell, tips))
+}
+
+fn touches(cell: Cell, others: [Cell]) -> Bool {
+  others.any(other => other == cell or grid.are_adjacent(cell, other))
+}
+
+fn Figure.nearby_cells(self) -> List<Cell> {
   (low, high) = @bounds()
   grid.cells_where(cell => {
     center = grid.center_of(cell)
