@@ -34,8 +34,10 @@ fn Direction.new(x: F64, y: F64, z: F64) -> Direction {
 
 fn Direction.dot(self, other: Direction) -> F64 { @x * other.x + @y * other.y + @z * other.z }
 
-// A lamp that hangs over this point.
-pub fn Lamp.new(over: Point) -> Lamp {
+// A lamp on the same side of the signet as this point. It keeps its distance, since one that was
+// straight overhead would only glare.
+pub fn Lamp.new(side: Point) -> Lamp {
+  over = Point.polar(26.0, side.y.atan2(side.x))
   rays = Direction(over.x, over.y, 24.0)
   Lamp { rays, mirror: Direction(rays.x, rays.y, rays.z + 1.0) }
 }

@@ -12,7 +12,7 @@ pub fn drops_at(cast: Casting, tick: Int) -> List<Drop> {
   outlets = grid.rim_cells.filter(cell => spilled > 0.0 and outflow(cast, cell, tick) > 0.0)
   total = outlets.sum(cell => outflow(cast, cell, tick))
   outlets.map(cell => {
-    radius = min((spilled * outflow(cast, cell, tick) / total / pi).cbrt() * 0.7, 1.9)
+    radius = min((spilled * outflow(cast, cell, tick) / total / pi).cbrt(), 1.9)
     outlet = grid.center_of(cell)
     Drop { center: outlet.times((grid.radius + 0.6 + radius * 0.6) / outlet.length()), radius }
   })

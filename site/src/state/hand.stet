@@ -8,6 +8,9 @@ import ./pouring
 // The pointer that's cutting. Any other, such as a resting palm, is ignored.
 var holder: Int? = none
 
+// Where the pointer is, while it's over the signet.
+pub var hover: Point? = none
+
 fn point_of(event: PointerEvent) -> Point {
   Point(event.x / event.width - 0.5, event.y / event.height - 0.5).times(relief.span)
 }
@@ -20,6 +23,7 @@ pub fn pointer_down(event: PointerEvent) {
 }
 
 pub fn pointer_move(event: PointerEvent) {
+  @hover = point_of(event)
   if @holder == event.id { engraving.move_to(grid.cell_at(point_of(event))) }
 }
 
@@ -34,3 +38,5 @@ pub fn pointer_cancel(event: PointerEvent) {
   @holder = none
   engraving.abandon_stroke()
 }
+
+pub fn pointer_leave() { @hover = none }

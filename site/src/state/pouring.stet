@@ -1,7 +1,7 @@
 // The latest pour, and how much of it has been shown.
 import ../rules/casting { Casting }
 
-pub type Phase = engraving | flowing | set
+pub type Phase = engraving | flowing | set | lifted
 
 const ticks_per_second = 14.0
 
@@ -46,6 +46,11 @@ pub fn show_tick(chosen: Int) {
 }
 
 pub fn skip_to_end() { show_tick(Int.max_value()) }
+
+pub fn lift() {
+  skip_to_end()
+  @phase = :lifted
+}
 
 pub fn recut() { @phase = :engraving }
 

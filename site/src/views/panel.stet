@@ -8,14 +8,16 @@ import ./toolbox { Toolbox }
 table next_step(phase: Phase) -> Str {
   :engraving => "Pour the wax"
   :flowing   => "Let it set"
-  :set       => "Recut the die"
+  :set       => "Lift the signet"
+  :lifted    => "Recut the die"
 }
 
 fn take_next_step() {
   match pouring.phase {
     :engraving => bench.pour()
     :flowing => pouring.skip_to_end()
-    :set => pouring.recut()
+    :set => pouring.lift()
+    :lifted => pouring.recut()
   }
 }
 
@@ -30,7 +32,7 @@ pub view Panel(job: Frozen<Job>) {
       <Budget job={job}/>
     } else if pouring.latest is some(cast) {
       <Ledger cast={cast}/>
-      <Replay last_tick={cast.last_tick()}/>
+      if pouring.phase != :lifted { <Replay last_tick={cast.last_tick()}/> }
     }
   </div>
 }

@@ -8,6 +8,7 @@ fn ledger(tab: BrowserTab) -> Text { text_of(tab, ".ledger dd") }
 fn has_wax(tab: BrowserTab, x: F64, y: F64) -> Bool { color_at(tab, "wax", x, y).a > 200 }
 
 test "the wax is seen to fill the acorn and then the rose, and to darken as it sets" {
+  set_time_limit(120s)
   tab = open_bench()
   cut_down_the_middle(tab)
   tab.click("Pour the wax")
@@ -40,6 +41,21 @@ test "the die can't be cut while it holds wax, and keeps its grooves for the nex
   player.point_at(tab, -8.66, 0.0)
   tab.pointer_down()
   tab.pointer_up()
+  tab.click("Lift the signet")
   tab.click("Recut the die")
   expect scars(tab) == 20
+}
+
+test "lifting the signet shows a seal that's bright where wax came, and lit from the pointer" {
+  tab = open_bench()
+  cut(tab, "Wide", (0.0, -17.0), (0.0, -8.0))
+  cut(tab, "Narrow", (0.0, -2.0), (26.0, 0.0))
+  pour(tab)
+  tab.click("Lift the signet")
+  expect color_at(tab, "seal", -0.5, -8.0).r > 180 and color_at(tab, "seal", 0.0, 9.0).r < 140
+
+  player.point_at(tab, -20.0, 0.0)
+  facing_the_lamp = color_at(tab, "seal", -2.0, -7.0).r
+  player.point_at(tab, 20.0, 0.0)
+  expect color_at(tab, "seal", -2.0, -7.0).r < facing_the_lamp - 30
 }

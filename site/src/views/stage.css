@@ -25,3 +25,17 @@
   border-radius: 50%;
   box-shadow: 2px 5px 0 #4d3718, 10px 22px 36px 4px rgb(0 0 0 / 0.65);
 }
+
+.signet { transition: transform 0.35s ease-out, opacity 0.2s }
+
+[data-phase="lifted"] .signet {
+  transform: perspective(1200px) translate(-12%, -62%) rotateX(48deg) scale(1.25);
+  opacity: 0;
+  transition: transform 1.1s cubic-bezier(0.6, 0, 0.6, 1), opacity 0.4s 0.65s;
+}
+
+.stage :global(#seal) { filter: drop-shadow(5px 12px 12px rgb(0 0 0 / 0.6)) }
+
+@media (prefers-reduced-motion: reduce) {
+  .stage[data-phase] .signet { transition: none }
+}

@@ -5,7 +5,7 @@ import ../state/bench { Job }
 import ../state/engraving
 import ../state/hand
 import ../state/pouring
-import ./wax { FlowingWax }
+import ./wax { FinishedSeal, FlowingWax }
 
 pub view Stage(job: Frozen<Job>) {
   task paint_brass {
@@ -25,12 +25,16 @@ pub view Stage(job: Frozen<Job>) {
     data-phase={pouring.phase.name}
     id="stage"
     role="img"
-    aria-label="The signet"
+    aria-label={if pouring.phase == :lifted { "The seal" } else { "The signet" }}
     on.pointerdown={hand.pointer_down(event)}
     on.pointermove={hand.pointer_move(event)}
     on.pointerup={hand.pointer_up(event)}
     on.pointercancel={hand.pointer_cancel(event)}
+    on.pointerleave={hand.pointer_leave()}
   >
+    if pouring.phase == :lifted and pouring.latest is some(cast) {
+      <FinishedSeal job={job} cast={cast}/>
+    }
     <div class="signet">
       <canvas id="brass" width={layer.size} height={layer.size}></canvas>
       <canvas id="grooves" width={layer.size} height={layer.size}></canvas>

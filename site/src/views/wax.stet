@@ -3,11 +3,13 @@ import browser
 import ../canvas/layer
 import ../picture/flow
 import ../picture/grooves
-import ../picture/image { Color, Image }
+import ../picture/image { Color, Image, Lamp, bench_lamp }
+import ../picture/seal { Seal }
 import ../picture/spills { Drop }
 import ../rules/casting { Casting }
 import ../rules/point { Point }
 import ../state/bench { Job }
+import ../state/hand
 import ../state/pouring
 
 pub view FlowingWax(job: Frozen<Job>, cast: Frozen<Casting>) {
@@ -40,4 +42,19 @@ fn draw_drop(drop: Drop, color: Color) {
   pen.fill_style = shading
   layer.trace_circle(pen, drop.center, drop.radius)
   pen.fill()
+}
+
+// The pointer carries the lamp, so that the seal can be looked at from every side.
+pub view FinishedSeal(job: Frozen<Job>, cast: Frozen<Casting>) {
+  task paint {
+    impression = Seal(job.commission.order, job.artwork, cast)
+    await next_draw()
+    loop {
+      held_at = hand.hover
+      layer.show("seal", impression.lit_by(held_at.map(point => Lamp(point)) else bench_lamp))
+      await until hand.hover != held_at
+    }
+  }
+
+  <canvas id="seal" width={layer.size} height={layer.size}></canvas>
 }

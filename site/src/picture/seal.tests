@@ -1,0 +1,28 @@
+import ../heraldry/commission { Commission, Patron }
+import ../rules/die { Die }
+import ../rules/grid
+
+fn height_at(seal: Seal, point: Point) -> F64 {
+  var height = 0.0
+  relief.each_pixel_near(448, point, 0.0, (index, _) => height = seal.surface.heights[index])
+  height - wafer_thickness
+}
+
+fn seal_of(job: Commission, die: Die) -> Seal {
+  Seal(job.order, Artwork(job.arms, Relief(448)), Casting(die, job.plan.blob))
+}
+
+test "the crest stands high only where it filled, and a groove that stayed dry still scars" {
+  job = Commission(Patron.wat.order())
+  (acorn, field) = (Point(0.0, -7.0), Point(8.66, 0.5))
+  perfect = seal_of(job, job.plan.die)
+  expect height_at(perfect, acorn) > 1.0 and height_at(perfect, field) < 0.05
+
+  var scratched = job.arms.blank_die()
+  scratched.engrave(
+    grid.line(grid.cell_at(Point(8.66, -3.0)), grid.cell_at(Point(8.66, 3.0))),
+    :narrow,
+  )
+  failed = seal_of(job, scratched)
+  expect height_at(failed, acorn) < 0.2 and height_at(failed, field) > 0.1
+}
