@@ -67,6 +67,16 @@ h2 { margin-top: 0.4rem; font-size: 1.9rem; font-weight: 400; line-height: 1.15;
 
 .panel .next-step { min-height: 3rem; font-size: 1.15rem }
 
+.results:empty { margin-top: -1rem }
+
+.coach {
+  min-height: 2lh;
+  padding-left: 0.75rem;
+  border-left: 2px solid var(--brass);
+  color: var(--brass);
+  font-size: 0.95rem;
+}
+
 @media (max-width: 52rem) {
   .bench {
     grid-template: "title" "work" "panel" / minmax(0, min(40rem, 92svh));

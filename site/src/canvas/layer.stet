@@ -25,6 +25,12 @@ pub fn cell_pen(id: Str) -> CanvasRenderingContext2D? {
   pen
 }
 
+pub fn wiped(id: Str) -> CanvasRenderingContext2D? {
+  pen = try cell_pen(id)
+  pen.clear_rect(-relief.span / 2.0, -relief.span / 2.0, relief.span, relief.span)
+  pen
+}
+
 pub fn trace_circle(pen: CanvasRenderingContext2D, center: Point, radius: F64) {
   pen.begin_path()
   pen.arc(center.x, center.y, radius, 0, tau)

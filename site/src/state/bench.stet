@@ -15,17 +15,21 @@ import ./pouring
 pub data Job { commission: Commission, artwork: Artwork, blank_die: Image }
 
 pub var job: Frozen<Job>? = none
+pub var shows_plan = false
 
 pub action open(order: Order) {
   restart if running
 
   @job = none
+  @shows_plan = false
   pouring.forget()
   legend = lettering.relief_of(order.legend(), layer.size)
   prepared = await worker.run(() => prepare(order, legend)) else prepare(order, legend)
   engraving.begin(prepared.commission.arms.blank_die())
   @job = Frozen.of(prepared)
 }
+
+pub fn toggle_plan() { @shows_plan = not @shows_plan }
 
 pub fn pour() {
   current = @job else return

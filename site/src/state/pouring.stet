@@ -13,6 +13,7 @@ pub var latest: Frozen<Casting>? = none
 pub var time = 0.0
 
 pub live tick = @time.floor().to_int_clamped()
+pub live has_ended = @latest is some(cast) and @tick == cast.last_tick()
 
 pub fn start(take cast: Casting) {
   @latest = Frozen.of(cast)

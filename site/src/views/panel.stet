@@ -1,8 +1,11 @@
 // The controls and figures beside the signet.
+import ../heraldry/arms { Hollow }
 import ../rules/casting { Casting }
+import ../rules/report
 import ../state/bench { Job }
 import ../state/engraving
 import ../state/pouring { Phase }
+import ./outcome { Checklist, Findings, Judgment }
 import ./toolbox { Toolbox }
 
 table next_step(phase: Phase) -> Str {
@@ -22,6 +25,8 @@ fn take_next_step() {
 }
 
 pub view Panel(job: Frozen<Job>) {
+  hollows = job.commission.arms.hollows
+
   <div class="panel">
     // One button leads through every phase, so it stays under the pointer and keeps the focus.
     <button class="primary next-step" on.click={take_next_step()}>
@@ -30,11 +35,41 @@ pub view Panel(job: Frozen<Job>) {
     if pouring.phase == :engraving {
       <Toolbox/>
       <Budget job={job}/>
-    } else if pouring.latest is some(cast) {
+      <Checklist hollows={hollows}/>
+    }
+    <div class="results" role="status">
+      if pouring.phase == :engraving {
+        <Coach hollows={hollows}/>
+      } else if pouring.phase == :lifted and pouring.latest is some(cast) {
+        <Judgment cast={cast} par={job.commission.par()}/>
+      }
+    </div>
+    if pouring.phase != :engraving and pouring.latest is some(cast) {
       <Ledger cast={cast}/>
       if pouring.phase != :lifted { <Replay last_tick={cast.last_tick()}/> }
+      if pouring.has_ended { <Findings hollows={hollows} cast={cast}/> }
     }
   </div>
+}
+
+// Says what the die needs next.
+view Coach(hollows: [Hollow]) {
+  needs = hollows.map(hollow => report.readiness(engraving.die, hollow.cells))
+  is_marked = pouring.latest is some(cast) and not cast.flaws.is_empty()
+
+  <p class="coach">
+    if bench.shows_plan {
+      "The master's plan is in chalk. Its thick lines are wide grooves, and its thin ones narrow."
+    } else if needs.has(:needs_runner) {
+      "Wax comes in at the round well. Drag across the brass to cut runners from it to every hollow."
+    } else if needs.has(:needs_vent) {
+      "Now let the air out. Cut narrow vents from the hollows' far corners, right through the rim."
+    } else if is_marked {
+      "Blue rings mark the air that the last pour trapped, and dots what else it left empty."
+    } else {
+      "Ready to pour. You can recut as often as you like."
+    }
+  </p>
 }
 
 view Budget(job: Frozen<Job>) {

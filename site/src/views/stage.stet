@@ -5,6 +5,7 @@ import ../state/bench { Job }
 import ../state/engraving
 import ../state/hand
 import ../state/pouring
+import ./marks { Marks }
 import ./wax { FinishedSeal, FlowingWax }
 
 pub view Stage(job: Frozen<Job>) {
@@ -41,6 +42,7 @@ pub view Stage(job: Frozen<Job>) {
       if pouring.phase != :engraving and pouring.latest is some(cast) {
         <FlowingWax job={job} cast={cast}/>
       }
+      <Marks job={job}/>
     </div>
   </div>
 }

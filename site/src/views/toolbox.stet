@@ -1,6 +1,7 @@
 // The engraver's tools.
 import icons { Icon }
 import ../rules/die { Tool }
+import ../state/bench
 import ../state/engraving
 
 pub table name_of(tool: Tool) -> Str {
@@ -39,6 +40,9 @@ pub view Toolbox() {
         on.click={engraving.clear()}
       >
         <Icon name={icons.eraser}/>"Clear"
+      </button>
+      <button class="ghost small" aria-pressed={bench.shows_plan} on.click={bench.toggle_plan()}>
+        <Icon name={icons.lightbulb}/>"Hint"
       </button>
     </div>
   </section>

@@ -1,0 +1,37 @@
+// What to tell the player about each hollow.
+import ./casting { Casting, Flaw }
+import ./die { Die }
+import ./flood
+import ./grid { Cell }
+
+// These are ranked, and a hollow has the first that's true of it.
+pub table Readiness | words: Str {
+  needs_runner      | "needs a runner"
+  needs_vent        | "needs a vent"
+  joined            | "joined up"
+}
+
+pub fn readiness(die: Die, hollow: [Cell]) -> Readiness {
+  (fed, vented) = (die.joined_to_well(), die.joined_to_rim())
+  if not hollow.any(cell => fed[cell]) { return :needs_runner }
+  if hollow.any(cell => vented[cell]) { :joined } else { :needs_vent }
+}
+
+// The flaw that left the most of these cells empty.
+pub fn worst_flaw(cast: Casting, cells: [Cell]) -> Flaw? {
+  flaws = cells.filter_map(cell => cast.flaws.get(cell))
+  if flaws.is_empty() { return none }
+  Flaw.all.max_by(kind => flaws.count(flaw => flaw == kind))
+}
+
+pub fn outcome(cast: Casting, hollow: [Cell]) -> Text {
+  worst = worst_flaw(cast, hollow) else return "full"
+  trapped = hollow.filter(cell => cast.flaws.get(cell) == :trapped_air)
+  match worst {
+    :no_runner => "had no runner"
+    :ran_out => "the wax ran out"
+    :too_cold => "the wax set too soon"
+    :trapped_air if trapped.size == hollow.size => "its air had no way out"
+    :trapped_air => flood.islands(trapped).size.with_noun("bubble", "bubbles")
+  }
+}

@@ -1,0 +1,27 @@
+import ./fixtures { at, column, engraved }
+import ./point { Point }
+import ./pour { Blob }
+
+const hollow = column(6, 9)
+const plenty = Blob { cells: 90, heat: 120 }
+
+expect readiness(engraved(:burnish, :narrow), hollow) == :needs_runner
+expect readiness(engraved(:wide, :burnish), hollow) == :needs_vent
+expect readiness(engraved(:wide, :narrow), hollow) == :joined
+
+expect outcome(Casting(engraved(:wide, :narrow), plenty), hollow) == "full"
+expect outcome(Casting(engraved(:burnish, :narrow), plenty), hollow) == "had no runner"
+expect outcome(Casting(engraved(:wide, :burnish), plenty), hollow) == "its air had no way out"
+
+expect outcome(Casting(engraved(:wide, :narrow), Blob { cells: 12, heat: 120 }), hollow)
+  == "the wax ran out"
+
+expect outcome(Casting(engraved(:narrow, :narrow), Blob { cells: 90, heat: 30 }), hollow)
+  == "the wax set too soon"
+
+test "a vent halfway along a hollow leaves one bubble, however many cells that has" {
+  var die = Die(at(0), column(2, 16))
+  die.engrave(grid.line(at(8), grid.cell_at(Point(30.0, 0.0))), :narrow)
+  cast = Casting(die, plenty)
+  expect cast.flaws.size > 5 and outcome(cast, column(2, 16)) == "1 bubble"
+}

@@ -1,0 +1,41 @@
+import test_tabs
+import ../player { color_at, cut, open_bench, pour, text_of }
+
+fn full(scars: Int) -> Verdict { Verdict { stars: 2, percent: 100, scars } }
+
+expect advice(full(56), none, 55) == "Lose 1 scar for the third star."
+expect advice(full(55), none, 55) == "You have matched the master."
+expect advice(full(54), none, 55) == "That's cleaner than the master's own."
+
+test "the checklist and the coach follow the grooves" with test_tabs {
+  tab = open_bench()
+  cut(tab, "Wide", (0.0, -17.0), (0.0, -8.0))
+  expect text_of(tab, ".hollows li") == "Upper acorn needs a vent | Lower rose needs a runner"
+  expect text_of(tab, ".coach").starts_with("Wax comes in")
+  cut(tab, "Wide", (0.0, -3.0), (0.0, 8.0))
+  expect text_of(tab, ".coach").starts_with("Now let the air out")
+  cut(tab, "Narrow", (0.0, 10.0), (0.0, 26.0))
+  expect text_of(tab, ".hollows li") == "Upper acorn joined up | Lower rose joined up"
+  expect text_of(tab, ".coach").starts_with("Ready to pour")
+}
+
+test "trapped air is reported, and is still marked when the die is recut" with test_tabs {
+  tab = open_bench()
+  cut(tab, "Wide", (0.0, -17.0), (0.0, -8.0))
+  pour(tab)
+  expect text_of(tab, ".hollows em") == "its air had no way out | had no runner"
+  tab.click("Lift the signet")
+  expect text_of(tab, ".judgment h3") == "A miscast ☆☆☆"
+  expect text_of(tab, ".measure") == "0% of the crest filled, with 8 scars. Par is 55."
+  tab.click("Recut the die")
+  expect color_at(tab, "marks", 0.34, -8.0).b == 255 and color_at(tab, "marks", 0.0, -8.0).a == 0
+  expect color_at(tab, "marks", 0.34, 9.0).a == 0 and color_at(tab, "marks", 0.0, 9.0).a == 255
+}
+
+test "the hint chalks the master's plan on the die, and cuts nothing" with test_tabs {
+  tab = open_bench()
+  tab.click("Hint")
+  expect color_at(tab, "marks", 0.0, -14.0).a > 0 and player.scars(tab) == 0
+  tab.click("Hint")
+  expect color_at(tab, "marks", 0.0, -14.0).a == 0
+}
