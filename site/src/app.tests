@@ -6,7 +6,7 @@ with test_tabs
 test "the first die is bright brass with dark hollows, and has no grooves" {
   tab = open_bench()
   expect text_of(tab, ".blazon") == "In pale, an acorn above a rose"
-  expect text_of(tab, ".figures dd") == "210 | 80° | 0 | 55"
+  expect text_of(tab, ".figures dd") == "205 | 80° | 0 | 32"
   expect color_at(tab, "brass", -8.5, -3.0).r > 180
   expect color_at(tab, "brass", -0.5, -8.0).r < 110
   expect tab.is_disabled("Undo") and tab.is_disabled("Redo") and tab.is_disabled("Clear")

@@ -27,7 +27,7 @@ pub table Patron | title: Str                   | layout: Layout | seed: Int | p
   hugh           | "Sir Hugh of the Keep"       | :fess          | 31        | :vermilion
   osric          | "Osric the Stargazer"        | :trio          | 13        | :woad
   hild           | "Abbess Hildegard"           | :saltire       | 158       | :verdigris
-  isolde         | "Isolde, Queen of the Isles" | :pile          | 103       | :madder
+  isolde         | "Isolde, Queen of the Isles" | :pile          | 218       | :madder
 }
 
 pub fn Patron.order(self) -> Order {

@@ -12,25 +12,34 @@ import ./route
 pub type Plan { pub readonly die: Die, pub readonly blob: Blob }
 
 const trial_blob = Blob { cells: 2000, heat: 170 }
-const most_trials = 6
+const most_trials = 9
 const spare_cells = 20
 const spare_heat = 25
 
 // Makes one try, which `rng` varies. It returns none if that doesn't work out.
 pub fn attempt(blank: Die, edit rng: Rng) -> Plan? {
   var die = copy blank
+
+  // Each cell's cost to cut varies a little, so that each try takes its own paths.
   grain = List.filled_by(cell_count, _ => 10 + rng.below(4))
   while unjoined_cells(die).size > 0 { die.engrave(try next_runner(die, grain), :wide) }
 
   for _ in 0..most_trials {
     trial = Casting(die, trial_blob)
     if trial.flaws.is_empty() { return approve(die, fitted_blob(trial)) }
-    for pocket in flood.islands(trial.flaws.keys()) {
-      die.engrave(try vent_for(pocket, die, grain), :narrow)
-    }
+    for pocket in pockets_of(trial) { die.engrave(try vent_for(pocket, die, grain), :narrow) }
   }
 
   none
+}
+
+// The crest's cells in each pocket. Empty hollows that a runner joins are one pocket, since a vent
+// from the last of them may serve them all.
+fn pockets_of(trial: Casting) -> List<List<Cell>> {
+  empty_runners = trial.die.cells_of(:wide).filter(cell => trial.arrivals[cell] is none)
+  flood.islands(trial.flaws.keys() + empty_runners)
+    .map(pocket => pocket.filter(cell => trial.flaws.has(cell)))
+    .filter(pocket => not pocket.is_empty())
 }
 
 fn approve(take die: Die, blob: Blob) -> Plan? {

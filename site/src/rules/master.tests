@@ -15,3 +15,9 @@ test "there's no plan for a crest that no blob could fill" {
   var rng = random.new(1)
   expect attempt(Die(at(0), grid.cells_where(grid.is_on_face)), edit rng) is none
 }
+
+test "two hollows in a row share one vent, at the far end" {
+  var rng = random.new(1)
+  plan = attempt(Die(at(0), column(4, 7) + column(12, 15)), edit rng) else panic("this die is easy")
+  expect plan.die.cells_of(:narrow).all(cell => grid.center_of(cell).y > 14.0)
+}

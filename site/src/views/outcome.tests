@@ -26,7 +26,7 @@ test "trapped air is reported, and is still marked when the die is recut" with t
   expect text_of(tab, ".hollows em") == "its air had no way out | had no runner"
   tab.click("Lift the signet")
   expect text_of(tab, ".judgment h3") == "A miscast ☆☆☆"
-  expect text_of(tab, ".measure") == "0% of the crest filled, with 8 scars. Par is 55."
+  expect text_of(tab, ".measure") == "0% of the crest filled, with 8 scars. Par is 32."
   tab.click("Recut the die")
   expect color_at(tab, "marks", 0.34, -8.0).b == 255 and color_at(tab, "marks", 0.0, -8.0).a == 0
   expect color_at(tab, "marks", 0.34, 9.0).a == 0 and color_at(tab, "marks", 0.0, 9.0).a == 255

@@ -27,9 +27,9 @@ test "the ledger accounts for every cell, and the replay winds it back" {
 
   // The well holds 7 cells and the groove 5. Wax reaches the rim at tick 7 with 73° left, and
   // spills a cell for each degree that it loses.
-  expect ledger(tab) == "210 | 12 | 73 | 125" and has_wax(tab, 0.0, -26.0)
+  expect ledger(tab) == "205 | 12 | 73 | 120" and has_wax(tab, 0.0, -26.0)
   tab.type("Replay the pour", "4")
-  expect ledger(tab) == "210 | 9 | 0 | 201"
+  expect ledger(tab) == "205 | 9 | 0 | 196"
   expect has_wax(tab, 0.0, -20.0) and not has_wax(tab, 0.0, -21.2) and not has_wax(tab, 0.0, -26.0)
 }
 
@@ -37,7 +37,7 @@ test "the die can't be cut while it holds wax, and keeps its grooves for the nex
   tab = open_bench()
   cut(tab, "Wide", (8.66, -5.0), (8.66, 4.0))
   pour(tab)
-  expect ledger(tab) == "210 | 0 | 0 | 210"
+  expect ledger(tab) == "205 | 0 | 0 | 205"
   player.point_at(tab, -8.66, 0.0)
   tab.pointer_down()
   tab.pointer_up()
