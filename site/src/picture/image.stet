@@ -46,12 +46,19 @@ pub const bench_lamp = Lamp(Point(-16.0, -21.0))
 
 const flame = Color(255.0, 244.0, 222.0)
 
+// `brightness` multiplies a surface's own color. `glint` is how much of the flame it mirrors.
+pub data Shade { brightness: F64, glint: F64 }
+
+pub fn Lamp.shade(self, slope: Point) -> Shade {
+  facing = Direction(-slope.x, -slope.y, 1.0)
+  aim = max(facing.dot(@mirror) * 8.0 - 7.0, 0.0)
+  Shade { brightness: 0.34 + 0.95 * max(facing.dot(@rays), 0.0), glint: aim * aim * aim * aim }
+}
+
 // How a surface of this color and slope looks. Its gloss goes from 0 to 1.
 pub fn Lamp.light(self, color: Color, slope: Point, gloss: F64) -> Color {
-  facing = Direction(-slope.x, -slope.y, 1.0)
-  glint = max(facing.dot(@mirror) * 8.0 - 7.0, 0.0)
-  color.times(0.34 + 0.95 * max(facing.dot(@rays), 0.0))
-    .toward(flame, gloss * glint * glint * glint * glint)
+  lit = @shade(slope)
+  color.times(lit.brightness).toward(flame, gloss * lit.glint)
 }
 
 // There are four bytes to a pixel. It starts out transparent.

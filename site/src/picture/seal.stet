@@ -11,9 +11,13 @@ import ./image { Color, Image, Lamp }
 import ./relief { Relief, ease }
 import ./spills
 
-// `poured` says how much of each pixel is poured wax, and `surroundings` is the average height
-// round it. Neither depends on the lamp, so a seal is quick to light again.
-pub type Seal { surface: Relief, surroundings: Relief, poured: Relief, color: Color }
+// A seal is lit again at each move of the pointer. To make that quick, each pixel's slope is
+// rounded to one of a few thousand facets, and the lamp is worked out once for each facet.
+pub type Seal { surface: Relief, unlit: Image, facets: List<Int> }
+
+const facet_steps = 70
+const facets_across = 2 * facet_steps + 1
+const gloss = 0.36
 
 const wafer_thickness = 0.5
 
@@ -39,7 +43,32 @@ pub fn Seal.new(order: Order, art: Artwork, cast: Casting) -> Seal {
     poured.add_cord(drop.center, drop.center, drop.radius, 1.0)
   }
 
-  Seal { surroundings: surface.blurred(0.45), surface, poured, color: flow.color_of(order.pigment) }
+  colored(surface, poured, flow.color_of(order.pigment))
+}
+
+// Poured wax is brighter than the wafer, and less light gets into a crevice.
+fn colored(take surface: Relief, poured: Relief, color: Color) -> Seal {
+  surroundings = surface.blurred(0.45)
+  var unlit = Image(surface.size), facets = List.filled(surface.heights.size, 0)
+  for index, height in surface.heights {
+    if height <= 0.0 { continue }
+    openness = (1.0 + 1.7 * (height - surroundings.heights[index])).clamp(0.4, 1.2)
+    unlit.put(index, color.times(openness * (0.76 + 0.26 * poured.heights[index])), height * 4.0)
+    slope = surface.slope(index)
+    facets[index] = to_step(slope.y) * facets_across + to_step(slope.x)
+  }
+
+  Seal { surface, unlit, facets }
+}
+
+// The steps are finest for gentle slopes, where banding would show.
+fn to_step(slope: F64) -> Int {
+  facet_steps + (slope / (slope.abs() + 1.0) * F64(facet_steps)).round().to_int_clamped()
+}
+
+fn from_step(step: Int) -> F64 {
+  share = F64(step - facet_steps) / F64(facet_steps)
+  share / (1.001 - share.abs())
 }
 
 // The signet squeezes the wafer out into an uneven lip, which differs from one order to the next.
@@ -68,16 +97,28 @@ fn lip_width(angle: F64, twist: F64) -> F64 {
 }
 
 pub fn Seal.lit_by(self, lamp: Lamp) -> Image {
-  var picture = Image(@surface.size)
-  for index, height in @surface.heights {
-    if height <= 0.0 { continue }
-    wax = @poured.heights[index]
-
-    // Less light gets into a crevice.
-    openness = (1.0 + 1.7 * (height - @surroundings.heights[index])).clamp(0.4, 1.2)
-    color = @color.times(openness * (0.76 + 0.26 * wax))
-    picture.put(index, lamp.light(color, @surface.slope(index), 0.3 + 0.2 * wax), height * 4.0)
+  var scales = List<u16>(), glints = List<u16>()
+  for facet in 0..facets_across * facets_across {
+    lit = lamp.shade(Point(from_step(facet % facets_across), from_step(facet / facets_across)))
+    scales.push(in_256ths(lit.brightness * (1.0 - gloss * lit.glint)))
+    glints.push(in_256ths(240.0 * gloss * lit.glint))
   }
 
-  picture
+  var bytes = @unlit.bytes
+  for index, facet in @facets {
+    at = index * 4
+    if bytes[at + 3] == 0 { continue }
+    (scale, glint) = (scales[facet], glints[facet])
+    bytes[at] = expose(bytes[at], scale, glint)
+    bytes[at + 1] = expose(bytes[at + 1], scale, glint)
+    bytes[at + 2] = expose(bytes[at + 2], scale, glint)
+  }
+
+  Image { size: @unlit.size, bytes }
+}
+
+fn in_256ths(amount: F64) -> u16 { u16((amount * 256.0).to_int_clamped(0, 65535)) }
+
+fn expose(level: u8, scale: u16, glint: u16) -> u8 {
+  u8(min((i32(level) * scale + glint) >> 8, 255))
 }
