@@ -1,23 +1,41 @@
 // Engrave the Signet: cut runners and vents, so that one blob of wax fills a whole crest.
-import ./heraldry/commission { Patron }
+import router
+import site
+import ./heraldry/commission { Order, Patron }
 import ./state/bench
 import ./views/panel { Panel }
 import ./views/stage { Stage }
 
-task open_first_order { bench.open(Patron.wat.order()) }
+const config = site.Config { base: "./" }
+
+// The address says whose signet is on the bench, so that it can be sent to a friend.
+live order = order_from(router.query("name") else "", router.query("patron") else "")
+
+fn order_from(name: Str, patron: Str) -> Order {
+  commission.order_for(name) else (Patron.from_name(patron) else Patron.wat).order()
+}
+
+task follow_address {
+  restart on @order
+
+  bench.open(@order)
+}
 
 view Page() {
   <main class="dark">
-    if bench.job is some(job) {
-      <div class="bench">
-        <header>
-          <h1>"Engrave the Signet"</h1>
-          <h2>{job.commission.order.name}</h2>
-          <p class="blazon">{job.commission.arms.blazon}</p>
-        </header>
+    <title>"{@order.name} · Engrave the Signet"</title>
+    <div class="bench">
+      <header>
+        <h1>"Engrave the Signet"</h1>
+        <h2>{@order.name}</h2>
+        <p class="blazon">{bench.job?.commission.arms.blazon else ""}</p>
+      </header>
+      if bench.job is some(job) {
         <div class="work"><Stage job={job}/></div>
         <Panel job={job}/>
-      </div>
-    }
+      } else {
+        <div class="work waiting"><p role="status">"Sinking the die…"</p></div>
+      }
+    </div>
   </main>
 }

@@ -48,3 +48,25 @@ test "a second finger is ignored, and a touch that's canceled cuts nothing" {
   tab.cancel_touch()
   expect scars(tab) == 0 and tab.is_disabled("Undo")
 }
+
+test "the address picks the commission, and one that makes no sense gives the first" {
+  tab = open_bench("/?patron=joan")
+  expect text_of(tab, "h2, .blazon") == "Dame Joan Swift | A chevron between three martlets"
+  tab.visit("/?patron=nobody&name=%20")
+  expect text_of(tab, "h2") == "Wat the Forester"
+}
+
+test "each die keeps its own grooves, even after a reload" {
+  set_time_limit(120s)
+  tab = open_bench()
+  cut(tab, "Wide", (8.66, -5.0), (8.66, 4.0))
+  cut(tab, "Narrow", (-8.66, -5.0), (-8.66, -3.0))
+  cut(tab, "Narrow", (-8.66, 0.0), (-8.66, 4.0))
+  tab.click("Undo")
+  tab.visit("/?name=Ada")
+  player.wait_for_die(tab)
+  expect scars(tab) == 0
+  tab.visit("/?patron=wat")
+  player.wait_for_die(tab)
+  expect scars(tab) == 23 and has_groove(tab, 9.05, 0.0)
+}

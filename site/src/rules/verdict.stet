@@ -1,10 +1,12 @@
 // How a finished seal is judged.
+import json { Json }
 import ./casting { Casting }
 
 pub const passing_percent = 90
 
 // A seal's worth. `percent` is how much of the crest filled.
 pub data Verdict { stars: Int, percent: Int, scars: Int }
+pub Verdict is Json
 
 // `par` is the scars that the master's own plan leaves.
 pub fn judge(casting: Casting, par: Int) -> Verdict {

@@ -8,8 +8,10 @@ import ../picture/brass
 import ../picture/image { Image }
 import ../picture/relief { Relief }
 import ../rules/casting { Casting }
+import ../rules/verdict
 import ./engraving
 import ./pouring
+import ./saves
 
 // A commission, with the parts of its picture that never change.
 pub data Job { commission: Commission, artwork: Artwork, blank_die: Image }
@@ -25,16 +27,36 @@ pub action open(order: Order) {
   pouring.forget()
   legend = lettering.relief_of(order.legend(), layer.size)
   prepared = await worker.run(() => prepare(order, legend)) else prepare(order, legend)
-  engraving.begin(prepared.commission.arms.blank_die())
+  engraving.begin(order.key, prepared.commission.arms.blank_die())
   @job = Frozen.of(prepared)
 }
 
 pub fn toggle_plan() { @shows_plan = not @shows_plan }
 
-pub fn pour() {
+pub fn take_next_step() {
+  match pouring.phase {
+    :engraving => pour()
+    :flowing => pouring.skip_to_end()
+    :set => lift()
+    :lifted => pouring.recut()
+  }
+}
+
+fn pour() {
   current = @job else return
   engraving.raise()
   pouring.start(Casting(engraving.die, current.commission.plan.blob))
+}
+
+fn lift() {
+  current = @job else return
+  cast = pouring.latest else return
+  saves.offer_seal(
+    current.commission.order,
+    cast.die,
+    verdict.judge(cast, current.commission.par()),
+  )
+  pouring.lift()
 }
 
 fn prepare(order: Order, legend: Relief) -> Job {

@@ -4,9 +4,11 @@ import ../rules/die { Die, Tool }
 import ../rules/grid { Cell }
 import ../rules/point { Point }
 import ../rules/stroke { Stroke }
+import ./saves
 
 pub var tool = Tool.wide
 
+var order_key = ""
 var finished = Die(grid.cell_at(Point {}), [])
 var stroke: Stroke? = none
 var history = undoing.History<Die>.new(max_steps: 200)
@@ -22,8 +24,9 @@ fn with_stroke(take base: Die, pass: Stroke?) -> Die {
   base
 }
 
-pub fn begin(take blank: Die) {
-  @finished = blank
+pub fn begin(key: Str, take blank: Die) {
+  @order_key = key
+  @finished = saves.draft_for(key).cut_into(blank)
   @stroke = none
   @tool = :wide
   @history.clear()
@@ -53,13 +56,16 @@ pub fn clear() {
 
 fn apply(cells: [Cell], used: Tool) {
   @history.change(edit @finished, it => it.engrave(cells, used))
+  save()
 }
+
+fn save() { saves.keep_draft(@order_key, @finished) }
 
 // In the middle of a stroke, that stroke is what gets undone.
 pub fn undo() {
-  if @is_cutting { abandon_stroke() } else { @history.undo(edit @finished) }
+  if @is_cutting { abandon_stroke() } else if @history.undo(edit @finished) { save() }
 }
 
 pub fn redo() {
-  if not @is_cutting { @history.redo(edit @finished) }
+  if not @is_cutting and @history.redo(edit @finished) { save() }
 }

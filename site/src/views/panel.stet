@@ -15,21 +15,12 @@ table next_step(phase: Phase) -> Str {
   :lifted    => "Recut the die"
 }
 
-fn take_next_step() {
-  match pouring.phase {
-    :engraving => bench.pour()
-    :flowing => pouring.skip_to_end()
-    :set => pouring.lift()
-    :lifted => pouring.recut()
-  }
-}
-
 pub view Panel(job: Frozen<Job>) {
   hollows = job.commission.arms.hollows
 
   <div class="panel">
     // One button leads through every phase, so it stays under the pointer and keeps the focus.
-    <button class="primary next-step" on.click={take_next_step()}>
+    <button class="primary next-step" on.click={bench.take_next_step()}>
       {next_step(pouring.phase)}
     </button>
     if pouring.phase == :engraving {

@@ -1,0 +1,42 @@
+// What the browser keeps between visits: the grooves in each die, and the best seal from each.
+import json { Json }
+import storage
+import ../heraldry/commission { Order }
+import ../rules/die { Die }
+import ../rules/grid { Cell }
+import ../rules/verdict { Verdict }
+
+pub data Grooves { wide: List<Cell> = [], narrow: List<Cell> = [] }
+Grooves is Json
+
+fn grooves_of(die: Die) -> Grooves {
+  Grooves { wide: die.cells_of(:wide), narrow: die.cells_of(:narrow) }
+}
+
+// They're cut again with the tools, so not even a forged save can alter a crest.
+pub fn Grooves.cut_into(self, take blank: Die) -> Die {
+  blank.engrave(@wide, :wide)
+  blank.engrave(@narrow, :narrow)
+  blank
+}
+
+pub data KeptSeal { name: Text, grooves: Grooves, verdict: Verdict }
+KeptSeal is Json
+
+live drafts = storage.slot("drafts", Map<Text, Grooves>())
+live cabinet = storage.slot("seals", Map<Text, KeptSeal>())
+
+// The best seal for each order's key.
+pub live seals = @cabinet.value
+
+pub fn draft_for(key: Str) -> Grooves { @drafts.value.get(key) else Grooves {} }
+
+pub fn keep_draft(key: Str, die: Die) { @drafts.change(all => all[key] = grooves_of(die)) }
+
+pub fn offer_seal(order: Order, die: Die, judged: Verdict) {
+  if judged.stars == 0 { return }
+  @cabinet.change(all => {
+    if all.get(order.key) is some(best) and not judged.beats(best.verdict) { return }
+    all[order.key] = KeptSeal { name: order.name, grooves: grooves_of(die), verdict: judged }
+  })
+}
