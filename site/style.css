@@ -33,15 +33,22 @@ main {
 .waiting { display: grid; place-items: center; color: var(--muted-foreground); font-style: italic }
 .panel { grid-area: panel; display: flex; flex-direction: column; gap: 1rem }
 
+.masthead { display: flex; align-items: center }
+
+dialog > header { display: flex; flex-direction: row; align-items: center; gap: 1rem }
+dialog > header h2 { margin: 0 auto 0 0 }
+dialog > header p { margin: 0 }
+
 h1 {
+  margin: 0 auto 0 0;
   color: var(--brass);
   font-size: 0.8rem;
-  letter-spacing: 0.22em;
+  letter-spacing: 0.14em;
   text-transform: uppercase;
 }
 
-h2 { margin-top: 0.4rem; font-size: 1.9rem; font-weight: 400; line-height: 1.15; overflow-wrap: anywhere }
-.blazon { min-height: 1lh; color: var(--muted-foreground); font-style: italic }
+h2 { margin: 0.4rem 0 0.2rem; font-size: 1.9rem; font-weight: 400; line-height: 1.15; overflow-wrap: anywhere }
+.blazon { margin: 0; min-height: 1lh; color: var(--muted-foreground); font-style: italic }
 
 .figures {
   display: grid;
@@ -49,6 +56,7 @@ h2 { margin-top: 0.4rem; font-size: 1.9rem; font-weight: 400; line-height: 1.15;
   grid-auto-flow: column;
   grid-template-columns: none;
   gap: 0;
+  margin: 0;
   padding-block: 0.6rem;
   border-block: 1px solid var(--border);
   text-align: center;
@@ -85,7 +93,7 @@ h2 { margin-top: 0.4rem; font-size: 1.9rem; font-weight: 400; line-height: 1.15;
     padding: 1rem;
   }
 
-  .bench > header { padding-top: 0; text-align: center }
+  .bench > header { padding-top: 0 }
   .work { margin-inline: -1rem }
   h2 { font-size: 1.5rem }
 }

@@ -1,8 +1,10 @@
 // Engrave the Signet: cut runners and vents, so that one blob of wax fills a whole crest.
+import icons { Icon }
 import router
 import site
 import ./heraldry/commission { Order, Patron }
 import ./state/bench
+import ./views/cabinet { Cabinet }
 import ./views/panel { Panel }
 import ./views/stage { Stage }
 
@@ -22,11 +24,18 @@ task follow_address {
 }
 
 view Page() {
+  var shows_cabinet = false
+
   <main class="dark">
     <title>"{@order.name} · Engrave the Signet"</title>
     <div class="bench">
       <header>
-        <h1>"Engrave the Signet"</h1>
+        <div class="masthead">
+          <h1>"Engrave the Signet"</h1>
+          <button class="ghost small" on.click={@shows_cabinet = true}>
+            <Icon name={icons.layout_grid}/>"Cabinet"
+          </button>
+        </div>
         <h2>{@order.name}</h2>
         <p class="blazon">{bench.job?.commission.arms.blazon else ""}</p>
       </header>
@@ -37,5 +46,6 @@ view Page() {
         <div class="work waiting"><p role="status">"Sinking the die…"</p></div>
       }
     </div>
+    if @shows_cabinet { <Cabinet on.close={@shows_cabinet = false}/> }
   </main>
 }

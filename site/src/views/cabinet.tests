@@ -1,0 +1,77 @@
+import test_tabs { BrowserTab, css, wait }
+import ../player { cut, cut_down_the_middle, open_bench, pour, text_of, wait_for_die }
+
+with test_tabs
+
+fn cast_seal(tab: BrowserTab) -> Text {
+  pour(tab)
+  tab.click("Lift the signet")
+  title = text_of(tab, ".judgment h3")
+  tab.click("Recut the die")
+  title
+}
+
+test "venting the bubbles earns more stars, and the cabinet keeps the best seal" {
+  set_time_limit(180s)
+  tab = open_bench()
+  cut_down_the_middle(tab)
+  expect cast_seal(tab) == "It will serve ★☆☆"
+
+  tab.click("Undo")
+  cut(tab, "Narrow", (-1.73, 12.0), (-1.73, 26.0))
+  cut(tab, "Narrow", (1.73, 12.0), (1.73, 26.0))
+  expect cast_seal(tab) == "A flawless seal ★★☆"
+  tab.click("Undo")
+  expect cast_seal(tab) == "It will serve ★☆☆"
+
+  tab.click("Cabinet")
+  expect text_of(tab, ".total") == "2 of 24 stars"
+  expect tab.texts(css(".tile .stars"))[..2] == ["★★☆", "☆☆☆"]
+
+  // Wat's tile shows red wax, and the next is still brass.
+  wait(1s)
+  sealed = tab.color_at(css(".tile:nth-child(1) canvas"), 60.0, 70.0)
+  expect sealed.r > 100 and sealed.g < 60
+  expect tab.color_at(css(".tile:nth-child(2) canvas"), 52.0, 80.0).g > 100
+}
+
+test "a tile opens its commission, even in the middle of a pour, and Back returns" {
+  set_time_limit(120s)
+  tab = open_bench()
+  cut_down_the_middle(tab)
+  tab.click("Pour the wax")
+  tab.click("Cabinet")
+  tab.click(css(".tile:nth-child(2)"))
+  wait_for_die(tab)
+  expect text_of(tab, "h2") == "Margery the Pilgrim"
+  expect tab.is_visible("Pour the wax") and tab.is_disabled("Undo") and player.scars(tab) == 0
+  tab.back()
+  wait_for_die(tab)
+  expect text_of(tab, "h2") == "Wat the Forester" and player.scars(tab) == 26
+}
+
+test "a name is granted arms, but a blank one isn't" {
+  set_time_limit(120s)
+  tab = open_bench()
+  tab.click("Cabinet")
+  tab.type("Every name has arms of its own", "  ")
+  expect tab.is_disabled("Grant arms")
+  tab.type("Every name has arms of its own", " Zoë & Co #1 ")
+  tab.click("Grant arms")
+  wait_for_die(tab)
+  expect text_of(tab, "h2") == "Zoë & Co #1"
+}
+
+test "a worse seal in one tab never replaces a better one from another" {
+  set_time_limit(180s)
+  (first, second) = (open_bench(), open_bench())
+  cut_down_the_middle(second)
+  pour(second)
+  cut(first, "Wide", (0.0, -17.0), (0.0, 8.0))
+  cut(first, "Narrow", (-1.73, 12.0), (-1.73, 26.0))
+  cut(first, "Narrow", (1.73, 12.0), (1.73, 26.0))
+  expect cast_seal(first) == "A flawless seal ★★☆"
+  second.click("Lift the signet")
+  second.click("Cabinet")
+  expect text_of(second, ".total") == "2 of 24 stars"
+}
