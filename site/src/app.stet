@@ -2,9 +2,11 @@
 import icons { Icon }
 import router
 import site
+import widgets/toasts
 import ./heraldry/commission { Order, Patron }
 import ./state/bench
 import ./views/cabinet { Cabinet }
+import ./views/help { Help }
 import ./views/panel { Panel }
 import ./views/stage { Stage }
 
@@ -25,8 +27,9 @@ task follow_address {
 
 view Page() {
   var shows_cabinet = false
+  var shows_help = false
 
-  <main class="dark">
+  <main class="dark" on.keydown={help.run_shortcut(event)}>
     <title>"{@order.name} · Engrave the Signet"</title>
     <div class="bench">
       <header>
@@ -34,6 +37,9 @@ view Page() {
           <h1>"Engrave the Signet"</h1>
           <button class="ghost small" on.click={@shows_cabinet = true}>
             <Icon name={icons.layout_grid}/>"Cabinet"
+          </button>
+          <button class="ghost small icon" aria-label="How to play" on.click={@shows_help = true}>
+            <Icon name={icons.circle_question_mark}/>
           </button>
         </div>
         <h2>{@order.name}</h2>
@@ -47,5 +53,7 @@ view Page() {
       }
     </div>
     if @shows_cabinet { <Cabinet on.close={@shows_cabinet = false}/> }
+    if @shows_help { <Help on.close={@shows_help = false}/> }
+    <toasts.ToastList/>
   </main>
 }

@@ -1,4 +1,4 @@
-// Turns the pointer's events into strokes.
+// Turns the pointer's and the keyboard's events into strokes.
 import ../picture/relief
 import ../rules/grid { Cell }
 import ../rules/point { Point }
@@ -11,6 +11,11 @@ var holder: Int? = none
 // Where the pointer is, while it's over the signet.
 pub var hover: Point? = none
 
+// The cell that the tool is over.
+pub var cursor = grid.cell_at(Point {})
+
+fn aim_at(point: Point) { @cursor = grid.cell_at(point) }
+
 fn point_of(event: PointerEvent) -> Point {
   Point(event.x / event.width - 0.5, event.y / event.height - 0.5).times(relief.span)
 }
@@ -19,12 +24,15 @@ pub fn pointer_down(event: PointerEvent) {
   if pouring.phase != :engraving or event.button != 0 { return }
   if @holder is not none and engraving.is_cutting { return }
   @holder = event.id
-  engraving.press(grid.cell_at(point_of(event)))
+  aim_at(point_of(event))
+  engraving.press(@cursor)
 }
 
 pub fn pointer_move(event: PointerEvent) {
   @hover = point_of(event)
-  if @holder == event.id { engraving.move_to(grid.cell_at(point_of(event))) }
+  if engraving.is_cutting and @holder != event.id { return }
+  aim_at(point_of(event))
+  engraving.move_to(@cursor)
 }
 
 pub fn pointer_up(event: PointerEvent) {
@@ -40,3 +48,31 @@ pub fn pointer_cancel(event: PointerEvent) {
 }
 
 pub fn pointer_leave() { @hover = none }
+
+pub fn key_down(event: KeyEvent) {
+  if pouring.phase != :engraving or event.alt or event.meta or event.ctrl { return }
+  match event.key {
+    "ArrowUp" => step_along(-1.0)
+    "ArrowDown" => step_along(1.0)
+    "ArrowLeft" => step_across(-1.0)
+    "ArrowRight" => step_across(1.0)
+    " " => if not event.repeat { lower_or_raise() }
+    "Escape" => engraving.abandon_stroke()
+    else => return
+  }
+
+  event.prevent_default()
+  engraving.move_to(@cursor)
+}
+
+fn lower_or_raise() {
+  if engraving.is_cutting { engraving.raise() } else { engraving.press(@cursor) }
+}
+
+fn step_along(direction: F64) { aim_at(grid.center_of(@cursor).plus(Point(0.0, direction))) }
+
+// Each column is half a cell out of line with the next, so this steps up and down by turns.
+fn step_across(direction: F64) {
+  here = grid.center_of(@cursor)
+  aim_at(Point(here.x + direction, here.y.floor() + 0.25))
+}

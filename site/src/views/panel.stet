@@ -5,6 +5,7 @@ import ../rules/report
 import ../state/bench { Job }
 import ../state/engraving
 import ../state/pouring { Phase }
+import ./keepsakes { Keepsakes }
 import ./outcome { Checklist, Findings, Judgment }
 import ./toolbox { Toolbox }
 
@@ -40,6 +41,7 @@ pub view Panel(job: Frozen<Job>) {
       if pouring.phase != :lifted { <Replay last_tick={cast.last_tick()}/> }
       if pouring.has_ended { <Findings hollows={hollows} cast={cast}/> }
     }
+    if pouring.phase == :lifted { <Keepsakes order={job.commission.order}/> }
   </div>
 }
 

@@ -39,3 +39,24 @@
 @media (prefers-reduced-motion: reduce) {
   .stage[data-phase] .signet { transition: none }
 }
+
+.cursor {
+  position: absolute;
+  width: 2.4%;
+  aspect-ratio: 1;
+  translate: -50% -50%;
+  border: 2px solid white;
+  border-radius: 50%;
+  box-shadow: 0 0 0 1px rgb(0 0 0 / 0.5);
+  opacity: 0;
+  pointer-events: none;
+}
+
+.cursor-narrow { width: 1.4% }
+.cursor-burnish { width: 5.2% }
+.cursor.lowered { background: rgb(255 255 255 / 0.6); opacity: 1 }
+.stage:focus-visible .cursor { opacity: 1 }
+
+@media (hover: hover) {
+  .stage:hover .cursor { opacity: 1 }
+}

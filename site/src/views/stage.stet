@@ -1,6 +1,8 @@
 // The signet itself.
 import ../canvas/layer
 import ../picture/brass
+import ../picture/relief
+import ../rules/grid
 import ../state/bench { Job }
 import ../state/engraving
 import ../state/hand
@@ -25,12 +27,15 @@ pub view Stage(job: Frozen<Job>) {
     class="stage"
     data-phase={pouring.phase.name}
     id="stage"
-    role="img"
+    role="application"
+    tabindex="0"
     aria-label={if pouring.phase == :lifted { "The seal" } else { "The signet" }}
     on.pointerdown={hand.pointer_down(event)}
     on.pointermove={hand.pointer_move(event)}
     on.pointerup={hand.pointer_up(event)}
     on.pointercancel={hand.pointer_cancel(event)}
+    on.keydown={hand.key_down(event)}
+    on.blur={engraving.raise()}
     on.pointerleave={hand.pointer_leave()}
   >
     if pouring.phase == :lifted and pouring.latest is some(cast) {
@@ -44,5 +49,17 @@ pub view Stage(job: Frozen<Job>) {
       }
       <Marks job={job}/>
     </div>
+    if pouring.phase == :engraving { <Cursor/> }
   </div>
+}
+
+view Cursor() {
+  center = grid.center_of(hand.cursor).times(100.0 / relief.span)
+
+  <div
+    class="cursor cursor-{engraving.tool.name}"
+    class.lowered={engraving.is_cutting}
+    style.left="{50.0 + center.x}%"
+    style.top="{50.0 + center.y}%"
+  ></div>
 }

@@ -1,0 +1,76 @@
+// The keyboard's shortcuts, and the sheet that explains the game.
+import icons { Icon }
+import widgets/dialog
+import widgets/shortcuts { Command }
+import ../rules/die { Tool }
+import ../rules/verdict { passing_percent }
+import ../state/bench
+import ../state/engraving
+import ../state/pouring
+import ./outcome { Stars }
+
+type Shortcut = next_step | choose(Tool) | undo | redo | hint
+
+const commands: List<Command<Shortcut>> = [
+  Command { id: :next_step, label: "Pour, lift or recut", keys: "p" },
+  Command { id: :choose(:wide), label: "Wide groove", keys: "1" },
+  Command { id: :choose(:narrow), label: "Narrow groove", keys: "2" },
+  Command { id: :choose(:burnish), label: "Burnisher", keys: "3" },
+  Command { id: :undo, label: "Undo", keys: "mod+z" },
+  Command { id: :redo, label: "Redo", keys: "mod+shift+z" },
+  Command { id: :hint, label: "Show the master's plan", keys: "h" },
+]
+
+var listener = shortcuts.Listener()
+
+pub fn run_shortcut(event: KeyEvent) {
+  // A die that holds wax can't be changed.
+  available = commands.filter(it => it.id == :next_step or pouring.phase == :engraving)
+  match @listener.press(event, available) else return {
+    :next_step => if not event.repeat { bench.take_next_step() }
+    :choose(tool) => engraving.choose(tool)
+    :undo => engraving.undo()
+    :redo => engraving.redo()
+    :hint => bench.toggle_plan()
+  }
+}
+
+pub view Help(on.close) {
+  <dialog.Dialog class="help" aria-label="How to play" on.close={on.close()}>
+    <header>
+      <h2>"How to play"</h2>
+      <button class="ghost icon" aria-label="Close" on.click={on.close()}>
+        <Icon name={icons.x}/>
+      </button>
+    </header>
+    <div class="columns">
+      <Rules/>
+      <div>
+        <h3>"Keys"</h3>
+        <p>
+          "On the die, the arrows move the tool. Space lowers and raises it, and Escape drops a stroke."
+        </p>
+        <shortcuts.Sheet commands={commands}/>
+      </div>
+    </div>
+  </dialog.Dialog>
+}
+
+view Rules() {
+  <div>
+    <h3>"Let the wax in"</h3>
+    <p>
+      "One blob has to fill every dark hollow, starting from the round well. It cools as it goes, "
+      "and crosses a wide groove four times as fast as a narrow one."
+    </p>
+    <h3>"Let the air out"</h3>
+    <p>
+      "Wax stalls against air that has no open path to the rim. It plugs each vent that it "
+      "reaches, so vent the corners that fill last. Vents can share a way out."
+    </p>
+    <h3>"Leave few scars"</h3>
+    <p><Stars count={1}/>" Fill {passing_percent}% of the crest."</p>
+    <p><Stars count={2}/>" Fill all of it."</p>
+    <p><Stars count={3}/>" Do that with no more scars than par."</p>
+  </div>
+}

@@ -1,0 +1,45 @@
+import test_tabs { BrowserTab, css }
+import ../player { color_at, cut, open_bench, scars, stage }
+
+with test_tabs
+
+fn press_all(tab: BrowserTab, keys: Str) {
+  for key in keys.split(' ') { tab.press(key) }
+}
+
+test "a groove can be cut, dropped and undone with the keyboard alone" {
+  set_time_limit(120s)
+  tab = open_bench()
+  tab.focus(stage)
+  press_all(tab, "2 down right right space right right right right space right")
+  expect scars(tab) == 5 and color_at(tab, "grooves", 3.46, 1.25).a > 0
+  press_all(tab, "1 space up up")
+  expect scars(tab) == 11
+  press_all(tab, "escape up")
+  expect scars(tab) == 5
+  tab.press("ctrl+z")
+  expect scars(tab) == 0
+}
+
+test "pouring finishes a stroke that's under way, and Undo waits until the die is recut" {
+  set_time_limit(120s)
+  tab = open_bench()
+  player.point_at(tab, 8.66, -5.0)
+  tab.pointer_down()
+  player.point_at(tab, 8.66, 4.0)
+  tab.press("p")
+  player.point_at(tab, 8.66, 9.0)
+  tab.pointer_up()
+  press_all(tab, "ctrl+z p p p")
+  expect scars(tab) == 20
+}
+
+test "the page and its help fit a phone" {
+  set_time_limit(120s)
+  tab = open_bench("/?name=WWWWWWWWWWWWWWWWWWWWWWWWWWWWWWWW")
+  tab.resize(360, 740)
+  expect tab.bounding_boxes(css("button, h2, #stage"))
+    .all(box => box.x >= 0.0 and box.x + box.width <= 360.0)
+  tab.click("How to play")
+  expect tab.is_visible("Let the air out") and not tab.overflows_horizontally(css("dialog"))
+}
