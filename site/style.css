@@ -31,7 +31,7 @@ main {
 .bench > header { grid-area: title; padding-top: clamp(0rem, 30vh - 13rem, 5rem) }
 .work { grid-area: work; align-self: start; aspect-ratio: 1 }
 .waiting { display: grid; place-items: center; color: var(--muted-foreground); font-style: italic }
-.panel { grid-area: panel; display: flex; flex-direction: column; gap: 1rem }
+.panel { position: relative; grid-area: panel; display: flex; flex-direction: column; gap: 1rem }
 
 .masthead { display: flex; align-items: center }
 
@@ -76,9 +76,11 @@ h2 { margin: 0.4rem 0 0.2rem; font-size: 1.9rem; font-weight: 400; line-height: 
 
 .panel .next-step { min-height: 3rem; font-size: 1.15rem }
 
-.results:empty { margin-top: -1rem }
+.message:empty { margin-top: -1rem }
 
 .coach {
+  display: grid;
+  align-items: center;
   min-height: 2lh;
   padding-left: 0.75rem;
   border-left: 2px solid var(--brass);

@@ -46,7 +46,7 @@ view Page() {
         <p class="blazon">{bench.job?.commission.arms.blazon else ""}</p>
       </header>
       if bench.job is some(job) {
-        <div class="work"><Stage job={job}/></div>
+        <div class="work"><Stage key={job.commission.order.key} job={job}/></div>
         <Panel job={job}/>
       } else {
         <div class="work waiting"><p role="status">"Sinking the die…"</p></div>

@@ -62,7 +62,7 @@ view NameForm(on.done) {
 
   <form on.submit={grant_arms()}>
     <label>
-      "Every name has arms of its own"
+      "Engrave a signet for any name"
       <input value={edit @name} maxlength={longest_name} placeholder="Yours, or a friend's"/>
     </label>
     <button class="primary" disabled={@order is none}>"Grant arms"</button>

@@ -54,9 +54,9 @@ test "a name is granted arms, but a blank one isn't" {
   set_time_limit(120s)
   tab = open_bench()
   tab.click("Cabinet")
-  tab.type("Every name has arms of its own", "  ")
+  tab.type("Engrave a signet for any name", "  ")
   expect tab.is_disabled("Grant arms")
-  tab.type("Every name has arms of its own", " Zoë & Co #1 ")
+  tab.type("Engrave a signet for any name", " Zoë & Co #1 ")
   tab.click("Grant arms")
   wait_for_die(tab)
   expect text_of(tab, "h2") == "Zoë & Co #1"

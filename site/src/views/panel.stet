@@ -24,19 +24,18 @@ pub view Panel(job: Frozen<Job>) {
     <button class="primary next-step" on.click={bench.take_next_step()}>
       {next_step(pouring.phase)}
     </button>
-    if pouring.phase == :engraving {
-      <Toolbox/>
-      <Budget job={job}/>
-      <Checklist hollows={hollows}/>
-    }
-    <div class="results" role="status">
+    <div class="message" role="status">
       if pouring.phase == :engraving {
         <Coach hollows={hollows}/>
       } else if pouring.phase == :lifted and pouring.latest is some(cast) {
         <Judgment cast={cast} par={job.commission.par()}/>
       }
     </div>
-    if pouring.phase != :engraving and pouring.latest is some(cast) {
+    if pouring.phase == :engraving {
+      <Toolbox/>
+      <Budget job={job}/>
+      <Checklist hollows={hollows}/>
+    } else if pouring.latest is some(cast) {
       <Ledger cast={cast}/>
       if pouring.phase != :lifted { <Replay last_tick={cast.last_tick()}/> }
       if pouring.has_ended { <Findings hollows={hollows} cast={cast}/> }
