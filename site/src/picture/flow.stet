@@ -66,7 +66,7 @@ pub fn color_of(pigment: Pigment) -> Color { Color(pigment.red, pigment.green, p
 pub fn paint(edit picture: Image, specks: [Speck], pigment: Pigment, time: F64) {
   cold = color_of(pigment)
   warm = cold.times(1.2)
-  hot = cold.times(1.45).toward(Color(255.0, 205.0, 70.0), 0.4)
+  hot = cold.times(1.8).toward(Color(255.0, 215.0, 90.0), 0.25)
   for speck in specks {
     presence = ease(time, speck.arrives - 0.7, speck.arrives - 0.3)
     if presence == 0.0 {

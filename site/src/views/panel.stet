@@ -29,6 +29,8 @@ pub view Panel(job: Frozen<Job>) {
         <Coach hollows={hollows}/>
       } else if pouring.phase == :lifted and pouring.latest is some(cast) {
         <Judgment cast={cast} par={job.commission.par()}/>
+      } else if pouring.latest is some(cast) {
+        <Commentary cast={cast}/>
       }
     </div>
     if pouring.phase == :engraving {
@@ -60,6 +62,16 @@ view Coach(hollows: [Hollow]) {
       "Blue rings mark the air that the last pour trapped, and dots what else it left empty."
     } else {
       "Ready to pour. You can recut as often as you like."
+    }
+  </p>
+}
+
+view Commentary(cast: Frozen<Casting>) {
+  <p class="coach">
+    if cast.tallies[cast.last_tick()].in_seal == 0 {
+      "No wax could get in, because the air in the well has no path to the rim."
+    } else {
+      "The wax glows while it's hot, and darkens as it sets."
     }
   </p>
 }

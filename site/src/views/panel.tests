@@ -38,6 +38,7 @@ test "the die can't be cut while it holds wax, and keeps its grooves for the nex
   cut(tab, "Wide", (8.66, -5.0), (8.66, 4.0))
   pour(tab)
   expect ledger(tab) == "205 | 0 | 0 | 205"
+  expect text_of(tab, ".coach").starts_with("No wax could get in")
   player.point_at(tab, -8.66, 0.0)
   tab.pointer_down()
   tab.pointer_up()
