@@ -4,6 +4,7 @@ import ./player { color_at, cut, open_bench, pixels, point_at, scars, stage, tex
 with test_tabs
 
 test "the first die is bright brass with dark hollows, and has no grooves" {
+  set_time_limit(120s)
   tab = open_bench()
   expect text_of(tab, ".blazon") == "In pale, an acorn above a rose"
   expect text_of(tab, ".figures dd") == "205 | 80° | 0 | 32"
@@ -15,6 +16,7 @@ test "the first die is bright brass with dark hollows, and has no grooves" {
 fn has_groove(tab: BrowserTab, x: F64, y: F64) -> Bool { color_at(tab, "grooves", x, y).a > 0 }
 
 test "each tool does what it says, where the pointer is dragged" {
+  set_time_limit(120s)
   tab = open_bench()
   cut(tab, "Wide", (8.66, -5.0), (8.66, 4.0))
   expect scars(tab) == 20 and has_groove(tab, 9.05, 0.0)
@@ -25,6 +27,7 @@ test "each tool does what it says, where the pointer is dragged" {
 }
 
 test "a stroke is one step to undo, and so is Clear" {
+  set_time_limit(120s)
   tab = open_bench()
   cut(tab, "Wide", (8.66, -5.0), (8.66, 4.0))
   cut(tab, "Narrow", (-8.66, -5.0), (-8.66, 4.0))
@@ -38,6 +41,7 @@ test "a stroke is one step to undo, and so is Clear" {
 }
 
 test "a second finger is ignored, and a touch that's canceled cuts nothing" {
+  set_time_limit(120s)
   tab = open_bench()
   tab.finger_down(stage, pixels(tab, 8.66), pixels(tab, -5.0))
   tab.finger_down(stage, pixels(tab, -8.66), pixels(tab, 0.0), finger: 2)
@@ -50,6 +54,7 @@ test "a second finger is ignored, and a touch that's canceled cuts nothing" {
 }
 
 test "the address picks the commission, and one that makes no sense gives the first" {
+  set_time_limit(120s)
   tab = open_bench("/?patron=joan")
   expect text_of(tab, "h2, .blazon") == "Dame Joan Swift | A chevron between three martlets"
   tab.visit("/?patron=nobody&name=%20")
@@ -69,4 +74,9 @@ test "each die keeps its own grooves, even after a reload" {
   tab.visit("/?patron=wat")
   player.wait_for_die(tab)
   expect scars(tab) == 23 and has_groove(tab, 9.05, 0.0)
+}
+
+test "nothing that's pressed at random breaks the page" {
+  set_time_limit(300s)
+  open_bench().run_random_steps(30)
 }

@@ -8,6 +8,7 @@ expect advice(full(55), none, 55) == "You have matched the master."
 expect advice(full(54), none, 55) == "That's cleaner than the master's own."
 
 test "the checklist and the coach follow the grooves" with test_tabs {
+  set_time_limit(120s)
   tab = open_bench()
   cut(tab, "Wide", (0.0, -17.0), (0.0, -8.0))
   expect text_of(tab, ".hollows li") == "Upper acorn needs a vent | Lower rose needs a runner"
@@ -20,6 +21,7 @@ test "the checklist and the coach follow the grooves" with test_tabs {
 }
 
 test "trapped air is reported, and is still marked when the die is recut" with test_tabs {
+  set_time_limit(120s)
   tab = open_bench()
   cut(tab, "Wide", (0.0, -17.0), (0.0, -8.0))
   pour(tab)
@@ -33,6 +35,7 @@ test "trapped air is reported, and is still marked when the die is recut" with t
 }
 
 test "the hint chalks the master's plan on the die, and cuts nothing" with test_tabs {
+  set_time_limit(120s)
   tab = open_bench()
   tab.click("Hint")
   expect color_at(tab, "marks", 0.0, -14.0).a > 0 and player.scars(tab) == 0

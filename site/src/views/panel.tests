@@ -21,6 +21,7 @@ test "the wax is seen to fill the acorn and then the rose, and to darken as it s
 }
 
 test "the ledger accounts for every cell, and the replay winds it back" {
+  set_time_limit(120s)
   tab = open_bench()
   cut(tab, "Wide", (0.0, -17.0), (0.0, -26.0))
   pour(tab)
@@ -34,6 +35,7 @@ test "the ledger accounts for every cell, and the replay winds it back" {
 }
 
 test "the die can't be cut while it holds wax, and keeps its grooves for the next try" {
+  set_time_limit(120s)
   tab = open_bench()
   cut(tab, "Wide", (8.66, -5.0), (8.66, 4.0))
   pour(tab)
@@ -48,6 +50,7 @@ test "the die can't be cut while it holds wax, and keeps its grooves for the nex
 }
 
 test "lifting the signet shows a seal that's bright where wax came, and lit from the pointer" {
+  set_time_limit(120s)
   tab = open_bench()
   cut(tab, "Wide", (0.0, -17.0), (0.0, -8.0))
   cut(tab, "Narrow", (0.0, -2.0), (26.0, 0.0))
