@@ -92,6 +92,9 @@ pub fn Pour.step(edit self) {
     if old @wax[cell] != :empty { @wax[cell] != :empty }
   }
 
+  // Only molten wax at the rim can spill.
+  claim @spilled == old @spilled or any cell in grid.rim_cells { old @wax[cell] is :molten(_) }
+
   // New wax comes only into air, and only from the gate or from molten wax beside it.
   claim every cell in 0..cell_count {
     if old @wax[cell] == :empty and @wax[cell] != :empty {
