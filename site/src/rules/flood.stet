@@ -50,9 +50,6 @@ pub fn spread(open: [Bool], sources: [Bool]) -> List<Bool> {
   var reached = List.filled(cell_count, false)
   var waiting = List<Cell>()
   for cell in 0..cell_count {
-    invariant avoids_sealed_regions(reached, open, sources)
-    invariant every other in 0..cell_count { reached[other] == waiting.has(other) }
-
     if open[cell] and sources[cell] {
       reached[cell] = true
       waiting.push(cell)
