@@ -80,3 +80,13 @@ test "nothing that's pressed at random breaks the page" {
   set_time_limit(300s)
   open_bench().run_random_steps(30)
 }
+
+// The letters are cut in the browser's own type, so this can only sample their band.
+fn legend_band(tab: BrowserTab) -> List<Int> {
+  List.filled_by(24, step => color_at(tab, "brass", F64(step - 12) * 0.4, 21.5).r)
+}
+
+test "each die has its owner's name round the rim" {
+  set_time_limit(120s)
+  expect legend_band(open_bench()) != legend_band(open_bench("/?patron=joan"))
+}

@@ -86,3 +86,11 @@ test "molten wax is always joined to the gate by molten wax, and sets in the end
 
   expect pour.is_over()
 }
+
+test "a narrow vent spills one cell in four ticks" {
+  var die = blank()
+  die.engrave(column(-2, -23), :narrow)
+
+  // The wax reaches the rim with 57 degrees left, so it runs for 57 ticks.
+  expect finished(die, Blob { cells: 500, heat: 300 }).spilled == 14
+}

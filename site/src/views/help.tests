@@ -43,3 +43,11 @@ test "the page and its help fit a phone" {
   tab.click("How to play")
   expect tab.is_visible("Let the air out") and not tab.overflows_horizontally(css("dialog"))
 }
+
+test "tabbing away from the die raises the tool, and keeps its groove" {
+  set_time_limit(120s)
+  tab = open_bench()
+  tab.focus(stage)
+  press_all(tab, "down space right tab")
+  expect scars(tab) == 4 and tab.is_enabled("Undo")
+}
