@@ -1,3 +1,4 @@
+import ../rules/fixtures { fingerprint }
 import ../rules/flood
 
 test "the hollows of any arms are separate, and lie on the shield" {
@@ -17,3 +18,22 @@ expect well_places.all(well => shield.depth_at(well) < -2.5)
 expect blazon(:pair, :acorn, :heart) == "In pale, an acorn above a heart"
 expect blazon(:trio, :owl, :lily) == "In chief two fleurs-de-lis, in base an owl"
 expect arrange(:trio, :owl, :star).map(it => it.name) == ["Left star", "Right star", "Lower owl"]
+
+fn every_crest_of(layout: Layout) -> Text {
+  hollows = (plain_charges + fancy_charges).flat_map(charge => arrange(layout, charge, charge))
+  fingerprint(hollows.flat_map(it => it.cells))
+}
+
+// Saved grooves rely on the cells of every charge in every place, and not just the patrons'.
+test every_crest_of {
+  :pair    => "0f4051e7"
+  :trio    => "5e57ad37"
+  :bend    => "e5a27773"
+  :cross   => "ee7ab1d3"
+  :chevron => "ddc62254"
+  :fess    => "4be574f4"
+  :saltire => "199e3b88"
+  :pile    => "47190310"
+}
+
+expect well_places.map(grid.cell_at) == [737, 2251, 1111]

@@ -1,4 +1,6 @@
 // Small dies for tests. Most lie along the middle column, where answers are easy to work out.
+import codec
+import sha256
 import ./die { Die, Tool }
 import ./grid { Cell }
 import ./point { Point }
@@ -17,4 +19,9 @@ pub fn engraved(runner: Tool, vent: Tool) -> Die {
   die.engrave(column(2, 5), runner)
   die.engrave(column(10, 23), vent)
   die
+}
+
+// A short stand-in for a list of cells that's too long to write out.
+pub fn fingerprint(cells: [Cell]) -> Text {
+  codec.hex(sha256.sha256(cells.map(cell => "{cell}").join(" "))[..4])
 }

@@ -30,3 +30,9 @@ test "a line has no gaps" (a: Cell, b: Cell) {
   expect cells.first() == from and cells.last() == to
   for i in 1..cells.size { expect are_adjacent(cells[i - 1], cells[i]) }
 }
+
+// A save holds its grooves by these numbers.
+test "cells keep their numbers" {
+  expect [Point {}, Point(0.0, 1.0), Point(0.87, 0.5)].map(cell_at) == [1740, 1799, 1741]
+  expect cells_where(is_on_face).size == 2077 and rim_cells.size == 162
+}
