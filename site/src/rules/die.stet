@@ -23,8 +23,17 @@ pub table Tool | leaves: Cut {
 // The wax comes in at `gate`, which is the middle of the well.
 pub type Die { pub readonly cuts: List<Cut>, pub readonly gate: Cell }
   claim @cuts.size == cell_count
+  // Whatever is done to a die, its well is the gate and the cells around that.
+  claim every cell in 0..cell_count {
+    (@cuts[cell] == :well) == (cell == @gate or grid.are_adjacent(@gate, cell))
+  }
 
 pub fn Die.new(gate: Cell, hollows: [Cell]) -> Die {
+  claim result.gate == gate
+  claim every cell, cut in result.cuts {
+    cut == :well or cut == if hollows.has(cell) { Cut.hollow } else { Cut.metal }
+  }
+
   var cuts = List.filled(cell_count, Cut.metal)
   for cell in hollows { cuts[cell] = :hollow }
   for cell in grid.neighbors(gate) { cuts[cell] = :well }
@@ -40,7 +49,16 @@ pub fn Die.can_engrave(self, cell: Cell) -> Bool {
 pub fn Die.engrave(edit self, cells: [Cell], tool: Tool) {
   // No tool can add to the crest or take from it, so nobody can win by making it smaller.
   claim every cell in 0..cell_count { (@cuts[cell] == :hollow) == (old @cuts[cell] == :hollow) }
+
+  // Nor can one move the well, add to it or take from it.
   claim @gate == old @gate
+  claim every cell in 0..cell_count { (@cuts[cell] == :well) == (old @cuts[cell] == :well) }
+
+  // It does cut every other cell of the face that it runs over, and changes nothing else.
+  claim every cell, before in old @cuts {
+    is_cut = cells.has(cell) and grid.is_on_face(cell) and before is :metal | :wide | :narrow
+    @cuts[cell] == if is_cut { tool.leaves } else { before }
+  }
 
   for cell in cells {
     if @can_engrave(cell) { @cuts[cell] = tool.leaves }

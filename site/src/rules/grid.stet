@@ -20,7 +20,11 @@ pub const offsets = [-side, 1 - side, 1, side, side - 1, -1]
 
 pub fn are_adjacent(a: Int, b: Int) -> Bool { offsets.has(b - a) }
 
-pub fn neighbors(cell: Cell) -> List<Cell> { offsets.filter_map(offset => Cell.of(cell + offset)) }
+pub fn neighbors(cell: Cell) -> List<Cell> {
+  claim every next: Cell { result.has(next) == are_adjacent(cell, next) }
+
+  offsets.filter_map(offset => Cell.of(cell + offset))
+}
 
 pub fn center_of(cell: Cell) -> Point {
   column = F64(cell % side - middle)
