@@ -20,9 +20,13 @@ pub type Pour {
   claim @wax.size == cell_count
   // Wax poured equals wax in the seal plus wax spilled or left over.
   claim @blob.cells == @wax.count(wax => wax != :empty) + @spilled + @left_over
+  // There's no wax anywhere until some has come in at the gate.
+  claim every cell in 0..cell_count { @wax[cell] == :empty or @wax[@die.gate] != :empty }
 
 pub fn Pour.new(take die: Die, blob: Blob) -> Pour {
   claim result.blob == blob and result.left_over == blob.cells
+  claim result.die == die and result.tick == 0
+  claim every wax in result.wax { wax == :empty }
 
   Pour { die, blob, wax: List.filled(cell_count, Wax.empty), left_over: blob.cells }
 }
@@ -107,7 +111,24 @@ pub fn Pour.step(edit self) {
     if (old self).is_ready_to_fill(cell) { @wax[cell] != :empty or @left_over == 0 }
   }
 
-  claim @blob == old @blob and @die == old @die
+  // It comes no sooner than that pace allows, and is cooler by the cut's chill than what fed it.
+  claim every cell, cut in @die.cuts {
+    if old @wax[cell] == :empty and @wax[cell] != :empty {
+      old @tick % cut.pace == 0
+        and @wax[cell] is :molten(heat)
+        and heat > 0
+        and (old self).is_fed_with(cell, heat + cut.chill)
+    }
+  }
+
+  // Molten wax loses a degree at each tick, and sets at 0.
+  claim every cell in 0..cell_count {
+    if old @wax[cell] is :molten(heat) {
+      if heat > 1 { @wax[cell] == :molten(heat - 1) } else { @wax[cell] == :set }
+    }
+  }
+
+  claim @blob == old @blob and @die == old @die and @tick == old @tick + 1
 
   // Every cell moves at once, so each is worked out from the wax as it was.
   arrivals = @arrivals()
@@ -120,6 +141,18 @@ pub fn Pour.step(edit self) {
 
 pub spec fn Pour.touches_molten(self, cell: Int) -> Bool {
   any next in 0..cell_count { are_adjacent(cell, next) and @wax[next] is :molten(_) }
+}
+
+// The gate is fed by the blob, and any other cell by the hottest wax beside it.
+pub spec fn Pour.is_fed_with(self, cell: Int, heat: Int) -> Bool {
+  if cell == @die.gate { return heat == @blob.heat }
+  is_beside = any next in 0..cell_count {
+    are_adjacent(cell, next) and @wax[next] is :molten(other) and other == heat
+  }
+
+  is_beside and every next in 0..cell_count {
+    if are_adjacent(cell, next) and @wax[next] is :molten(other) { other <= heat }
+  }
 }
 
 pub spec fn Pour.is_ready_to_fill(self, cell: Cell) -> Bool {
@@ -136,6 +169,12 @@ fn Pour.arrivals(self) -> List<Int> {
     if @is_ready_to_fill(cell) { result[cell] > 0 }
   }
 
+  claim every cell, cut in @die.cuts {
+    if result[cell] > 0 {
+      @tick % cut.pace == 0 and @is_fed_with(cell, result[cell] + cut.chill)
+    }
+  }
+
   vented = @vented()
   List.filled_by(cell_count, cell => {
     cut = @die.cuts[cell]
@@ -147,6 +186,7 @@ fn Pour.is_due(self, cut: Cut) -> Bool { @tick % cut.pace == 0 }
 
 fn Pour.heat_beside(self, cell: Cell) -> Int {
   claim if result > 0 { cell == @die.gate or @touches_molten(cell) }
+  claim if result > 0 { @is_fed_with(cell, result) }
   claim every next in 0..cell_count {
     if cell != @die.gate and are_adjacent(cell, next) and @wax[next] is :molten(heat) {
       result >= heat
@@ -193,8 +233,8 @@ fn advance(edit wax: List<Wax>, edit left_over: Size, arrivals: [Int]) {
 
 spec fn may_become(before: Wax, after: Wax, arrival: Int) -> Bool {
   match before {
-    :empty => after == :empty or arrival > 0
-    :molten(_) => after != :empty
+    :empty => after == :empty or (arrival > 0 and after == :molten(arrival))
+    :molten(heat) => if heat > 1 { after == :molten(heat - 1) } else { after == :set }
     :set => after == :set
   }
 }
