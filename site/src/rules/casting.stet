@@ -2,7 +2,7 @@
 import ./die { Die }
 import ./flood
 import ./grid { Cell, cell_count }
-import ./pour { Blob, Pour }
+import ./pour { Blob, Pour, Wax }
 
 // Where the blob's wax is at one moment.
 pub type Tally {
@@ -29,25 +29,103 @@ pub type Casting {
   // There's one for each tick, and the first is from before the pour.
   pub readonly tallies: List<Tally>,
   pub readonly flaws: Map<Cell, Flaw>,
+  // The whole pour at each tick. Only proofs can read this, so it's never really kept.
+  pub readonly moments: ProofOnly<List<Pour>>,
+}
+  claim is_whole_pour(@moments, @die, @blob)
+  // At every tick, the record has each cell and each figure just as the pour had it.
+  claim records_cells(@arrivals, @moments)
+  claim records_tallies(@tallies, @moments)
+  // The flaws are all of the crest's empty cells, and no others.
+  claim every cell: Cell {
+    @flaws.has(cell) == (@die.cuts[cell] == :hollow and @arrivals[cell] is none)
+  }
+
+// It starts with this die and blob, goes a step at a time, and stops as soon as it's over.
+pub spec fn is_whole_pour(moments: [Pour], die: Die, blob: Blob) -> Bool {
+  moments.size > 0 and moments[moments.size - 1].is_over() and is_pour_so_far(moments, die, blob)
+}
+
+pub spec fn is_pour_so_far(moments: [Pour], die: Die, blob: Blob) -> Bool {
+  moments.size > 0 and moments[0] == Pour(die, blob) and every tick in 1..moments.size {
+    not moments[tick - 1].is_over() and moments[tick] == stepped(moments[tick - 1])
+  }
+}
+
+pub spec fn stepped(before: Pour) -> Pour {
+  var after = before
+  after.step()
+  after
+}
+
+pub spec fn records_cells(arrivals: [Arrival?], moments: [Pour]) -> Bool {
+  arrivals.size == cell_count
+    and (every arrival in arrivals {
+      if arrival is some(came) { 0 < came.tick < moments.size and came.heat > 0 }
+    })
+    and every tick, moment in moments {
+      every cell in 0..cell_count { shows(arrivals[cell], tick, moment.wax[cell]) }
+    }
+}
+
+// How a cell's arrival is read, to tell what the cell held at a tick.
+pub spec fn shows(arrival: Arrival?, tick: Int, wax: Wax) -> Bool {
+  came = arrival else return wax == :empty
+  match wax {
+    :empty => tick < came.tick
+    :molten(heat) => came.tick <= tick and heat > 0 and heat == came.tick + came.heat - tick
+    :set => came.tick + came.heat <= tick
+  }
+}
+
+pub spec fn records_tallies(tallies: [Tally], moments: [Pour]) -> Bool {
+  tallies.size == moments.size and every tick, moment in moments {
+    tallies[tick].poured == moment.blob.cells
+      and tallies[tick].spilled == moment.spilled
+      and tallies[tick].left_over == moment.left_over
+  }
 }
 
 pub fn Casting.new(die: Die, blob: Blob) -> Casting {
+  claim result.die == die and result.blob == blob
+
   var pour = Pour(die, blob)
   var arrivals: List<Arrival?> = List.filled(cell_count, none)
   var tallies: List<Tally> = [tally_of(pour)]
+  spec var moments: List<Pour> = [pour]
   while not pour.is_over() {
+    invariant moments.size == pour.tick + 1 and moments[pour.tick] == pour and pour.die == die
+    invariant is_pour_so_far(moments, die, blob)
+    invariant records_cells(arrivals, moments)
+    invariant records_tallies(tallies, moments)
+
     pour.step()
+    spec moments = moments + [pour]
     tallies.push(tally_of(pour))
-    for cell, wax in pour.wax {
-      if wax is :molten(heat) and arrivals[cell] is none {
-        arrivals[cell] = Arrival { tick: pour.tick, heat }
-      }
-    }
+    note_arrivals(pour, edit arrivals)
   }
 
   ran_out_at = tallies.find_where(tally => tally.left_over == 0)
   flaws = find_flaws(pour, arrivals, ran_out_at)
-  Casting { die, blob, arrivals, tallies, flaws }
+  Casting { die, blob, arrivals, tallies, flaws, moments: proof_only(moments) }
+}
+
+fn note_arrivals(pour: Pour, edit arrivals: List<Arrival?>) {
+  require arrivals.size == cell_count
+  claim arrivals.size == cell_count
+  claim every cell in 0..cell_count {
+    if old arrivals[cell] is none and pour.wax[cell] is :molten(heat) {
+      arrivals[cell] == Arrival { tick: pour.tick, heat }
+    } else {
+      arrivals[cell] == old arrivals[cell]
+    }
+  }
+
+  for cell, wax in pour.wax {
+    if wax is :molten(heat) and arrivals[cell] is none {
+      arrivals[cell] = Arrival { tick: pour.tick, heat }
+    }
+  }
 }
 
 fn tally_of(pour: Pour) -> Tally {
@@ -60,6 +138,11 @@ fn tally_of(pour: Pour) -> Tally {
 }
 
 fn find_flaws(pour: Pour, arrivals: [Arrival?], ran_out_at: Int?) -> Map<Cell, Flaw> {
+  require arrivals.size == cell_count
+  claim every cell: Cell {
+    result.has(cell) == (pour.die.cuts[cell] == :hollow and arrivals[cell] is none)
+  }
+
   joined = pour.die.joined_to_well()
   vented = pour.vented()
   fronts = if ran_out_at is some(tick) { live_fronts(pour.die, arrivals, tick) } else { [] }

@@ -51,3 +51,14 @@ test "the wax is still once the last of it has left the blob" {
   expect casting.stills_at() == 4
   expect casting.arrivals[at(3)] == Arrival { tick: 4, heat: 116 }
 }
+
+test "a bubble of one cell stays empty, and costs the second star" {
+  // This cell is a dead end beside a long hollow, so the wax shuts its air in as it goes by.
+  nook = at(8) + 2
+  var die = Die(at(0), column(2, 16) + [nook])
+  die.engrave([at(8) + 1] + column(17, 23), :narrow)
+  casting = Casting(die, plenty)
+  expect casting.arrivals[nook] is none
+  expect casting.flaws == all_of([nook], :trapped_air)
+  expect verdict.judge(casting, 8) == Verdict { stars: 1, percent: 93, scars: 8 }
+}

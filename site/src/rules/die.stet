@@ -67,7 +67,11 @@ pub fn Die.engrave(edit self, cells: [Cell], tool: Tool) {
 
 pub fn Die.scars(self) -> Int { @cuts.sum(cut => cut.scar) }
 
-pub fn Die.cells_of(self, cut: Cut) -> List<Cell> { grid.cells_where(cell => @cuts[cell] == cut) }
+pub fn Die.cells_of(self, cut: Cut) -> List<Cell> {
+  claim every cell: Cell { result.has(cell) == (@cuts[cell] == cut) }
+
+  grid.cells_where(cell => @cuts[cell] == cut)
+}
 
 pub fn Die.joined_to_well(self) -> List<Bool> { flood.spread(@open(), flood.flags([@gate])) }
 
