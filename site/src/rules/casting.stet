@@ -33,6 +33,7 @@ pub type Casting {
   pub readonly moments: ProofOnly<List<Pour>>,
 }
   claim is_whole_pour(@moments, @die, @blob)
+  claim every moment in @moments { moment.die == @die and moment.blob == @blob }
   // At every tick, the record has each cell and each figure just as the pour had it.
   claim records_cells(@arrivals, @moments)
   claim records_tallies(@tallies, @moments)
@@ -47,12 +48,17 @@ pub spec fn is_whole_pour(moments: [Pour], die: Die, blob: Blob) -> Bool {
 }
 
 pub spec fn is_pour_so_far(moments: [Pour], die: Die, blob: Blob) -> Bool {
-  moments.size > 0 and moments[0] == Pour(die, blob) and every tick in 1..moments.size {
-    not moments[tick - 1].is_over() and moments[tick] == stepped(moments[tick - 1])
-  }
+  moments.size > 0
+    and moments[0] == Pour(die, blob)
+    and every tick in 1..moments.size { leads_to(moments[tick - 1], moments[tick]) }
 }
 
-pub spec fn stepped(before: Pour) -> Pour {
+pub spec fn leads_to(before: Pour, after: Pour) -> Bool {
+  not before.is_over() and stepped(before) returns _ and after == stepped(before)
+}
+
+// A claim can't call `step` itself, since that edits its pour.
+pub fn stepped(before: Pour) -> Pour {
   var after = before
   after.step()
   after
@@ -94,7 +100,8 @@ pub fn Casting.new(die: Die, blob: Blob) -> Casting {
   var tallies: List<Tally> = [tally_of(pour)]
   spec var moments: List<Pour> = [pour]
   while not pour.is_over() {
-    invariant moments.size == pour.tick + 1 and moments[pour.tick] == pour and pour.die == die
+    invariant moments.size == pour.tick + 1 and moments[pour.tick] == pour
+    invariant every moment in moments { moment.die == die and moment.blob == blob }
     invariant is_pour_so_far(moments, die, blob)
     invariant records_cells(arrivals, moments)
     invariant records_tallies(tallies, moments)
