@@ -172,6 +172,12 @@ fn live_fronts(die: Die, arrivals: [Arrival?], tick: Int) -> List<Cell> {
   }))
 }
 
+pub spec fn Casting.is_full(self) -> Bool {
+  every cell in 0..cell_count {
+    if @die.cuts[cell] == :hollow { @arrivals[cell] is not none }
+  }
+}
+
 pub fn Casting.last_tick(self) -> Int { @tallies.size - 1 }
 
 // After this tick no wax moves, and it only cools.

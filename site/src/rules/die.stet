@@ -65,10 +65,15 @@ pub fn Die.engrave(edit self, cells: [Cell], tool: Tool) {
   }
 }
 
-pub fn Die.scars(self) -> Int { @cuts.sum(cut => cut.scar) }
+pub fn Die.scars(self) -> Int {
+  claim result == 2 * @cuts.count(cut => cut == :wide) + @cuts.count(cut => cut == :narrow)
+
+  @cuts.sum(cut => cut.scar)
+}
 
 pub fn Die.cells_of(self, cut: Cut) -> List<Cell> {
   claim every cell: Cell { result.has(cell) == (@cuts[cell] == cut) }
+  claim result == range_list(0, cell_count).filter(cell => @cuts[cell] == cut)
 
   grid.cells_where(cell => @cuts[cell] == cut)
 }

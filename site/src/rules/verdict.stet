@@ -1,6 +1,7 @@
 // How a finished seal is judged.
 import json { Json }
 import ./casting { Casting }
+import ./grid { cell_count }
 
 pub const passing_percent = 90
 
@@ -10,6 +11,15 @@ pub Verdict is Json
 
 // `par` is the scars that the master's own plan leaves.
 pub fn judge(casting: Casting, par: Int) -> Verdict {
+  spec hollows = range_list(0, cell_count).filter(cell => casting.die.cuts[cell] == :hollow)
+  spec with_wax = hollows.count(cell => casting.arrivals[cell] is not none)
+  claim result.percent * hollows.size <= with_wax * 100 < (result.percent + 1) * hollows.size
+  claim result.scars == casting.die.scars()
+  claim 0 <= result.stars <= 3
+  claim (result.stars >= 1) == (with_wax * 10 >= hollows.size * 9)
+  claim (result.stars >= 2) == casting.is_full()
+  claim (result.stars == 3) == (casting.is_full() and result.scars <= par)
+
   crest = casting.die.cells_of(:hollow)
   filled = crest.count(cell => casting.arrivals[cell] is not none)
   grade(filled, crest.size, casting.die.scars(), par)
@@ -37,5 +47,21 @@ table stars_for(percent: Int, is_within_par: Bool) -> Int {
 
 // A fuller crest is better, and between equals the one with fewer scars is.
 pub fn Verdict.beats(self, other: Verdict) -> Bool {
+  claim result == (@percent > other.percent or (@percent == other.percent and @scars < other.scars))
+
   (@percent, other.scars) > (other.percent, @scars)
+}
+
+// So keeping the better of two seals never costs the player a star.
+pub proof fn the_better_seal_has_no_fewer_stars(
+  one: (Size, Int),
+  other: (Size, Int),
+  total: Size,
+  par: Int,
+) {
+  require one.0 <= total and other.0 <= total and total > 0
+
+  spec first = grade(one.0, total, one.1, par)
+  spec second = grade(other.0, total, other.1, par)
+  claim if first.beats(second) { first.stars >= second.stars } else { first.stars <= second.stars }
 }
