@@ -1,7 +1,10 @@
 // A commission is one puzzle: somebody's arms, and the wax that has to fill them.
 import random
 import unicode
+import ../rules/casting { Casting }
+import ../rules/die { Die }
 import ../rules/master { Plan }
+import ../rules/verdict
 import ./arms { Arms, Layout }
 
 pub table Pigment | red: F64 | green: F64 | blue: F64 {
@@ -60,10 +63,14 @@ fn first_chars(text: Str, count: Int) -> Text {
   kept
 }
 
-pub data Commission { order: Order, arms: Arms, plan: Plan }
+pub type Commission { pub readonly order: Order, pub readonly arms: Arms, pub readonly plan: Plan }
+  // The plan is for the very die that the player is given.
+  claim @plan.die.is_cut_from(@arms.blank_die())
 
 // Makes up arms until the master can fill them, so nobody is set a puzzle that has no answer.
 pub fn Commission.new(order: Order) -> Commission {
+  claim result.order == order
+
   var rng = random.new(order.seed)
 
   // About one try in three works for the hardest layout.
@@ -78,3 +85,19 @@ pub fn Commission.new(order: Order) -> Commission {
 }
 
 pub fn Commission.par(self) -> Int { @plan.die.scars() }
+
+// Whoever cuts the Hint's grooves with the tools, and pours the blob that they're given, earns
+// three stars.
+pub proof fn every_puzzle_has_an_answer(job: Commission) {
+  spec cast = Casting(job.plan.die, job.plan.blob)
+  claim cut_as_hinted(job) == job.plan.die
+  claim cast.is_full()
+  claim if verdict.judge(cast, job.par()) returns judged { judged.stars == 3 }
+}
+
+pub spec fn cut_as_hinted(job: Commission) -> Die {
+  var die = job.arms.blank_die()
+  die.engrave(job.plan.die.cells_of(:wide), :wide)
+  die.engrave(job.plan.die.cells_of(:narrow), :narrow)
+  die
+}

@@ -65,6 +65,14 @@ pub fn Die.engrave(edit self, cells: [Cell], tool: Tool) {
   }
 }
 
+// The two differ only in their grooves, and only on the face, so the tools can make one the other.
+pub spec fn Die.is_cut_from(self, blank: Die) -> Bool {
+  @gate == blank.gate and every cell, cut in @cuts {
+    cut == blank.cuts[cell]
+      or (grid.is_on_face(cell) and cut != :hollow and blank.cuts[cell] != :hollow)
+  }
+}
+
 pub fn Die.scars(self) -> Int {
   claim result == 2 * @cuts.count(cut => cut == :wide) + @cuts.count(cut => cut == :narrow)
 

@@ -8,8 +8,9 @@ import ./grid { Cell, cell_count }
 import ./pour { Blob }
 import ./route
 
-// With this blob, this die casts a crest that has no empty cell.
 pub type Plan { pub readonly die: Die, pub readonly blob: Blob }
+  // With this blob, this die casts a crest that has no empty cell.
+  claim Casting(@die, @blob) returns _ and Casting(@die, @blob).is_full()
 
 const trial_blob = Blob { cells: 2000, heat: 170 }
 const most_trials = 9
@@ -18,6 +19,8 @@ const spare_heat = 25
 
 // Makes one try, which `rng` varies. It returns none if that doesn't work out.
 pub fn attempt(blank: Die, edit rng: Rng) -> Plan? {
+  claim if result is some(plan) { plan.die.is_cut_from(blank) }
+
   var die = copy blank
 
   // Each cell's cost to cut varies a little, so that each try takes its own paths.

@@ -21,3 +21,12 @@ test "two hollows in a row share one vent, at the far end" {
   plan = attempt(Die(at(0), column(4, 7) + column(12, 15)), edit rng) else panic("this die is easy")
   expect plan.die.cells_of(:narrow).all(cell => grid.center_of(cell).y > 14.0)
 }
+
+test "a plan is approved only if its own blob fills the crest" {
+  die = fixtures.engraved(:wide, :narrow)
+
+  // The well, the runner and the hollow hold 15 cells.
+  expect approve(die, Blob { cells: 15, heat: 120 }) is not none
+  expect approve(die, Blob { cells: 14, heat: 120 }) is none
+  expect approve(die, Blob { cells: 15, heat: 10 }) is none
+}
