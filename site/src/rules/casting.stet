@@ -95,11 +95,21 @@ pub spec fn records_tallies(tallies: [Tally], moments: [Pour]) -> Bool {
 pub fn Casting.new(die: Die, blob: Blob) -> Casting {
   claim result.die == die and result.blob == blob
 
+  // Every pour ends, by the time that the blob's heat is spent.
+  claim terminates
+  claim 0 < result.last_tick() <= blob.heat + 1
+
   var pour = Pour(die, blob)
   var arrivals: List<Arrival?> = List.filled(cell_count, none)
   var tallies: List<Tally> = [tally_of(pour)]
   spec var moments: List<Pour> = [pour]
   while not pour.is_over() {
+    decreases blob.heat + 1 - pour.tick
+    invariant pour.tick <= blob.heat + 1
+    invariant every wax in pour.wax {
+      if wax is :molten(heat) { heat > 0 and pour.tick + heat <= blob.heat }
+    }
+
     invariant moments.size == pour.tick + 1 and moments[pour.tick] == pour
     invariant every moment in moments { moment.die == die and moment.blob == blob }
     invariant is_pour_so_far(moments, die, blob)

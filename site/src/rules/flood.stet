@@ -32,6 +32,7 @@ pub spec fn has_spread_from(cell: Int, reached: [Bool], open: [Bool]) -> Bool {
 // Marks the open cells that have a path of open cells to a source.
 pub fn spread(open: [Bool], sources: [Bool]) -> List<Bool> {
   require open.size == cell_count and sources.size == cell_count
+  claim terminates
   claim avoids_sealed_regions(result, open, sources)
 
   claim every cell in 0..cell_count {
@@ -57,6 +58,7 @@ pub fn spread(open: [Bool], sources: [Bool]) -> List<Bool> {
   }
 
   while waiting.pop() is some(cell) {
+    decreases reached.count(it => not it) + waiting.size
     invariant avoids_sealed_regions(reached, open, sources)
     invariant every other in waiting { reached[other] and open[other] }
     invariant every other in 0..cell_count {
@@ -72,6 +74,8 @@ pub fn spread(open: [Bool], sources: [Bool]) -> List<Bool> {
 fn spread_from(cell: Cell, open: [Bool], edit reached: List<Bool>, edit waiting: List<Cell>) {
   require open.size == cell_count and reached.size == cell_count
   claim reached.size == cell_count
+  claim reached.count(it => not it) + waiting.size
+    == old (reached.count(it => not it) + waiting.size)
   claim every next in 0..cell_count {
     reached[next] == (old reached[next] or (are_adjacent(cell, next) and open[next]))
   }

@@ -157,9 +157,15 @@ pub spec fn Pour.is_fed_with(self, cell: Int, heat: Int) -> Bool {
 
 pub spec fn Pour.is_ready_to_fill(self, cell: Cell) -> Bool {
   cut = @die.cuts[cell]
-  @vented()[cell] and @tick % cut.pace == 0 and cell != @die.gate and any next in 0..cell_count {
-    are_adjacent(cell, next) and @wax[next] is :molten(heat) and heat > cut.chill
+  has_hot_wax = if cell == @die.gate {
+    @blob.heat > cut.chill
+  } else {
+    any next in 0..cell_count {
+      are_adjacent(cell, next) and @wax[next] is :molten(heat) and heat > cut.chill
+    }
   }
+
+  @vented()[cell] and @tick % cut.pace == 0 and has_hot_wax
 }
 
 // The heat of the wax that's about to enter each cell, or 0 where none is.
@@ -186,7 +192,7 @@ fn Pour.is_due(self, cut: Cut) -> Bool { @tick % cut.pace == 0 }
 
 fn Pour.heat_beside(self, cell: Cell) -> Int {
   claim if result > 0 { cell == @die.gate or @touches_molten(cell) }
-  claim if result > 0 { @is_fed_with(cell, result) }
+  claim if result > 0 or cell == @die.gate { @is_fed_with(cell, result) }
   claim every next in 0..cell_count {
     if cell != @die.gate and are_adjacent(cell, next) and @wax[next] is :molten(heat) {
       result >= heat

@@ -70,6 +70,15 @@ pub proof fn set_wax_never_spills(cast: Casting, tick: Size) {
   molten_as_shown(cast, tick)
 }
 
+// No seal is judged while some of its wax could still move.
+pub proof fn all_wax_has_set_by_the_end(cast: Casting) {
+  claim every arrival in cast.arrivals {
+    if arrival is some(came) { came.tick + came.heat < cast.tallies.size }
+  }
+
+  prove cast.moments[cast.moments.size - 1].is_over()
+}
+
 proof fn molten_as_shown(cast: Casting, tick: Size) {
   require tick < cast.moments.size
   claim every cell in 0..cell_count {
