@@ -6,10 +6,13 @@ import ../rules/point { Point }
 import ../rules/stroke { Stroke }
 import ./saves
 
+const no_die = Die(grid.cell_at(Point {}), [])
+
 pub var tool = Tool.wide
 
 var order_key = ""
-var finished = Die(grid.cell_at(Point {}), [])
+var blank = no_die
+var finished = no_die
 var stroke: Stroke? = none
 var history = undoing.History<Die>.new(max_steps: 200)
 
@@ -24,12 +27,25 @@ fn with_stroke(take base: Die, pass: Stroke?) -> Die {
   base
 }
 
-pub fn begin(key: Str, take blank: Die) {
+pub fn begin(key: Str, take uncut: Die) {
   @order_key = key
-  @finished = saves.draft_for(key).cut_into(blank)
+  @blank = uncut
+  @finished = saves.draft_for(key).cut_into(@blank)
   @stroke = none
   @tool = :wide
   @history.clear()
+}
+
+// Another tab may be cutting the same die. If this one kept its own copy, or its steps to undo,
+// its next save would wipe out that tab's grooves.
+task follow_other_tabs {
+  restart on saves.draft_for(@order_key)
+
+  saved = saves.draft_for(@order_key).cut_into(@blank)
+  if saved != @finished {
+    @finished = saved
+    @history.clear()
+  }
 }
 
 pub fn choose(chosen: Tool) { @tool = chosen }

@@ -1,6 +1,6 @@
 import test_tabs { BrowserTab }
 import ../heraldry/commission { Commission, Patron }
-import ../player { open_bench, pour, scars, text_of, wait_for_die }
+import ../player { cut, open_bench, pour, scars, text_of, wait_for_die }
 import ../rules/fixtures { blank, column }
 
 expect Grooves { wide: column(6, 9), narrow: [0] }.cut_into(blank()) == blank()
@@ -34,4 +34,39 @@ test "a damaged save gives a blank die" with test_tabs {
   tab = open_bench()
   visit_with_drafts(tab, "/", `{"wat":{"wide":[855,-4,99999],"narrow":[]}}`)
   expect scars(tab) == 0
+}
+
+test "two tabs on one die never wipe out each other's grooves" with test_tabs {
+  set_time_limit(180s)
+  (first, second) = (open_bench(), open_bench())
+  cut(first, "Wide", (8.66, -5.0), (8.66, 4.0))
+  cut(second, "Narrow", (-8.66, -5.0), (-8.66, 4.0))
+  expect scars(open_bench()) == 30
+
+  // Going back to the die that it remembers would lose the other tab's groove.
+  expect scars(first) == 30 and first.is_disabled("Undo")
+  second.click("Undo")
+  expect scars(first) == 20 and scars(second) == 20
+}
+
+test "a tab on another die leaves this one's grooves and its Undo alone" with test_tabs {
+  set_time_limit(180s)
+  (first, second) = (open_bench(), open_bench("/?patron=joan"))
+  cut(first, "Wide", (8.66, -5.0), (8.66, 4.0))
+  cut(second, "Narrow", (0.0, 19.0), (0.0, 21.0))
+  expect scars(first) == 20
+  first.click("Undo")
+  expect scars(first) == 0 and scars(open_bench("/?patron=joan")) == 3
+}
+
+test "a browser that can't save still keeps the grooves on the bench" with test_tabs {
+  set_time_limit(120s)
+  tab = open_bench()
+  cut(tab, "Wide", (8.66, -5.0), (8.66, 4.0))
+  tab.set_storage_full(true)
+  cut(tab, "Narrow", (-8.66, -5.0), (-8.66, -3.0))
+  cut(tab, "Narrow", (-8.66, 0.0), (-8.66, 4.0))
+  expect scars(tab) == 28
+  tab.click("Undo")
+  expect scars(tab) == 23
 }
