@@ -24,6 +24,9 @@ const commands: List<Command<Shortcut>> = [
 var listener = shortcuts.Listener()
 
 pub fn run_shortcut(event: KeyEvent) {
+  // Until the next die is on the bench, a key would act unseen on the last one.
+  if bench.job is none { return }
+
   // A die that holds wax can't be changed.
   available = commands.filter(it => it.id == :next_step or pouring.phase == :engraving)
   match @listener.press(event, available) else return {

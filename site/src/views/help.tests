@@ -51,3 +51,17 @@ test "tabbing away from the die raises the tool, and keeps its groove" {
   press_all(tab, "down space right tab")
   expect scars(tab) == 4 and tab.is_enabled("Undo")
 }
+
+test "while the next die is being sunk, Undo leaves the last one alone" {
+  set_time_limit(120s)
+  tab = open_bench()
+  cut(tab, "Wide", (8.66, -5.0), (8.66, 4.0))
+  tab.click("Cabinet")
+  tab.click(css(".tile:nth-child(2)"))
+  tab.focus("Cabinet")
+  expect tab.is_visible("Sinking the die…")
+  tab.press("ctrl+z")
+  tab.back()
+  player.wait_for_die(tab)
+  expect scars(tab) == 20
+}
