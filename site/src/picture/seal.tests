@@ -26,3 +26,13 @@ test "the crest stands high only where it filled, and a groove that stayed dry s
   failed = seal_of(job, scratched)
   expect height_at(failed, acorn) < 0.2 and height_at(failed, field) > 0.1
 }
+
+test "a bubble of one cell leaves a pit in the seal" {
+  job = Commission(Patron.joan.order())
+  (cell, its_vent) = (2566, 2570)
+  var die = copy job.plan.die
+  die.engrave([its_vent], :burnish)
+  expect Casting(die, job.plan.blob).flaws.keys() == [cell]
+  expect height_at(seal_of(job, job.plan.die), grid.center_of(cell)) > 0.45
+  expect height_at(seal_of(job, die), grid.center_of(cell)) < 0.2
+}

@@ -1,0 +1,64 @@
+import ../heraldry/commission { Commission, Patron }
+import ../rules/grid { Cell }
+import ./artwork { Artwork }
+
+const size = 448
+
+// The master's plan with a runner right across it, which plugs some vents too soon.
+fn botched(job: Commission) -> Casting {
+  var die = copy job.plan.die
+  die.engrave(grid.line(die.gate, grid.cell_at(grid.center_of(die.gate).times(-1.0))), :wide)
+  Casting(die, job.plan.blob)
+}
+
+fn specks_for(job: Commission, cast: Casting) -> List<Speck> {
+  specks_of(cast, grooves.cut_into(Artwork(job.arms, Relief(size)).cavity, cast.die))
+}
+
+fn shows_wax(picture: Image, cell: Cell) -> Bool {
+  var pixel = 0
+  relief.each_pixel_near(size, grid.center_of(cell), 0.0, (index, _) => pixel = index)
+  picture.bytes[pixel * 4 + 3] > 127
+}
+
+// Air counts for more than wax in the blend, so a sharp tip with dry grooves all round it fades
+// out.
+fn is_lost_in_air(cast: Casting, cell: Cell) -> Bool {
+  grid.neighbors(cell).count(it => cast.die.cuts[it] != :metal and cast.arrivals[it] is none) == 5
+}
+
+test "wax is drawn where the crest filled, and never where it didn't" {
+  job = Commission(each(Patron.wat, Patron.hild, Patron.isolde).order())
+  cast = botched(job)
+  specks = specks_for(job, cast)
+  expect not cast.flaws.is_empty()
+
+  var picture = Image(size)
+  for tick in 0..=cast.last_tick() {
+    paint(edit picture, specks, :woad, F64(tick))
+    expect not cast.flaws.keys().any(cell => shows_wax(picture, cell))
+  }
+
+  // A cell whose center is outside the outline is drawn as the hollow's wall.
+  for hollow in job.arms.hollows {
+    for cell in hollow.cells.filter(it => hollow.figure.depth_at(grid.center_of(it)) >= 0.0) {
+      expect shows_wax(picture, cell) or cast.flaws.has(cell) or is_lost_in_air(cast, cell)
+    }
+  }
+}
+
+test "wax that has set looks the same from then on, and a replay starts from a dry die" {
+  job = Commission(Patron.wat.order())
+  cast = botched(job)
+  specks = specks_for(job, cast)
+  var early = Image(size), late = Image(size)
+  paint(edit early, specks, :woad, 70.0)
+  paint(edit late, specks, :woad, F64(cast.last_tick()))
+
+  set_early = specks.filter(speck => speck.sets <= 70.0).map(speck => speck.index * 4)
+  expect 0 < set_early.size < specks.size
+  expect set_early.all(at => early.bytes[at..at + 4] == late.bytes[at..at + 4])
+
+  paint(edit late, specks, :woad, 0.0)
+  expect specks.all(speck => late.bytes[speck.index * 4 + 3] == 0)
+}
