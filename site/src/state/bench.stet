@@ -19,6 +19,20 @@ pub data Job { commission: Commission, artwork: Artwork, blank_die: Image }
 pub var job: Frozen<Job>? = none
 pub var shows_plan = false
 
+// The die on the bench always has its commission's well and crest.
+tested claim if @job is some(current) {
+  engraving.die.gate == current.commission.arms.gate
+    and engraving.die.cells_of(:hollow) == current.commission.plan.die.cells_of(:hollow)
+}
+
+// The wax that's shown and judged was poured into that die, from that commission's blob.
+tested claim if pouring.phase != :engraving {
+  @job is some(current)
+    and pouring.latest is some(cast)
+    and cast.die == engraving.die
+    and cast.blob == current.commission.plan.blob
+}
+
 pub action open(order: Order) {
   restart if running
 

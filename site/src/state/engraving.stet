@@ -4,6 +4,7 @@ import ../rules/die { Die, Tool }
 import ../rules/grid { Cell }
 import ../rules/point { Point }
 import ../rules/stroke { Stroke }
+import ./pouring
 import ./saves
 
 const no_die = Die(grid.cell_at(Point {}), [])
@@ -37,8 +38,9 @@ pub fn begin(key: Str, take uncut: Die) {
 }
 
 // Another tab may be cutting the same die. If this one kept its own copy, or its steps to undo,
-// its next save would wipe out that tab's grooves.
+// its next save would wipe out that tab's grooves. A die that holds wax catches up when it's recut.
 task follow_other_tabs {
+  run while pouring.phase == :engraving
   restart on saves.draft_for(@order_key)
 
   saved = saves.draft_for(@order_key).cut_into(@blank)

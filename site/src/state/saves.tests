@@ -1,6 +1,7 @@
 import test_tabs { BrowserTab }
 import ../heraldry/commission { Commission, Patron }
 import ../player { cut, open_bench, pour, scars, text_of, wait_for_die }
+import ../rules/die { Tool }
 import ../rules/fixtures { blank, column }
 
 expect Grooves { wide: column(6, 9), narrow: [0] }.cut_into(blank()) == blank()
@@ -69,4 +70,45 @@ test "a browser that can't save still keeps the grooves on the bench" with test_
   expect scars(tab) == 28
   tab.click("Undo")
   expect scars(tab) == 23
+}
+
+test "saved grooves cut the same die again" (strokes: List<(List<Cell>, Tool)>) {
+  var die = fixtures.engraved(:wide, :narrow)
+  for (cells, tool) in strokes { die.engrave(cells, tool) }
+
+  expect json.decode<Grooves>(json.encode(grooves_of(die))).cut_into(blank()) == die
+}
+
+// The first version of the page saved these. They're written out, so no later change can move them.
+const old_grooves = """
+  \{"wide":[1740,1799,1800,1801,1860,1919,2253,2254,2255,2256,2257,2258,2259,2260,2261,2262,2263,
+  2264],"narrow":[383,442,501,560,619,678,737,796,855,914,973,1032,1865,1866,1867,1868,1869,1870,
+  1871,1872,1873,1874,1875,1876,1877,1878,1879,1880,1928,1986,2044,2102,2160,2219,2277,2335,2393,
+  2451]}
+  """
+
+test "an old save keeps its seal, and its grooves still earn three stars" with test_tabs {
+  set_time_limit(180s)
+  tab = open_bench()
+  seal = `{"name":"Zoë & Co #1","verdict":{"stars":3,"percent":100,"scars":74},"grooves":`
+  tab.store(:local, "seals", `{"for zoë & co #1":` + seal + old_grooves + "}}")
+  tab.store(:local, "drafts", `{"for zoë & co #1":` + old_grooves + "}")
+  tab.click("Cabinet")
+  expect text_of(tab, ".tile:nth-child(9) span") == "Zoë & Co #1 | ★★★"
+  tab.click(test_tabs.css(".tile:nth-child(9)"))
+  wait_for_die(tab)
+  pour(tab)
+  tab.click("Lift the signet")
+  expect text_of(tab, ".measure") == "100% of the crest filled, with 74 scars. Par is 74."
+}
+
+test "a die that holds wax takes another tab's grooves only once it's recut" with test_tabs {
+  set_time_limit(180s)
+  (first, second) = (open_bench(), open_bench())
+  pour(second)
+  cut(first, "Wide", (8.66, -5.0), (8.66, 4.0))
+  expect player.color_at(second, "grooves", 8.66, 0.0).a == 0
+  second.click("Lift the signet")
+  second.click("Recut the die")
+  expect scars(second) == 20 and player.color_at(second, "grooves", 8.66, 0.0).a > 0
 }
