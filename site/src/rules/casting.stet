@@ -104,17 +104,17 @@ pub fn Casting.new(die: Die, blob: Blob) -> Casting {
   var tallies: List<Tally> = [tally_of(pour)]
   spec var moments: List<Pour> = [pour]
   while not pour.is_over() {
+    // No wax is hotter than the blob would be by now, so all of it sets in the end.
     decreases blob.heat + 1 - pour.tick
-    invariant pour.tick <= blob.heat + 1
     invariant every wax in pour.wax {
       if wax is :molten(heat) { heat > 0 and pour.tick + heat <= blob.heat }
     }
 
     invariant moments.size == pour.tick + 1 and moments[pour.tick] == pour
-    invariant every moment in moments { moment.die == die and moment.blob == blob }
     invariant is_pour_so_far(moments, die, blob)
-    invariant records_cells(arrivals, moments)
-    invariant records_tallies(tallies, moments)
+
+    // The record keeps up with the pour.
+    invariant records_cells(arrivals, moments) and records_tallies(tallies, moments)
 
     pour.step()
     spec moments = moments + [pour]

@@ -54,7 +54,6 @@ pub proof fn nothing_flows_through_set_wax(cast: Casting, cell: Cell) {
   if cast.arrivals[cell] is some(came) {
     (before, after) = (cast.moments[came.tick - 1], cast.moments[came.tick])
     prove casting.leads_to(before, after)
-    prove before.wax[cell] == :empty and after.wax[cell] == :molten(came.heat)
     prove before.is_fed_with(cell, came.heat + cast.die.cuts[cell].chill)
     molten_as_shown(cast, came.tick - 1)
   }
@@ -66,8 +65,6 @@ pub proof fn set_wax_never_spills(cast: Casting, tick: Size) {
     or any cell in grid.rim_cells { is_molten(cast, cell, tick) }
 
   prove casting.leads_to(cast.moments[tick], cast.moments[tick + 1])
-
-  molten_as_shown(cast, tick)
 }
 
 // No seal is judged while some of its wax could still move.
@@ -75,8 +72,6 @@ pub proof fn all_wax_has_set_by_the_end(cast: Casting) {
   claim every arrival in cast.arrivals {
     if arrival is some(came) { came.tick + came.heat < cast.tallies.size }
   }
-
-  prove cast.moments[cast.moments.size - 1].is_over()
 }
 
 proof fn molten_as_shown(cast: Casting, tick: Size) {
