@@ -15,6 +15,11 @@ test "so can the seal for any name" {
   expect_winnable(order_for("Guest {each(0..12)}") else panic("that's a name"))
 }
 
+test "the search finds arms for any layout, from any seed" (layout: Layout, seed: u32) {
+  set_time_limit(300s)
+  expect_winnable(Order { ..Patron.wat.order(), layout, seed })
+}
+
 // Saved grooves only make sense on the arms that they were cut into.
 test "the patrons' arms don't change" {
   expect Patron.all.map(patron => Commission(patron.order()).arms.blazon) == [
