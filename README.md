@@ -15,7 +15,7 @@ It's a web page written in Stet, whose pages are experimental. It has been tried
 3. Pour the wax, and lift the signet to see your seal. The pointer moves the light.
 4. Recut as often as you like. Blue rings show where air was trapped, and Hint shows a plan that works.
 
-Filling 90% of the crest earns one star, and all of it two. The third is for doing that with no more scars than par, which is what the Hint's plan leaves. The Cabinet has eight patrons, and makes arms for any name that you type. The browser keeps your grooves and your best seals. The **?** button lists the keys.
+Filling 90% of the crest earns one star, and all of it two. The third is for doing that with no more scars than par, which is what the Hint's plan leaves. The Cabinet has eight patrons, and makes arms for any name that you type. The browser keeps your grooves and your best seals. Tabs that have the same die open share its grooves, and a cut in one clears Undo in the others. The **?** button lists the keys.
 
 ## How the wax behaves
 
@@ -31,22 +31,39 @@ The brief left these open:
 
 - Air doesn't compress. So with no vent, no wax enters at all, not even into the well.
 - Wax "in the seal" includes the well and the grooves. The disc beneath, which takes the legend and the ornament, is a soft wafer and is no part of the blob.
+- If the blob runs out partway through a tick, spills are served first, and then cells in the order of their numbers.
 - The seal isn't a mirror image of the die, so that a bubble is in the same place on both.
 
 ## The rules that it keeps
 
-**Proved,** for every die and every blob, in site/src/rules:
+### Proved
 
-- Wax poured equals wax in the seal plus wax spilled or left over, in whole cells, at every tick.
+A pour is run to its end and recorded, and the page draws and judges that record. The record is proved to have each cell and each figure just as the pour had it, at every tick. The brief's rules are proved of both, for every die and every blob, in rules/pour.stet and rules/promises.stet:
+
+- Wax poured equals wax in the seal plus wax spilled or left over, in whole cells, at every tick. The wax in the seal is the cells that are recorded as filled.
 - A pocket of air with no open path to the rim never fills.
-- Wax that has set never moves again. It stays in its cell, and new wax comes only from the well's middle or from molten wax beside it. Nothing spills unless there's molten wax at the rim.
-- Wax does advance. Beyond the well's middle, vented air with hot enough wax beside it fills when its turn comes, unless the blob has run out.
-- No tool can add to the crest or take from it.
-- The stars follow from the filled cells and the scars as described above. Counting those is only tested.
+- Wax that has set never moves again. It stays in its cell, and new wax comes only from the well's middle, or from molten wax beside it that sets no sooner than it does. Nothing spills unless there's molten wax at the rim.
 
-**Checked for each puzzle:** it has an answer. Arms are set only once the Hint's plan has filled them with the blob that you're given. That the search finds such arms is tested, for the patrons and a dozen names.
+So are these:
 
-**Only tested:** which cells are neighbors and which are the rim, the speeds and the cooling, that a pour starts and ends, the replay, the reasons given for empty cells, strokes, saving, and all that the page draws or says.
+- Wax does advance. Vented air fills when its turn comes, if the wax that feeds it is hot enough and the blob hasn't run out. It fills no sooner, and loses its cell's degrees as it does.
+- Molten wax loses a degree at each tick. Every pour ends, with all the wax in the die set.
+- No tool can move the crest or the well, add to them or take from them. It cuts every other cell of the face that it runs over, and nothing else.
+- The stars and the percentage follow from the record's filled cells and the die's grooves, as described above. Every empty cell of the crest is listed as a flaw, and no other is.
+- Of two seals for one puzzle, the one that's ranked better never has fewer stars.
+- Every puzzle that's set has an answer. The tools can cut the Hint's plan into the blank die, and with the puzzle's blob that earns three stars. This holds because each plan is checked by a real pour, on every call, and what's proved is that nothing can skip the check. The search panics if 200 tries all fail it.
+
+A proof says nothing about a call that panics, and none is about state/, views/, picture/ or canvas/.
+
+### Only tested
+
+- **What the proofs take as given:** which cells are neighbors, on the face or at the rim, and the table's ticks and degrees. rules/model.tests has a plain pour that measures the grid and has its own numbers, and compares the two at every tick.
+- **What they leave open:** how fast wax spills, which cells get the last of the blob, and the reason that's given for each empty cell.
+- **That the search finds a puzzle,** for the patrons, some twenty names and generated seeds, and that its crest has separate hollows.
+- **That puzzles stay as they are.** The crest, well, wax, heat and par are pinned for the patrons and nine names. So are the three wells, and the cells of every charge in every place. A save from the first version has to go on earning its three stars.
+- **That the page pours the die on the bench, with its puzzle's blob.** Two `tested claim`s in state/bench.stet check that after every event of every page test.
+- **All that the page draws or says.** The pictures blend cells together, so a filled cell can look dry if it's in a hollow's wall, or is a sharp tip with dry grooves all round it.
+- Strokes, Undo, the replay's controls and saving, in one tab and in two.
 
 ## The code
 
@@ -58,6 +75,6 @@ The brief left these open:
 | canvas/ | What needs a browser's canvas |
 | state/, views/ | The page |
 
-A save holds grooves and not arms. Arms are worked out again from a seed, so a change to heraldry/, the master or the wax can put saved grooves on a different puzzle.
+A save holds grooves and not arms. Arms are worked out again from a seed, so a change to heraldry/, the master or the wax can put saved grooves on a different puzzle. That's what it means if a pinned puzzle's test fails, so don't just update its answer.
 
 The page uses Stet's look, icons, dialog, toasts, shortcuts and extra/undo. It leaves out extra/zoomable, because that takes a drag to pan and here a drag cuts, and tooltips, because each tool's use is written beneath it, which works on a touch screen too.
