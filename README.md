@@ -59,7 +59,7 @@ A proof says nothing about a call that panics, and none is about state/, views/,
 
 - **What the proofs take as given:** which cells are neighbors, on the face or at the rim, and the table's ticks and degrees. rules/model.tests has a plain pour that measures the grid and has its own numbers, and compares the two at every tick.
 - **What they leave open:** how fast wax spills, which cells get the last of the blob, and the reason that's given for each empty cell.
-- **That the search finds a puzzle,** for the patrons, some twenty names and generated seeds, and that its crest has separate hollows.
+- **That the search finds a puzzle,** for the patrons, some twenty names and generated seeds, and that its arms make a blank die with separate hollows.
 - **That puzzles stay as they are.** The crest, well, wax, heat and par are pinned for the patrons and nine names. So are the three wells, and the cells of every charge in every place. A save from the first version has to go on earning its three stars.
 - **That the page pours the die on the bench, with its puzzle's blob.** Two `tested claim`s in state/bench.stet check that after every event of every page test.
 - **All that the page draws or says.** The pictures blend cells together, so a filled cell can look dry if it's in a hollow's wall, or is a sharp tip with dry grooves all round it.
