@@ -62,3 +62,13 @@ test "wax that has set looks the same from then on, and a replay starts from a d
   paint(edit late, specks, :woad, 0.0)
   expect specks.all(speck => late.bytes[speck.index * 4 + 3] == 0)
 }
+
+test "the master's own seal for Isolde has wax in the tip of its left crown" {
+  job = Commission(Patron.isolde.order())
+  cast = Casting(job.plan.die, job.plan.blob)
+  tip = grid.cell_at(Point(-6.9, -10.0))
+  var picture = Image(size)
+  paint(edit picture, specks_for(job, cast), :woad, F64(cast.last_tick()))
+  expect cast.die.cuts[tip] == :hollow and cast.flaws.is_empty()
+  expect shows_wax(picture, tip)
+}
