@@ -1,4 +1,5 @@
-import ../heraldry/commission { Commission, Patron }
+import ../heraldry/arms { Layout }
+import ../heraldry/commission { Commission, Order, Patron }
 import ../rules/grid { Cell }
 import ./artwork { Artwork }
 
@@ -21,12 +22,6 @@ fn shows_wax(picture: Image, cell: Cell) -> Bool {
   picture.bytes[pixel * 4 + 3] > 127
 }
 
-// Air counts for more than wax in the blend, so a sharp tip with dry grooves all round it fades
-// out.
-fn is_lost_in_air(cast: Casting, cell: Cell) -> Bool {
-  grid.neighbors(cell).count(it => cast.die.cuts[it] != :metal and cast.arrivals[it] is none) == 5
-}
-
 test "wax is drawn where the crest filled, and never where it didn't" {
   job = Commission(each(Patron.wat, Patron.hild, Patron.isolde).order())
   cast = botched(job)
@@ -42,7 +37,7 @@ test "wax is drawn where the crest filled, and never where it didn't" {
   // A cell whose center is outside the outline is drawn as the hollow's wall.
   for hollow in job.arms.hollows {
     for cell in hollow.cells.filter(it => hollow.figure.depth_at(grid.center_of(it)) >= 0.0) {
-      expect shows_wax(picture, cell) or cast.flaws.has(cell) or is_lost_in_air(cast, cell)
+      expect shows_wax(picture, cell) or cast.flaws.has(cell)
     }
   }
 }
@@ -71,4 +66,32 @@ test "the master's own seal for Isolde has wax in the tip of its left crown" {
   paint(edit picture, specks_for(job, cast), :woad, F64(cast.last_tick()))
   expect cast.die.cuts[tip] == :hollow and cast.flaws.is_empty()
   expect shows_wax(picture, tip)
+}
+
+// The pixels of a hollow, out to the middle of its wall.
+fn pixels_of(hollow: arms.Hollow) -> List<Int> {
+  (low, high) = hollow.figure.bounds()
+  var pixels = List<Int>()
+  relief.each_pixel(size, low, high, 0.1, (index, point) => {
+    if hollow.figure.depth_at(point) > -0.1 { pixels.push(index) }
+  })
+
+  pixels
+}
+
+test "a full hollow is all wax and an empty one has none, whatever is in the grooves round it" (
+  layout: Layout,
+  seed: u32,
+) {
+  set_time_limit(300s)
+  job = Commission(Order { ..Patron.wat.order(), layout, seed })
+  for cast in [Casting(job.plan.die, job.plan.blob), botched(job)] {
+    covers = Map.of(specks_for(job, cast), speck => (speck.index, speck.cover))
+    for hollow in job.arms.hollows {
+      empty = hollow.cells.count(cell => cast.flaws.has(cell))
+      pixels = pixels_of(hollow)
+      expect empty > 0 or pixels.all(pixel => covers.get(pixel) == 1.0)
+      expect empty < hollow.cells.size or not pixels.any(pixel => covers.has(pixel))
+    }
+  }
 }
