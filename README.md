@@ -62,7 +62,7 @@ A proof says nothing about a call that panics, and none is about state/, views/,
 - **That the search finds a puzzle,** for the patrons, some twenty names and generated seeds, and that its arms make a blank die with separate hollows.
 - **That puzzles stay as they are.** The crest, well, wax, heat and par are pinned for the patrons and nine names. So are the three wells, and the cells of every charge in every place. A save from the first version has to go on earning its three stars.
 - **That the page pours the die on the bench, with its puzzle's blob.** Two `tested claim`s in state/bench.stet check that after every event of every page test.
-- **All that the page draws or says.** The pictures blend cells together, so a filled cell can look dry if it's in a hollow's wall, or is a sharp tip with dry grooves all round it.
+- **All that the page draws or says.** A full hollow is drawn with wax in every pixel, and an empty one with none. The pictures blend cells together, and draw a bubble a little larger than its cells.
 - Strokes, Undo, the replay's controls and saving, in one tab and in two.
 
 ## The code

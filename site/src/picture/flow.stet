@@ -18,10 +18,11 @@ data Blend { wax: F64 = 0.0, air: F64 = 0.0, arrives: F64 = 0.0, sets: F64 = 0.0
 // Air counts for more than wax, so that a bubble of one cell is large enough to see.
 const air_weight = 4.0
 
-// `cavity` has to have the casting's grooves in it.
-pub fn specks_of(cast: Casting, cavity: Relief) -> List<Speck> {
+// `uncut` is the cavity of the blank die.
+pub fn specks_of(cast: Casting, uncut: Relief) -> List<Speck> {
+  cavity = grooves.cut_into(uncut, cast.die)
   var specks = List<Speck>()
-  for index, blend in blends_of(cast, cavity) {
+  for index, blend in blends_of(cast, uncut, cavity) {
     cover = ease(blend.wax / (blend.wax + blend.air * air_weight), 0.3, 0.8)
     if cover > 0.0 {
       specks.push(Speck {
@@ -38,12 +39,16 @@ pub fn specks_of(cast: Casting, cavity: Relief) -> List<Speck> {
   specks
 }
 
-fn blends_of(cast: Casting, cavity: Relief) -> Map<Int, Blend> {
+fn blends_of(cast: Casting, uncut: Relief, cavity: Relief) -> Map<Int, Blend> {
   var blends = Map<Int, Blend>()
   for cell in grid.cells_where(it => cast.die.cuts[it] != :metal) {
     center = grooves.position_of(cast.die, cell)
+    is_groove = cast.die.cuts[cell].is_groove()
     relief.each_pixel_near(cavity.size, center, 1.7, (index, point) => {
       if cavity.heights[index] < 0.001 or point.length() > brass.edge { return }
+
+      // The crest shows only its own cells, or a dry vent beside it would look like a bubble.
+      if is_groove and uncut.heights[index] >= 0.001 { return }
       distance = point.distance_to(center)
       weight = (-5.5 * distance * distance).exp()
       edit blend = blends.get_or_insert(index, Blend {})

@@ -13,7 +13,7 @@ fn botched(job: Commission) -> Casting {
 }
 
 fn specks_for(job: Commission, cast: Casting) -> List<Speck> {
-  specks_of(cast, grooves.cut_into(Artwork(job.arms, Relief(size)).cavity, cast.die))
+  specks_of(cast, Artwork(job.arms, Relief(size)).cavity)
 }
 
 fn shows_wax(picture: Image, cell: Cell) -> Bool {

@@ -27,7 +27,7 @@ const bulge = 0.16
 pub fn Seal.new(order: Order, art: Artwork, cast: Casting) -> Seal {
   cavity = grooves.cut_into(art.cavity, cast.die)
   var poured = Relief(cavity.size)
-  for speck in flow.specks_of(cast, cavity) { poured.heights[speck.index] = speck.cover }
+  for speck in flow.specks_of(cast, art.cavity) { poured.heights[speck.index] = speck.cover }
 
   var surface = wafer(cavity.size, order.seed)
   relief.each_pixel_near(surface.size, Point {}, edge, (index, point) => {

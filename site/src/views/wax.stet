@@ -2,7 +2,6 @@
 import browser
 import ../canvas/layer
 import ../picture/flow
-import ../picture/grooves
 import ../picture/image { Color, Image, Lamp, bench_lamp }
 import ../picture/seal { Seal }
 import ../picture/spills { Drop }
@@ -15,7 +14,7 @@ import ../state/pouring
 pub view FlowingWax(job: Frozen<Job>, cast: Frozen<Casting>) {
   task paint {
     pigment = job.commission.order.pigment
-    specks = flow.specks_of(cast, grooves.cut_into(job.artwork.cavity, cast.die))
+    specks = flow.specks_of(cast, job.artwork.cavity)
     var picture = Image(layer.size)
     await next_draw()
     loop {
