@@ -6,20 +6,30 @@ import ../rules/point { Point }
 
 pub data Drop { center: Point, radius: F64 }
 
-// The pour counts only the total, so each outlet is given a share by how long it has run.
 pub fn drops_at(cast: Casting, tick: Int) -> List<Drop> {
-  spilled = F64(cast.tallies[tick].spilled)
-  outlets = grid.rim_cells.filter(cell => spilled > 0.0 and outflow(cast, cell, tick) > 0.0)
-  total = outlets.sum(cell => outflow(cast, cell, tick))
-  outlets.map(cell => {
-    radius = min((spilled * outflow(cast, cell, tick) / total / pi).cbrt(), 1.9)
+  spilled_by_outlet(cast, tick).map((cell, amount) => {
+    radius = min((amount / pi).cbrt(), 1.9)
     outlet = grid.center_of(cell)
     Drop { center: outlet.times((grid.radius + 0.6 + radius * 0.6) / outlet.length()), radius }
   })
 }
 
-fn outflow(cast: Casting, cell: Cell, tick: Int) -> F64 {
-  arrival = cast.arrivals[cell] else return 0.0
-  until = min(tick, min(arrival.sets_at(), cast.stills_at()))
-  F64(max(until - arrival.tick, 0)) / F64(cast.die.cuts[cell].pace)
+// The pour counts only the total, so each tick's spill is shared among the outlets that ran then.
+fn spilled_by_outlet(cast: Casting, until: Int) -> Map<Cell, F64> {
+  var amounts = Map<Cell, F64>()
+  for tick in 0..until {
+    spill = cast.tallies[tick + 1].spilled - cast.tallies[tick].spilled
+    if spill == 0 { continue }
+    outlets = grid.rim_cells.filter(cell => is_running(cast, cell, tick))
+    for cell in outlets {
+      amounts.get_or_insert(cell, 0.0) += F64(spill) / F64(outlets.size)
+    }
+  }
+
+  amounts
+}
+
+fn is_running(cast: Casting, outlet: Cell, tick: Int) -> Bool {
+  arrival = cast.arrivals[outlet] else return false
+  arrival.tick <= tick < arrival.sets_at() and tick % cast.die.cuts[outlet].pace == 0
 }
