@@ -1,3 +1,4 @@
+import ../heraldry/commission { Commission, Patron }
 import ./fixtures { at, column, engraved }
 import ./point { Point }
 import ./pour { Blob }
@@ -24,4 +25,13 @@ test "a vent halfway along a hollow leaves one bubble, however many cells that h
   die.engrave(grid.line(at(8), grid.cell_at(Point(30.0, 0.0))), :narrow)
   cast = Casting(die, plenty)
   expect cast.flaws.size > 5 and outcome(cast, column(2, 16)) == "1 bubble"
+}
+
+test "a hollow that's vented well, but is a few cells short of wax, isn't said to have a bubble" {
+  job = Commission(Patron.joan.order())
+  var die = copy job.plan.die
+  die.engrave(die.cells_of(:narrow)[13..], :wide)
+  (blob, lower_martlet) = (job.plan.blob, job.arms.hollows[3].cells)
+  expect outcome(Casting(die, Blob { ..blob, cells: blob.cells + 5 }), lower_martlet) == "full"
+  expect outcome(Casting(die, blob), lower_martlet) == "the wax ran out"
 }
