@@ -133,3 +133,15 @@ test "the rim and the neighbors are the ones that measuring finds" {
     expect Set.of(grid.neighbors(cell).filter(next => touch(cell, next))).size == 6
   }
 }
+
+test "an empty cell that more wax would have filled is blamed on the wax running out" (seed: u32) {
+  set_time_limit(120s)
+  var rng = random.new(seed)
+  die = scribbled(edit rng)
+  ample = Casting(die, Blob { cells: 9999, heat: 40 + rng.below(90) })
+  needed = ample.blob.cells - ample.tallies[ample.last_tick()].left_over
+  for _ in 0..4 {
+    cast = Casting(die, Blob { ..ample.blob, cells: rng.below(min(needed, 100) + 1) })
+    expect cast.flaws.all((cell, flaw) => flaw == :ran_out or ample.flaws.has(cell))
+  }
+}
