@@ -31,7 +31,7 @@ The brief left these open:
 
 - Air doesn't compress. So with no vent, no wax enters at all, not even into the well.
 - Wax "in the seal" includes the well and the grooves. The disc beneath, which takes the legend and the ornament, is a soft wafer and is no part of the blob.
-- If the blob runs out partway through a tick, spills are served first, and then cells in the order of their numbers.
+- If the blob runs out partway through a tick, spills are served first, and then cells in the order of their numbers. A cell that misses out is blamed on the wax running out, even if the others shut it in.
 - The seal isn't a mirror image of the die, so that a bubble is in the same place on both.
 
 ## The rules that it keeps

@@ -163,16 +163,31 @@ fn find_flaws(pour: Pour, arrivals: [Arrival?], ran_out_at: Int?) -> Map<Cell, F
   joined = pour.die.joined_to_well()
   vented = pour.vented()
   fronts = if ran_out_at is some(tick) { live_fronts(pour.die, arrivals, tick) } else { [] }
-  starved = flood.spread(pour.air(), flood.flags(fronts))
+  last_due = if ran_out_at is some(tick) { cells_due_at(pour.die, pour.blob, tick) } else { [] }
+  starved = flood.spread(pour.air(), flood.flags(fronts + last_due))
   empty = pour.die.cells_of(:hollow).filter(cell => arrivals[cell] is none)
-  Map.of(empty, cell => (cell, diagnose(joined[cell], vented[cell], starved[cell])))
+  Map.of(
+    empty,
+    cell => (cell, diagnose(joined[cell], last_due.has(cell), vented[cell], starved[cell])),
+  )
 }
 
-table diagnose(is_joined: Bool, is_vented: Bool, is_starved: Bool) -> Flaw {
-  false | _     | _     => :no_runner
-  true  | false | _     => :trapped_air
-  true  | true  | true  => :ran_out
-  true  | true  | false => :too_cold
+// The last of the blob can shut in a cell that it missed, but no vent would have helped that.
+table diagnose(is_joined: Bool, was_missed: Bool, is_vented: Bool, is_starved: Bool) -> Flaw {
+  false | _     | _     | _     => :no_runner
+  true  | true  | _     | _     => :ran_out
+  true  | false | false | _     => :trapped_air
+  true  | false | true  | true  => :ran_out
+  true  | false | true  | false => :too_cold
+}
+
+// The cells whose turn it was to fill at this tick, whether or not there was wax for them.
+fn cells_due_at(die: Die, blob: Blob, tick: Int) -> List<Cell> {
+  var pour = Pour(die, blob)
+  for _ in 1..tick { pour.step() }
+
+  heats = pour.arrivals()
+  grid.cells_where(cell => heats[cell] > 0)
 }
 
 // The cells that had wax beside them, at this tick, that was still hot enough to enter.

@@ -23,6 +23,8 @@ data Model {
   beside: Map<Cell, List<Cell>>,
   heat: Map<Cell, Int> = Map(),
   spilled: Int = 0,
+  // The cells whose turn came in the tick that used up the blob, but that got none of it.
+  missed: Set<Cell> = Set(),
 }
 
 fn Model.new(die: Die, blob: Blob) -> Model {
@@ -57,7 +59,7 @@ fn Model.vented(self) -> Set<Cell> {
 }
 
 fn Model.step(edit self, tick: Int) {
-  (before, vented) = (copy @heat, @vented())
+  (before, vented, had_wax) = (copy @heat, @vented(), @left_over() > 0)
   due = @beside.keys().filter(cell => tick % toll(@die.cuts[cell]).0 == 0)
   for cell in due {
     if (before.get(cell) else 0) > 0 and is_at_rim(cell) and @left_over() > 0 { @spilled += 1 }
@@ -69,7 +71,8 @@ fn Model.step(edit self, tick: Int) {
     hottest = @beside[cell].map(next => before.get(next) else 0).max() else 0
     source = if cell == @die.gate { @blob.heat } else { hottest }
     degrees = source - toll(@die.cuts[cell]).1
-    if degrees > 0 and @left_over() > 0 { @heat[cell] = degrees }
+    if degrees <= 0 or not had_wax { continue }
+    if @left_over() > 0 { @heat[cell] = degrees } else { @missed.add(cell) }
   }
 }
 
@@ -92,7 +95,8 @@ fn expect_agreement(die: Die, blob: Blob) {
   (joined, vented) = (model.reach([die.gate], _ => true), model.vented())
   for cell, flaw in cast.flaws {
     expect (flaw == :no_runner) == not joined.has(cell)
-    expect (flaw == :trapped_air) == (joined.has(cell) and not vented.has(cell))
+    is_trapped = joined.has(cell) and not vented.has(cell) and not model.missed.has(cell)
+    expect (flaw == :trapped_air) == is_trapped
     if flaw == :ran_out { expect model.left_over() == 0 }
   }
 }

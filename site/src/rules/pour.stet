@@ -169,7 +169,7 @@ pub spec fn Pour.is_ready_to_fill(self, cell: Cell) -> Bool {
 }
 
 // The heat of the wax that's about to enter each cell, or 0 where none is.
-fn Pour.arrivals(self) -> List<Int> {
+pub fn Pour.arrivals(self) -> List<Int> {
   claim result.size == cell_count
   claim every cell in 0..cell_count {
     if @is_ready_to_fill(cell) { result[cell] > 0 }
