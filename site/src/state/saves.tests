@@ -112,3 +112,26 @@ test "a die that holds wax takes another tab's grooves only once it's recut" wit
   second.click("Recut the die")
   expect scars(second) == 20 and player.color_at(second, "grooves", 8.66, 0.0).a > 0
 }
+
+// Space leaves the tool down, so nothing stops the player from leaving in the middle of a stroke.
+fn bench_with_tool_down() -> BrowserTab {
+  tab = open_bench()
+  tab.click("Cabinet")
+  tab.click(test_tabs.css(".tile:nth-child(2)"))
+  wait_for_die(tab)
+  tab.focus(player.stage)
+  for key in "space down down down down down".split(' ') { tab.press(key) }
+
+  expect scars(tab) == 6
+  tab
+}
+
+test "going Back in the middle of a stroke keeps its groove" with test_tabs {
+  set_time_limit(180s)
+  tab = bench_with_tool_down()
+  tab.back()
+  wait_for_die(tab)
+  tab.forward()
+  wait_for_die(tab)
+  expect scars(tab) == 6
+}
