@@ -33,6 +33,9 @@ tested claim if pouring.phase != :engraving {
     and cast.blob == current.commission.plan.blob
 }
 
+// No stroke is left under way, and so unsaved, in a die that the player can't cut.
+tested claim if engraving.is_cutting { @job is not none and pouring.phase == :engraving }
+
 pub action open(order: Order) {
   restart if running
 

@@ -135,3 +135,18 @@ test "going Back in the middle of a stroke keeps its groove" with test_tabs {
   wait_for_die(tab)
   expect scars(tab) == 6
 }
+
+test "so does any other way of leaving the page" with test_tabs {
+  set_time_limit(180s)
+  tab = bench_with_tool_down()
+  match each("reload", "visit", "close", "hide") {
+    "reload" => tab.reload()
+    "visit" => tab.visit("/")
+    "close" => tab.close()
+
+    // A phone may drop a hidden tab without warning.
+    else => tab.hide()
+  }
+
+  expect scars(open_bench("/?patron=margery")) == 6
+}
