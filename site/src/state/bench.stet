@@ -39,6 +39,7 @@ tested claim if engraving.is_cutting { @job is not none and pouring.phase == :en
 pub action open(order: Order) {
   restart if running
 
+  engraving.raise()
   @job = none
   @shows_plan = false
   pouring.forget()

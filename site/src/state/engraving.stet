@@ -65,6 +65,14 @@ pub fn raise() {
   if @stroke.take() is some(it) { apply(it.covered(), it.tool) }
 }
 
+// A stroke is saved only once it's raised, and a page that's hidden may never be shown again.
+task raise_on_leaving {
+  loop {
+    await Window.wait_for(["pagehide", "visibilitychange"])
+    raise()
+  }
+}
+
 pub fn abandon_stroke() { @stroke = none }
 
 pub fn clear() {
