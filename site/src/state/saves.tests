@@ -150,3 +150,25 @@ test "so does any other way of leaving the page" with test_tabs {
 
   expect scars(open_bench("/?patron=margery")) == 6
 }
+
+fn wats_draft(tab: BrowserTab) -> Grooves {
+  all = json.decode<Map<Text, Grooves>>(tab.stored(:local, "drafts") else `{}`)
+  all.get("wat") else Grooves {}
+}
+
+// A tab that's frozen, or has been left by a link, doesn't hear what the others save.
+fn cut_unheard(tab: BrowserTab, cell: Cell) {
+  var grooves = wats_draft(tab)
+  grooves.narrow.push(cell)
+  tab.store(:local, "drafts", `{"wat":` + json.encode(grooves) + "}", is_heard: false)
+}
+
+test "a tab that slept through another's cut doesn't wipe it out with its own" with test_tabs {
+  set_time_limit(120s)
+  tab = open_bench()
+  tab.hide()
+  cut_unheard(tab, fixtures.at(20))
+  tab.show()
+  cut(tab, "Wide", (8.66, -5.0), (8.66, 4.0))
+  expect wats_draft(tab).narrow == [fixtures.at(20)] and scars(tab) == 21
+}
