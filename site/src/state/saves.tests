@@ -172,3 +172,25 @@ test "a tab that slept through another's cut doesn't wipe it out with its own" w
   cut(tab, "Wide", (8.66, -5.0), (8.66, 4.0))
   expect wats_draft(tab).narrow == [fixtures.at(20)] and scars(tab) == 21
 }
+
+test "every change to a die starts from its newest save, heard or not" with test_tabs {
+  set_time_limit(180s)
+  tab = open_bench()
+  for i, change in ["cut", "Undo", "Redo", "Clear, then Undo", "wake"] {
+    // This leaves a step to undo and another to redo.
+    cut(tab, "Wide", (8.66, F64(i)), (8.66, F64(i)))
+    cut(tab, "Wide", (-8.66, 0.0), (-8.66, 0.0))
+    tab.click("Undo")
+    if change == "wake" { tab.hide() }
+    cut_unheard(tab, fixtures.at(16 + i))
+    match change {
+      "cut" => cut(tab, "Wide", (-8.66, 5.0), (-8.66, 5.0))
+      "wake" => tab.show()
+      else => for button in change.split_text(", then ") { tab.click(button) }
+    }
+
+    saved = wats_draft(tab)
+    expect saved.narrow == column(16, 16 + i)
+    expect scars(tab) == 2 * saved.wide.size + saved.narrow.size
+  }
+}
