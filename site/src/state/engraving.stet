@@ -31,7 +31,7 @@ fn with_stroke(take base: Die, pass: Stroke?) -> Die {
 pub fn begin(key: Str, take uncut: Die) {
   @order_key = key
   @blank = uncut
-  @finished = saves.draft_for(key).cut_into(@blank)
+  catch_up()
   @stroke = none
   @tool = :wide
   @history.clear()
@@ -43,6 +43,14 @@ task follow_other_tabs {
   run while pouring.phase == :engraving
   restart on saves.draft_for(@order_key)
 
+  loop {
+    catch_up()
+    await Window.wait_for(["visibilitychange"])
+  }
+}
+
+fn catch_up() {
+  saves.read_again()
   saved = saves.draft_for(@order_key).cut_into(@blank)
   if saved != @finished {
     @finished = saved
@@ -81,6 +89,7 @@ pub fn clear() {
 }
 
 fn apply(cells: [Cell], used: Tool) {
+  catch_up()
   @history.change(edit @finished, it => it.engrave(cells, used))
   save()
 }
@@ -89,9 +98,11 @@ fn save() { saves.keep_draft(@order_key, @finished) }
 
 // In the middle of a stroke, that stroke is what gets undone.
 pub fn undo() {
+  catch_up()
   if @is_cutting { abandon_stroke() } else if @history.undo(edit @finished) { save() }
 }
 
 pub fn redo() {
+  catch_up()
   if not @is_cutting and @history.redo(edit @finished) { save() }
 }

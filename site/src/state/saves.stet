@@ -31,6 +31,12 @@ pub live seals = @cabinet.value
 
 pub fn draft_for(key: Str) -> Grooves { @drafts.value.get(key) else Grooves {} }
 
+// A tab that's frozen, or in the back/forward cache, doesn't hear what the others save.
+pub fn read_again() {
+  @drafts.read_again()
+  @cabinet.read_again()
+}
+
 pub fn keep_draft(key: Str, die: Die) { @drafts.change(all => all[key] = grooves_of(die)) }
 
 pub fn offer_seal(order: Order, die: Die, judged: Verdict) {
