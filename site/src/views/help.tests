@@ -65,3 +65,13 @@ test "while the next die is being sunk, Undo leaves the last one alone" {
   player.wait_for_die(tab)
   expect scars(tab) == 20
 }
+
+test "once Narrow is chosen, even in the middle of a stroke, nothing more is cut wide" {
+  set_time_limit(120s)
+  tab = open_bench()
+  tab.focus(stage)
+  press_all(tab, "down space 1 right 2 right right right")
+  expect scars(tab) == 4
+  press_all(tab, "space right space")
+  expect scars(tab) == 6
+}
