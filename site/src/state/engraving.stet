@@ -23,6 +23,9 @@ pub live is_cutting = @stroke is not none
 pub live can_undo = @history.can_undo()
 pub live can_redo = @history.can_redo()
 
+// The tool that's shown is the one that cuts.
+tested claim if @stroke is some(it) { it.tool == @tool }
+
 fn with_stroke(take base: Die, pass: Stroke?) -> Die {
   if pass is some(it) { base.engrave(it.covered(), it.tool) }
   base
