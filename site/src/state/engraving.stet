@@ -61,7 +61,10 @@ fn catch_up() {
   }
 }
 
-pub fn choose(chosen: Tool) { @tool = chosen }
+pub fn choose(chosen: Tool) {
+  if chosen != @tool { raise() }
+  @tool = chosen
+}
 
 pub fn press(cell: Cell) {
   raise()
