@@ -75,3 +75,21 @@ test "once Narrow is chosen, even in the middle of a stroke, nothing more is cut
   press_all(tab, "space right space")
   expect scars(tab) == 6
 }
+
+fn lifted_seal() -> BrowserTab {
+  tab = open_bench()
+  player.cut_down_the_middle(tab)
+  press_all(tab, "p p p")
+  tab.focus(stage)
+  tab
+}
+
+fn light_on_acorns_left(tab: BrowserTab) -> Int { color_at(tab, "seal", -2.0, -7.0).r }
+
+test "the arrows move the light on a seal" {
+  set_time_limit(120s)
+  tab = lifted_seal()
+  facing_the_lamp = light_on_acorns_left(tab)
+  press_all(tab, "right right right right")
+  expect light_on_acorns_left(tab) < facing_the_lamp - 30
+}
