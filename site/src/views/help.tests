@@ -1,5 +1,6 @@
 import test_tabs { BrowserTab, css }
 import ../player { color_at, cut, open_bench, scars, stage }
+import ../rules/point { Point }
 
 with test_tabs
 
@@ -92,4 +93,21 @@ test "the arrows move the light on a seal" {
   facing_the_lamp = light_on_acorns_left(tab)
   press_all(tab, "right right right right")
   expect light_on_acorns_left(tab) < facing_the_lamp - 30
+}
+
+test "they light it from every side, just as the pointer does" {
+  set_time_limit(180s)
+  tab = lifted_seal()
+  var by_key = List<Int>()
+  for _ in 0..12 {
+    tab.press("left")
+    by_key.push(light_on_acorns_left(tab))
+  }
+
+  // The lamp starts at the upper left, and each press takes it 30° round.
+  for i, level in by_key {
+    side = Point.polar(22.0, (-127.3 - 30.0 * F64(i + 1)).to_radians())
+    player.point_at(tab, side.x, side.y)
+    expect (light_on_acorns_left(tab) - level).abs() <= 1
+  }
 }
