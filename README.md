@@ -12,7 +12,7 @@ It's a web page written in Stet, whose pages are experimental. It has been tried
 
 1. Drag across the brass to cut **wide** runners from the round well to every hollow.
 2. Cut **narrow** vents from the corners that will fill last, out through the rim.
-3. Pour the wax, and lift the signet to see your seal. The pointer moves the light.
+3. Pour the wax, and lift the signet to see your seal. The pointer moves the light, and so do the Left and Right keys.
 4. Recut as often as you like. Blue rings show where air was trapped, and Hint shows a plan that works.
 
 Filling 90% of the crest earns one star, and all of it two. The third is for doing that with no more scars than par, which is what the Hint's plan leaves. The Cabinet has eight patrons, and makes arms for any name that you type. The browser keeps your grooves and your best seals. Tabs that have the same die open share its grooves, and a cut in one clears Undo in the others. The **?** button lists the keys.

@@ -42,7 +42,8 @@ pub fn Lamp.new(side: Point) -> Lamp {
   Lamp { rays, mirror: Direction(rays.x, rays.y, rays.z + 1.0) }
 }
 
-pub const bench_lamp = Lamp(Point(-16.0, -21.0))
+pub const bench_side = Point(-16.0, -21.0)
+pub const bench_lamp = Lamp(bench_side)
 
 const flame = Color(255.0, 244.0, 222.0)
 

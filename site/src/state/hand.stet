@@ -1,4 +1,5 @@
-// Turns the pointer's and the keyboard's events into strokes.
+// Turns the pointer's and the keyboard's events into strokes, and into moves of the lamp.
+import ../picture/image { bench_side }
 import ../picture/relief
 import ../rules/grid { Cell }
 import ../rules/point { Point }
@@ -8,8 +9,8 @@ import ./pouring
 // The pointer that's cutting. Any other, such as a resting palm, is ignored.
 var holder: Int? = none
 
-// Where the pointer is, while it's over the signet.
-pub var hover: Point? = none
+// The side that a seal is lit from.
+pub var lamp_side = bench_side
 
 // The cell that the tool is over.
 pub var cursor = grid.cell_at(Point {})
@@ -29,7 +30,7 @@ pub fn pointer_down(event: PointerEvent) {
 }
 
 pub fn pointer_move(event: PointerEvent) {
-  @hover = point_of(event)
+  @lamp_side = point_of(event)
   if engraving.is_cutting and @holder != event.id { return }
   aim_at(point_of(event))
   engraving.move_to(@cursor)
@@ -47,10 +48,29 @@ pub fn pointer_cancel(event: PointerEvent) {
   engraving.abandon_stroke()
 }
 
-pub fn pointer_leave() { @hover = none }
+pub fn pointer_leave() { @lamp_side = bench_side }
 
 pub fn key_down(event: KeyEvent) {
-  if pouring.phase != :engraving or event.alt or event.meta or event.ctrl { return }
+  if event.alt or event.meta or event.ctrl { return }
+  match pouring.phase {
+    :engraving => guide_tool(event)
+    :lifted => carry_lamp(event)
+    :flowing | :set => {}
+  }
+}
+
+fn carry_lamp(event: KeyEvent) {
+  degrees = match event.key {
+    "ArrowLeft" => -30.0
+    "ArrowRight" => 30.0
+    else => return
+  }
+
+  event.prevent_default()
+  @lamp_side = Point.polar(1.0, @lamp_side.y.atan2(@lamp_side.x) + degrees.to_radians())
+}
+
+fn guide_tool(event: KeyEvent) {
   match event.key {
     "ArrowUp" => step_along(-1.0)
     "ArrowDown" => step_along(1.0)

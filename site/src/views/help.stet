@@ -51,7 +51,8 @@ pub view Help(on.close) {
       <div>
         <h3>"Keys"</h3>
         <p>
-          "On the die, the arrows move the tool. Space lowers and raises it, and Escape drops a stroke."
+          "On the die, the arrows move the tool. Space lowers and raises it, and Escape drops a stroke. "
+          "On a seal, Left and Right move the light."
         </p>
         <shortcuts.Sheet commands={commands}/>
       </div>

@@ -80,7 +80,8 @@ test "once Narrow is chosen, even in the middle of a stroke, nothing more is cut
 fn lifted_seal() -> BrowserTab {
   tab = open_bench()
   player.cut_down_the_middle(tab)
-  press_all(tab, "p p p")
+  player.pour(tab)
+  tab.click("Lift the signet")
   tab.focus(stage)
   tab
 }

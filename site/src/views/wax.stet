@@ -2,7 +2,7 @@
 import browser
 import ../canvas/layer
 import ../picture/flow
-import ../picture/image { Color, Image, Lamp, bench_lamp }
+import ../picture/image { Color, Image, Lamp }
 import ../picture/seal { Seal }
 import ../picture/spills { Drop }
 import ../rules/casting { Casting }
@@ -49,9 +49,9 @@ pub view FinishedSeal(job: Frozen<Job>, cast: Frozen<Casting>) {
     impression = Seal(job.commission.order, job.artwork, cast)
     await next_draw()
     loop {
-      held_at = hand.hover
-      layer.show("seal", impression.lit_by(held_at.map(point => Lamp(point)) else bench_lamp))
-      await until hand.hover != held_at
+      held_at = hand.lamp_side
+      layer.show("seal", impression.lit_by(Lamp(held_at)))
+      await until hand.lamp_side != held_at
     }
   }
 
