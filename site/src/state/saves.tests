@@ -37,6 +37,17 @@ test "a damaged save gives a blank die" with test_tabs {
   expect scars(tab) == 0
 }
 
+test "damage to one die's save costs no other its grooves or its seal" with test_tabs {
+  set_time_limit(180s)
+  tab = open_bench()
+  seal = `{"name":"","grooves":{},"verdict":{"percent":100,"scars":9,"stars":`
+  tab.store(:local, "seals", `{"wat":` + seal + `3}},"joan":` + seal + "{Int.max_value()}}}}")
+  visit_with_drafts(tab, "/", `{"wat":{"wide":[855,914]},"joan":{"wide":[99999]}}`)
+  expect scars(tab) == 4
+  tab.click("Cabinet")
+  expect text_of(tab, ".total") == "3 of 24 stars"
+}
+
 test "two tabs on one die never wipe out each other's grooves" with test_tabs {
   set_time_limit(180s)
   (first, second) = (open_bench(), open_bench())
