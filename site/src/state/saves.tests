@@ -48,6 +48,45 @@ test "damage to one die's save costs no other its grooves or its seal" with test
   expect text_of(tab, ".total") == "3 of 24 stars"
 }
 
+fn seal_text(stars: Int, percent: Int, scar_count: Int) -> Text {
+  json.encode(KeptSeal {
+    name: "",
+    grooves: Grooves {},
+    verdict: Verdict { stars, percent, scars: scar_count },
+  })
+}
+
+test "whatever is wrong with one entry of a save, the entries round it are kept" with test_tabs {
+  set_time_limit(300s)
+  var damaged: List<Text> = [
+    "null",
+    "7",
+    `"x"`,
+    "[]",
+    `{"wide":[-1]}`,
+    `{"narrow":[1.5]}`,
+    `{"wide":{}}`,
+  ]
+  for (stars, percent, scar_count) in [
+    (4, 100, 9), (-1, 100, 9), (1, 101, 9), (3, 95, 9), (2, 100, -1),
+  ] {
+    damaged.push(seal_text(stars, percent, scar_count))
+  }
+
+  tab = open_bench()
+  tab.click("Cabinet")
+  for entry in damaged {
+    for (slot, good) in [
+      ("drafts", json.encode(Grooves { wide: [855, 914] })),
+      ("seals", seal_text(2, 100, 99)),
+    ] {
+      tab.store(:local, slot, "\{\"wat\":{good},\"joan\":{entry},\"hugh\":{good}}")
+    }
+
+    expect scars(tab) == 4 and text_of(tab, ".total") == "4 of 24 stars"
+  }
+}
+
 test "two tabs on one die never wipe out each other's grooves" with test_tabs {
   set_time_limit(180s)
   (first, second) = (open_bench(), open_bench())
