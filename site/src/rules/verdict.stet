@@ -9,13 +9,18 @@ pub const passing_percent = 90
 pub data Verdict { stars: Int, percent: Int, scars: Int }
 pub Verdict is Json
 
+// A verdict that's read from a save could say anything.
+pub fn Verdict.is_possible(self) -> Bool {
+  0 <= @percent <= 100 and @scars >= 0 and @stars == stars_for(@percent, @stars == 3)
+}
+
 // `par` is the scars that the master's own plan leaves.
 pub fn judge(casting: Casting, par: Int) -> Verdict {
   spec hollows = range_list(0, cell_count).filter(cell => casting.die.cuts[cell] == :hollow)
   spec with_wax = hollows.count(cell => casting.arrivals[cell] is not none)
   claim result.percent * hollows.size <= with_wax * 100 < (result.percent + 1) * hollows.size
   claim result.scars == casting.die.scars()
-  claim 0 <= result.stars <= 3
+  claim 0 <= result.stars <= 3 and result.is_possible()
   claim (result.stars >= 1) == (with_wax * 10 >= hollows.size * 9)
   claim (result.stars >= 2) == casting.is_full()
   claim (result.stars == 3) == (casting.is_full() and result.scars <= par)

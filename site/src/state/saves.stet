@@ -23,8 +23,29 @@ pub fn Grooves.cut_into(self, take blank: Die) -> Die {
 pub data KeptSeal { name: Text, grooves: Grooves, verdict: Verdict }
 KeptSeal is Json
 
-live drafts = storage.slot("drafts", Map<Text, Grooves>())
-live cabinet = storage.slot("seals", Map<Text, KeptSeal>())
+live drafts = storage.slot("drafts", Map<Text, Grooves>(), from_text: readable_entries<Grooves>)
+live cabinet = storage.slot("seals", Map<Text, KeptSeal>(), from_text: possible_seals)
+
+// Damage to one entry mustn't cost the player all the others.
+fn readable_entries<T: Json + Owned>(text: Str) -> Map<Text, T>? {
+  json.decode_saved<Map<Text, T>>(text) catch _ { return salvage<T>(text) }
+}
+
+fn salvage<T: Json + Owned>(text: Str) -> Map<Text, T>? {
+  saved = json.parse(text) catch _ { return none }
+  var entries = Map<Text, T>()
+  for member in try saved.root().as_object() {
+    if json.try_decode<T>(member.value.json()) is some(entry) { entries[member.name] = entry }
+  }
+
+  entries
+}
+
+fn possible_seals(text: Str) -> Map<Text, KeptSeal>? {
+  var kept = try readable_entries<KeptSeal>(text)
+  kept.retain((_, seal) => seal.verdict.is_possible())
+  kept
+}
 
 // The best seal for each order's key.
 pub live seals = @cabinet.value

@@ -44,6 +44,11 @@ test "damage to one die's save costs no other its grooves or its seal" with test
   tab.store(:local, "seals", `{"wat":` + seal + `3}},"joan":` + seal + "{Int.max_value()}}}}")
   visit_with_drafts(tab, "/", `{"wat":{"wide":[855,914]},"joan":{"wide":[99999]}}`)
   expect scars(tab) == 4
+
+  // The next save drops the damaged entry, but sets the old text aside.
+  cut(tab, "Narrow", (0.0, 19.0), (0.0, 21.0))
+  expect wats_draft(tab).wide == [855, 914]
+  expect tab.stored(:local, "drafts.replaced")?.contains("99999") == true
   tab.click("Cabinet")
   expect text_of(tab, ".total") == "3 of 24 stars"
 }
