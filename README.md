@@ -47,6 +47,8 @@ A pour is run to its end and recorded, and the page draws and judges that record
 So are these:
 
 - Wax does advance. Vented air fills when its turn comes, if the wax that feeds it is hot enough and the blob hasn't run out. It fills no sooner, and loses its cell's degrees as it does.
+- A wide groove's turn comes more often than a narrow one's, and wax cools on entering any cell.
+- Each molten cell at the rim spills one cell of wax at each of its turns, while the blob lasts. No wax comes back from a spill, or goes back into the blob.
 - Molten wax loses a degree at each tick. Every pour ends, with all the wax in the die set.
 - No tool can move the crest or the well, add to them or take from them. It cuts every other cell of the face that it runs over, and nothing else.
 - The stars and the percentage follow from the record's filled cells and the die's grooves, as described above. Every empty cell of the crest is listed as a flaw, and no other is.
@@ -58,7 +60,7 @@ A proof says nothing about a call that panics, and none is about state/, views/,
 ### Only tested
 
 - **What the proofs take as given:** which cells are neighbors, on the face or at the rim, and the table's ticks and degrees. rules/model.tests has a plain pour that measures the grid and has its own numbers, and compares the two at every tick.
-- **What they leave open:** how fast wax spills, which cells get the last of the blob, and the reason that's given for each empty cell.
+- **What they leave open:** which cells get the last of the blob, and the reason that's given for each empty cell.
 - **That the search finds a puzzle,** for the patrons, some twenty names and generated seeds, and that its arms make a blank die with separate hollows.
 - **That puzzles stay as they are.** The crest, well, wax, heat and par are pinned for the patrons and nine names. So are the three wells, and the cells of every charge in every place. A save from the first version has to go on earning its three stars.
 - **That the page pours the die on the bench, with its puzzle's blob.** Two `tested claim`s in state/bench.stet check that after every event of every page test.

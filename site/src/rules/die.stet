@@ -12,6 +12,9 @@ pub table Cut | pace: Int | chill: Int | scar: Int {
   narrow      | 4         | 8          | 1
 }
 
+// However the table is tuned, wide grooves are the faster, and wax cools wherever it goes.
+claim Cut.wide.pace < Cut.narrow.pace and every cut: Cut { cut.chill > 0 }
+
 pub fn Cut.is_groove(self) -> Bool { self is :wide | :narrow }
 
 pub table Tool | leaves: Cut {

@@ -99,6 +99,12 @@ pub fn Pour.step(edit self) {
   // Only molten wax at the rim can spill.
   claim @spilled == old @spilled or any cell in grid.rim_cells { old @wax[cell] is :molten(_) }
 
+  // Each such cell spills one cell of wax at its cut's pace, for as long as the blob lasts.
+  claim @spilled == old (@spilled + min(@left_over, @running_outlets()))
+
+  // Nothing goes back into the blob, and nothing comes back from a spill.
+  claim @left_over <= old @left_over and @spilled >= old @spilled
+
   // New wax comes only into air, and only from the gate or from molten wax beside it.
   claim every cell in 0..cell_count {
     if old @wax[cell] == :empty and @wax[cell] != :empty {
@@ -137,6 +143,10 @@ pub fn Pour.step(edit self) {
   @spilled += spill
   advance(edit @wax, edit @left_over, arrivals)
   @tick += 1
+}
+
+pub spec fn Pour.running_outlets(self) -> Int {
+  grid.rim_cells.count(cell => @wax[cell] is :molten(_) and @tick % @die.cuts[cell].pace == 0)
 }
 
 pub spec fn Pour.touches_molten(self, cell: Int) -> Bool {
