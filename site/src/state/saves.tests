@@ -30,6 +30,20 @@ test "the master's grooves earn three stars, and a name's seal joins the cabinet
   expect text_of(tab, ".total") == "0 of 24 stars"
 }
 
+test "one scar over par costs the third star, in the cabinet as on the bench" with test_tabs {
+  set_time_limit(180s)
+  plan = Commission(Patron.wat.order()).plan
+  tab = open_bench()
+  tab.store(:local, "drafts", `{"wat":` + json.encode(grooves_of(plan.die)) + "}")
+  cut(tab, "Narrow", (12.1, 0.0), (12.1, 0.0))
+  pour(tab)
+  tab.click("Lift the signet")
+  expect text_of(tab, ".judgment h3") == "A flawless seal ★★☆"
+  kept = json.decode<Map<Text, KeptSeal>>(tab.stored(:local, "seals") else "").get("wat")
+  expect kept?.verdict == Verdict { stars: 2, percent: 100, scars: 33 }
+  expect kept?.grooves == wats_draft(tab)
+}
+
 test "a damaged save gives a blank die" with test_tabs {
   set_time_limit(120s)
   tab = open_bench()
