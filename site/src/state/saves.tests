@@ -141,6 +141,22 @@ test "a browser that can't save still keeps the grooves on the bench" with test_
   expect scars(tab) == 23
 }
 
+test "so does one that has never saved anything, even across a visit to another die"
+    with test_tabs {
+  set_time_limit(180s)
+  tab = open_bench()
+  tab.set_storage_full(true)
+  player.cut_down_the_middle(tab)
+  pour(tab)
+  tab.click("Lift the signet")
+  tab.click("Next: Margery the Pilgrim")
+  wait_for_die(tab)
+  tab.back()
+  wait_for_die(tab)
+  tab.click("Cabinet")
+  expect scars(tab) == 26 and text_of(tab, ".total") == "1 of 24 stars"
+}
+
 test "saved grooves cut the same die again" (strokes: List<(List<Cell>, Tool)>) {
   var die = fixtures.engraved(:wide, :narrow)
   for (cells, tool) in strokes { die.engrave(cells, tool) }
