@@ -8,6 +8,16 @@ It's a web page written in Stet, whose pages are experimental. It has been tried
     stet test           # needs Node 22.15 or later, and Chromium
     stet release        # writes the site to site/dist
 
+## Questions for the owner
+
+The brief is silent on each of these.
+
+- **Should one cell of narrow groove always slow the wax?** Cells fill on a shared beat, so a run of narrow cells takes four ticks each, but the first takes from one to four. Timing each from when wax reaches it would change the puzzles under people's saves.
+- **Should a best seal's grooves be recoverable?** The Cabinet keeps them, but can't put them back on the bench. Undo is forgotten on a reload or a change of die, so a Clear is then final.
+- **Should saves outlast a crash?** A browser that's killed can lose the last minute of them, and two tabs that save within milliseconds can lose one change. Moving them to `storage.records` would mend the first, and the second for different dies. An older build couldn't read them there.
+- **Should the rim suit every script?** It's lettered one character at a time, from the left, so an Arabic or Hebrew name comes out backward and unjoined. Bending a whole line of type round the rim would mend that, and change the look of every seal.
+- **Should "Zoë" get the same arms however its accent is encoded?** It doesn't. Making it so would strand any save under the rarer form.
+
 ## How to play
 
 1. Drag across the brass to cut **wide** runners from the round well to every hollow.
@@ -15,13 +25,13 @@ It's a web page written in Stet, whose pages are experimental. It has been tried
 3. Pour the wax, and lift the signet to see your seal. The pointer moves the light, and so do the Left and Right keys.
 4. Recut as often as you like. Blue rings show where air was trapped, and Hint shows a plan that works.
 
-Filling 90% of the crest earns one star, and all of it two. The third is for doing that with no more scars than par, which is what the Hint's plan leaves. The Cabinet has eight patrons, and makes arms for any name that you type. The browser keeps your grooves and your best seals. Tabs that have the same die open share its grooves, and a cut in one clears Undo in the others. The **?** button lists the keys.
+Filling 90% of the crest earns one star, and all of it two. The third is for doing that with no more scars than par, which is what the Hint's plan leaves. The Cabinet has eight patrons, and makes arms for any name that you type. The browser keeps your grooves and your best seals. Tabs that have the same die open share its grooves, and a cut in one clears Undo in the others. Changing tools or leaving the die ends a stroke and keeps it. If one die's save is damaged, only that one is lost. The **?** button lists the keys.
 
 ## How the wax behaves
 
-The die is a disc of hexagonal cells, and any two cut cells that touch are joined. Molten wax loses a degree at each tick, and sets at 0°. While it's molten at the rim, it spills.
+The die is a disc of hexagonal cells, and any two cut cells that touch are joined. A cell's turn to fill comes every so many ticks, counted from the start of the pour. Molten wax loses a degree at each tick, and sets at 0°. While it's molten at the rim, it spills.
 
-| Cell | Ticks to enter | Degrees lost on entering | Scars |
+| Cell | Ticks between turns | Degrees lost on entering | Scars |
 |-|-|-|-|
 | Wide groove | 1 | 1 | 2 |
 | Hollow | 2 | 1 | 0 |
@@ -60,12 +70,12 @@ A proof says nothing about a call that panics, and none is about state/, views/,
 ### Only tested
 
 - **What the proofs take as given:** which cells are neighbors, on the face or at the rim, and the table's ticks and degrees. rules/model.tests has a plain pour that measures the grid and has its own numbers, and compares the two at every tick.
-- **What they leave open:** which cells get the last of the blob, and the reason that's given for each empty cell.
-- **That the search finds a puzzle,** for the patrons, some twenty names and generated seeds, and that its arms make a blank die with separate hollows.
+- **What they leave open:** which cells get the last of the blob, and the reason that's given for each empty cell. A cell that more wax would have filled is always blamed on the wax running out, though one that's blamed on that may need a vent as well.
+- **That the search finds a puzzle,** for the patrons, some twenty names and generated seeds, and that its arms make a blank die with separate hollows. No claim says that par is low or that the blob is tight.
 - **That puzzles stay as they are.** The crest, well, wax, heat and par are pinned for the patrons and nine names. So are the three wells, and the cells of every charge in every place. A save from the first version has to go on earning its three stars.
-- **That the page pours the die on the bench, with its puzzle's blob.** Two `tested claim`s in state/bench.stet check that after every event of every page test.
-- **All that the page draws or says.** A full hollow is drawn with wax in every pixel, and an empty one with none. The pictures blend cells together, and draw a bubble a little larger than its cells.
-- Strokes, Undo, the replay's controls and saving, in one tab and in two.
+- **That the page pours the die on the bench, with its puzzle's blob.** The `tested claim`s in state/ check that after every event of every page test. They also check that the tool that's shown is the one that cuts, and that no stroke outlives its die.
+- **All that the page draws or says.** A full hollow is drawn with wax in every pixel, and an empty one with none. The pictures blend cells together, and draw a bubble a little larger than its cells. A spilled drop never changes once its vent has set.
+- Strokes, Undo, the replay's controls, the lamp and saving, in one tab and in two. That includes which par a seal is judged by, and which seal is kept.
 
 ## The code
 

@@ -8,7 +8,7 @@ import ./grid { Cell, center_of }
 import ./point { Point }
 import ./pour { Blob }
 
-// The ticks that wax takes to enter a cell, and the degrees that it loses.
+// The ticks between a cell's turns to fill, and the degrees that wax loses on entering it.
 table toll(cut: Cut) -> (Int, Int) {
   :hollow => (2, 1)
   :narrow => (4, 8)
