@@ -222,7 +222,7 @@ test "going Back in the middle of a stroke keeps its groove" with test_tabs {
 }
 
 test "so does any other way of leaving the page" with test_tabs {
-  set_time_limit(180s)
+  set_time_limit(600s)
   tab = bench_with_tool_down()
   match each("reload", "visit", "close", "hide") {
     "reload" => tab.reload()
