@@ -8,16 +8,6 @@ It's a web page written in Stet, whose pages are experimental. It has been tried
     stet test           # needs Node 22.15 or later, and Chromium
     stet release        # writes the site to site/dist
 
-## Questions for the owner
-
-The brief is silent on each of these.
-
-- **Should one cell of narrow groove always slow the wax?** Cells fill on a shared beat, so a run of narrow cells takes four ticks each, but the first takes from one to four. Timing each from when wax reaches it would change the puzzles under people's saves.
-- **Should a best seal's grooves be recoverable?** The Cabinet keeps them, but can't put them back on the bench. Undo is forgotten on a reload or a change of die, so a Clear is then final.
-- **Should saves outlast a crash?** A browser that's killed can lose the last minute of them, and two tabs that save within milliseconds can lose one change. Moving them to `storage.records` would mend the first, and the second for different dies. An older build couldn't read them there.
-- **Should the rim suit every script?** It's lettered one character at a time, from the left, so an Arabic or Hebrew name comes out backward and unjoined. Bending a whole line of type round the rim would mend that, and change the look of every seal.
-- **Should "Zoë" get the same arms however its accent is encoded?** It doesn't. Making it so would strand any save under the rarer form.
-
 ## How to play
 
 1. Drag across the brass to cut **wide** runners from the round well to every hollow.
@@ -26,6 +16,14 @@ The brief is silent on each of these.
 4. Recut as often as you like. Blue rings show where air was trapped, and Hint shows a plan that works.
 
 Filling 90% of the crest earns one star, and all of it two. The third is for doing that with no more scars than par, which is what the Hint's plan leaves. The Cabinet has eight patrons, and makes arms for any name that you type. The browser keeps your grooves and your best seals. Tabs that have the same die open share its grooves, and a cut in one clears Undo in the others. Changing tools or leaving the die ends a stroke and keeps it. If one die's save is damaged, only that one is lost. The **?** button lists the keys.
+
+**Restore best** replaces all of a die's grooves with those of the seal that the Cabinet keeps for it, each with its width. That's one step of Undo, and is saved and shared between tabs as any cut is. A stroke that's under way is ended and kept first, so Undo brings it back. The button is disabled when the die has no kept seal, or already has just its grooves. It never changes the Cabinet or another die.
+
+## Limits
+
+- Cells fill on a shared beat. So a run of narrow cells takes four ticks each, but the first takes from one to four, and a single narrow cell may not slow the wax.
+- A browser that's killed can lose the last minute of saves, and two tabs that save at once can lose a change.
+- Two encodings of "Zoë" are two names, each with its own arms.
 
 ## How the wax behaves
 
