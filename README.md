@@ -19,6 +19,12 @@ Filling 90% of the crest earns one star, and all of it two. The third is for doi
 
 **Restore best** replaces all of a die's grooves with those of the seal that the Cabinet keeps for it, each with its width. That's one step of Undo, and is saved and shared between tabs as any cut is. A stroke that's under way is ended and kept first, so Undo brings it back. The button is disabled when the die has no kept seal, or already has just its grooves. It never changes the Cabinet or another die.
 
+## The rim
+
+The legend is "✠ SIGILLVM ·" and then the name in capitals, clockwise from the top. The name has the order and the joins that it has in the heading, whose left to right is the rim's clockwise. The die, the seal, the saved picture and the Cabinet all have the same legend.
+
+A name in Latin, Greek or Cyrillic is spaced out letter by letter, and so is one in Armenian, Georgian, Ethiopic, Thai, Lao, Chinese, Japanese or Korean. A name that has any other script in it, or whose letters would overlap, is set as one line and bent round the rim. That line is set smaller if it must be.
+
 ## Limits
 
 - Cells fill on a shared beat. So a run of narrow cells takes four ticks each, but the first takes from one to four, and a single narrow cell may not slow the wax.
@@ -73,6 +79,7 @@ A proof says nothing about a call that panics, and none is about state/, views/,
 - **That puzzles stay as they are.** The crest, well, wax, heat and par are pinned for the patrons and nine names. So are the three wells, and the cells of every charge in every place. A save from the first version has to go on earning its three stars.
 - **That the page pours the die on the bench, with its puzzle's blob.** The `tested claim`s in state/ check that after every event of every page test. They also check that the tool that's shown is the one that cuts, and that no stroke outlives its die.
 - **All that the page draws or says.** A full hollow is drawn with wax in every pixel, and an empty one with none. The pictures blend cells together, and draw a bubble a little larger than its cells. A spilled drop never changes once its vent has set.
+- **The rim,** which canvas/lettering.tests reads back from the page's pixels. Drawn mixes of Latin, Hebrew, Arabic and digits are compared with a plain model of the heading's order and joins. Those tests need fonts for these scripts, and have been run with Liberation and DejaVu.
 - Strokes, Undo, the replay's controls, the lamp and saving, in one tab and in two. That includes which par a seal is judged by, and which seal is kept.
 
 ## The code

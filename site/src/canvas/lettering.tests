@@ -1,5 +1,5 @@
 // These read the rim back from the page's pixels. It's cut in the browser's own type, so they go by
-// what any font has in common.
+// the sizes of words and letters, or compare one rim with another.
 import json
 import random
 import test_tabs { BrowserTab, css, wait }
@@ -108,10 +108,13 @@ fn rim_of(name: Str) -> List<Int> {
   reds
 }
 
-// Counts the samples where a name's rim isn't that of these letters, taken clockwise. U+202D makes
-// a browser set letters from left to right, whatever their script.
-fn misprints(name: Str, clockwise: [Text]) -> Int {
-  (found, wanted) = (rim_of(name), rim_of("\u{202d}" + clockwise.join("")))
+// Makes a browser set these letters from left to right, whatever their script. The last mark ends
+// them as a right-to-left letter would, so that a space after them is kerned in the same way.
+fn clockwise(letters: [Text]) -> Text { "\u{202d}" + letters.join("") + "\u{202c}\u{200f}" }
+
+// Counts the samples where a name's rim differs from that of its letters, spelled out clockwise.
+fn misprints(name: Str, spelled_out: Str) -> Int {
+  (found, wanted) = (rim_of(name), rim_of(spelled_out))
   List.filled_by(found.size, i => (found[i] - wanted[i]).abs()).count(error => error > 8)
 }
 
@@ -123,9 +126,9 @@ const shin = "\u{5e9}"
 
 test "a Hebrew name has its heading's order" {
   set_time_limit(180s)
-  expect misprints("שרה כהן", [final_nun, he, kaf, " ", he, resh, shin]) == 0
-  expect misprints("Ann שרה", ["A", "N", "N", " ", he, resh, shin]) == 0
-  expect misprints("Ann שרה", ["A", "N", "N", " ", shin, resh, he]) > 0
+  expect misprints("שרה כהן", clockwise([final_nun, he, kaf, " ", he, resh, shin])) == 0
+  expect misprints("Ann שרה", "ANN " + clockwise([he, resh, shin])) == 0
+  expect misprints("Ann שרה", "ANN " + clockwise([shin, resh, he])) > 0
 }
 
 // Leaves out the ten marks of "✠ SIGILLVM ·", and the dots after the name.
@@ -176,14 +179,22 @@ fn unlettered_seal(job: Commission, size: Int) -> Image {
   Seal(job.order, Artwork(job.arms, Relief(size)), cast).lit_by(bench_lamp)
 }
 
+// The stretch that a name takes up, which has to be clear of the rest of the legend.
+fn long_name_in(marks: [Mark]) -> Mark {
+  expect marks[..10].all(mark => mark.width() < 10.0)
+  parts = name_in(marks)
+  name = Mark { from: parts[0].from, to: parts[parts.size - 1].to }
+  expect name.from > marks[9].to + 2.0 and name.to < marks[0].from + 358.0
+  name
+}
+
 test "the longest joined name is all there, and clear of the rest of the legend" {
   set_time_limit(300s)
   order = order_for("ش".repeat(28))
   (tab, unlettered) = (bench_for(order.name), unlettered_die(order))
   marks = marks_on(tab, "#brass", unlettered)
-  expect marks[..10].all(mark => mark.width() < 10.0) and name_in(marks).size == 1
-  name = marks[10]
-  expect name.from > marks[9].to + 2.0 and name.to < marks[0].from + 358.0
+  name = long_name_in(marks)
+  expect name_in(marks).size == 1
 
   // At some height, all that there is of each letter is its dots.
   expect [22.5, 22.3, 22.7, 22.1].any(radius => {
@@ -191,6 +202,43 @@ test "the longest joined name is all there, and clear of the rest of the legend"
     dots.count(mark => name.from <= mark.from <= name.to) == 28
   })
 }
+
+test "a name that's too wide for the rim is set smaller" {
+  set_time_limit(300s)
+
+  // U+FEB6 is the widest shape of an Arabic letter, and the other makes three capitals.
+  order = order_for(each("\u{feb6}", "ﬄ").repeat(28))
+  expect long_name_in(marks_on_die(bench_for(order.name), order)).width() > 240.0
+}
+
+test "Greek and Cyrillic are spaced out as Latin is, and an accent stays with its letter" {
+  set_time_limit(180s)
+  order = order_for("Zoe\u{308} Σοφία Иван")
+  words = words_of(marks_on_die(bench_for(order.name), order))
+  expect words.map(word => word.size) == [1, 8, 1, 3, 5, 4, 1, 1, 1, 1]
+}
+
+test "a name with nothing to show leaves only dots" {
+  set_time_limit(180s)
+  order = order_for("\u{200f}")
+  expect name_in(marks_on_die(bench_for(order.name), order)).is_empty()
+}
+
+test "no letter from Unicode's right-to-left blocks is set by itself" {
+  for (first, last) in [
+    (0x590, 0x8ff), (0xfb1d, 0xfdff), (0xfe70, 0xfeff), (0x10800, 0x10fff), (0x1e800, 0x1efff),
+  ] {
+    for code in first..=last {
+      if Char.of(code) is some(char) and unicode.is_letter(char) {
+        expect not can_stand_alone(char)
+      }
+    }
+  }
+}
+
+// Devanagari and Mongolian run from left to right, but are joined. U+202E turns any letters round.
+expect not "कᠮ\u{202e}".chars.any(can_stand_alone)
+expect "O'Neil-Ǆ & #1 山田さん 김 🐝".chars.all(can_stand_alone)
 
 type Alphabet = latin | digits | hebrew | arabic
 
@@ -235,13 +283,16 @@ fn as_in_heading(words: [Word]) -> Text {
   var shown = List<Text>(), run = List<Text>()
   for word in words {
     if word.alphabet == :latin or (word.alphabet == :digits and run.is_empty()) {
-      shown += replace(edit run, []) + [word.shown]
+      if not run.is_empty() { shown.push(clockwise([run.join(" ")])) }
+      run.clear()
+      shown.push(word.shown)
     } else {
       run.insert(0, word.shown)
     }
   }
 
-  (shown + run).join(" ")
+  if not run.is_empty() { shown.push(clockwise([run.join(" ")])) }
+  shown.join(" ")
 }
 
 test "any mix of scripts has the order and the joins of its heading" {
@@ -252,5 +303,5 @@ test "any mix of scripts has the order and the joins of its heading" {
     words = List.filled_by(4, _ => random_word(edit rng))
   }
 
-  expect misprints(words.map(word => word.typed).join(" "), [as_in_heading(words)]) == 0
+  expect misprints(words.map(word => word.typed).join(" "), as_in_heading(words)) == 0
 }

@@ -18,9 +18,6 @@ pub table Pigment | red: F64 | green: F64 | blue: F64 {
 // The same order always gives the same commission. `key` names it in the browser's storage.
 pub data Order { key: Text, name: Text, layout: Layout, seed: Int, pigment: Pigment }
 
-// The words round the rim.
-pub fn Order.legend(self) -> Text { "SIGILLVM · {unicode.upper(@name)}" }
-
 // Their seeds were picked so that the work gets harder, and the arms vary.
 pub table Patron | title: Str                   | layout: Layout | seed: Int | pigment: Pigment {
   wat            | "Wat the Forester"           | :pair          | 127       | :vermilion

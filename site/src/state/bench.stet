@@ -43,7 +43,7 @@ pub action open(order: Order) {
   @job = none
   @shows_plan = false
   pouring.forget()
-  legend = lettering.relief_of(order.legend(), layer.size)
+  legend = lettering.relief_of(order.name, layer.size)
   prepared = await worker.run(() => prepare(order, legend)) else prepare(order, legend)
   engraving.begin(order.key, prepared.commission.arms.blank_die())
   @job = Frozen.of(prepared)

@@ -25,7 +25,7 @@ pub view Miniature(order: Order, grooves: Grooves?) {
 
     subject = (order, grooves)
     if not @pictures.has(subject) {
-      legend = lettering.relief_of(order.legend(), size)
+      legend = lettering.relief_of(order.name, size)
       picture = await worker.run(() => portray(subject.0, subject.1, legend)) else return
       @pictures[subject] = picture
     }
