@@ -48,3 +48,18 @@ pub fn pour(tab: BrowserTab) {
   tab.click("Pour the wax")
   if tab.is_visible("Let it set") { tab.click("Let it set") }
 }
+
+// Earns Wat's one-star seal, and goes back to its die.
+pub fn bench_with_one_star() -> BrowserTab {
+  tab = open_bench()
+  cut_down_the_middle(tab)
+  pour(tab)
+  tab.click("Lift the signet")
+  tab.click("Recut the die")
+  tab
+}
+
+pub fn reload(tab: BrowserTab) {
+  tab.reload()
+  wait_for_die(tab)
+}

@@ -1,4 +1,4 @@
-import test_tabs { BrowserTab, css, wait }
+import test_tabs { BrowserTab, TestColor, css, wait }
 import ../player { cut, cut_down_the_middle, open_bench, pour, text_of, wait_for_die }
 
 with test_tabs
@@ -33,6 +33,30 @@ test "venting the bubbles earns more stars, and the cabinet keeps the best seal"
   sealed = tab.color_at(css(".tile:nth-child(1) canvas"), 60.0, 70.0)
   expect sealed.r > 100 and sealed.g < 60
   expect tab.color_at(css(".tile:nth-child(2) canvas"), 52.0, 80.0).g > 100
+}
+
+// Samples Wat's tile from top to bottom, half a cell left of the middle.
+fn wats_picture(tab: BrowserTab) -> List<TestColor> {
+  tab.click("Cabinet")
+  wait(1s)
+  canvas = css(".tile:nth-child(1) canvas")
+  cell = tab.bounding_box(canvas).width / 56.0
+  List.filled_by(56, row => tab.color_at(canvas, 27.5 * cell, F64(row) * cell))
+}
+
+test "a tile pictures the best seal, whatever has been cut since" {
+  set_time_limit(300s)
+  tab = player.bench_with_one_star()
+  before = wats_picture(tab)
+  tab.click("Close")
+  tab.click("Clear")
+  player.reload(tab)
+  after = wats_picture(tab)
+  expect after == before and tab.texts(css(".tile .stars"))[0] == "★☆☆"
+
+  // Poured wax is brighter than the wafer, whose red is under 140.
+  (acorn, rose) = (after[28 - 8], after[28 + 6])
+  expect acorn.r > 160 and rose.r > 160
 }
 
 test "a tile opens its commission, even in the middle of a pour, and Back returns" {
