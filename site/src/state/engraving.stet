@@ -23,6 +23,10 @@ pub live is_cutting = @stroke is not none
 pub live can_undo = @history.can_undo()
 pub live can_redo = @history.can_redo()
 
+// The die that made the seal in the cabinet.
+live best = saves.seals.get(@order_key)?.grooves.cut_into(@blank)
+pub live can_restore = @best is some(kept) and kept != @die
+
 // The tool that's shown is the one that cuts.
 tested claim if @stroke is some(it) { it.tool == @tool }
 
@@ -92,6 +96,14 @@ pub fn abandon_stroke() { @stroke = none }
 pub fn clear() {
   abandon_stroke()
   apply(grid.cells_where(grid.is_on_face), :burnish)
+}
+
+pub fn restore_best() {
+  raise()
+  catch_up()
+  kept = @best else return
+  @history.change(edit @finished, it => it = kept)
+  save()
 }
 
 fn apply(cells: [Cell], used: Tool) {

@@ -22,3 +22,6 @@
 p { min-height: 2lh; font-size: 0.9rem }
 
 .edits { display: flex; flex-wrap: wrap; justify-content: space-between }
+
+/* This keeps Restore best in one row with Undo, Redo and Clear, even on a phone. */
+.edits button { gap: 0.25rem; padding-inline: 0.3rem }

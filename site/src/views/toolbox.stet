@@ -41,6 +41,13 @@ pub view Toolbox() {
       >
         <Icon name={icons.eraser}/>"Clear"
       </button>
+      <button
+        class="ghost small"
+        disabled={not engraving.can_restore}
+        on.click={engraving.restore_best()}
+      >
+        <Icon name={icons.award}/>"Restore best"
+      </button>
       <button class="ghost small" aria-pressed={bench.shows_plan} on.click={bench.toggle_plan()}>
         <Icon name={icons.lightbulb}/>"Hint"
       </button>
