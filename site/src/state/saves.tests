@@ -172,11 +172,13 @@ const old_grooves = """
   2451]}
   """
 
+const old_seal = `{"name":"Zoë & Co #1","verdict":{"stars":3,"percent":100,"scars":74},"grooves":`
+const old_seals = `{"for zoë & co #1":` + old_seal + old_grooves + "}}"
+
 test "an old save keeps its seal, and its grooves still earn three stars" with test_tabs {
   set_time_limit(180s)
   tab = open_bench()
-  seal = `{"name":"Zoë & Co #1","verdict":{"stars":3,"percent":100,"scars":74},"grooves":`
-  tab.store(:local, "seals", `{"for zoë & co #1":` + seal + old_grooves + "}}")
+  tab.store(:local, "seals", old_seals)
   tab.store(:local, "drafts", `{"for zoë & co #1":` + old_grooves + "}")
   tab.click("Cabinet")
   expect text_of(tab, ".tile:nth-child(9) span") == "Zoë & Co #1 | ★★★"
@@ -278,4 +280,58 @@ test "every change to a die starts from its newest save, heard or not" with test
     expect saved.narrow == column(16, 16 + i)
     expect scars(tab) == 2 * saved.wide.size + saved.narrow.size
   }
+}
+
+fn wats_seal(tab: BrowserTab) -> KeptSeal {
+  all = json.decode<Map<Text, KeptSeal>>(tab.stored(:local, "seals") else `{}`)
+  all.get("wat") else panic("Wat has a seal")
+}
+
+test "restoring is shared with another tab, and changes no seal and no other die" with test_tabs {
+  set_time_limit(300s)
+  (first, second, joans) = (player.bench_with_one_star(), open_bench(), open_bench("/?patron=joan"))
+  cut(joans, "Narrow", (0.0, 19.0), (0.0, 21.0))
+
+  // Moving the vent leaves as many scars as the seal has, but other grooves.
+  first.click("Undo")
+  cut(second, "Narrow", (8.66, -5.0), (8.66, 4.0))
+  expect scars(first) == 26
+  (replaced, kept) = (wats_draft(first), first.stored(:local, "seals"))
+
+  first.click("Restore best")
+  expect wats_draft(first) == wats_seal(first).grooves and first.stored(:local, "seals") == kept
+  expect second.is_disabled("Restore best") and second.is_disabled("Undo")
+  expect scars(joans) == 3 and joans.is_enabled("Undo") and joans.is_disabled("Restore best")
+
+  first.click("Undo")
+  expect wats_draft(first) == replaced and second.is_enabled("Restore best")
+}
+
+test "restoring starts from the newest seal and the newest grooves, heard or not" with test_tabs {
+  set_time_limit(180s)
+  tab = player.bench_with_one_star()
+  tab.click("Clear")
+  better = KeptSeal {
+    ..wats_seal(tab),
+    grooves: grooves_of(Commission(Patron.wat.order()).plan.die),
+    verdict: Verdict { stars: 3, percent: 100, scars: 32 },
+  }
+
+  tab.store(:local, "seals", `{"wat":` + json.encode(better) + "}", is_heard: false)
+  cut_unheard(tab, fixtures.at(20))
+  tab.click("Restore best")
+  expect wats_draft(tab) == better.grooves
+  tab.click("Undo")
+  expect wats_draft(tab) == Grooves { narrow: [fixtures.at(20)] }
+}
+
+test "a seal from an old save can be restored, and earns its three stars again" with test_tabs {
+  set_time_limit(180s)
+  tab = open_bench("/?name=ZO%C3%8B%20%26%20Co%20%231")
+  tab.store(:local, "seals", old_seals)
+  tab.click("Restore best")
+  pour(tab)
+  tab.click("Lift the signet")
+  expect text_of(tab, ".judgment h3") == "A masterwork ★★★"
+  expect text_of(tab, ".measure") == "100% of the crest filled, with 74 scars. Par is 74."
 }
