@@ -67,9 +67,10 @@ So are these:
 - No tool can move the crest or the well, add to them or take from them. It cuts every other cell of the face that it runs over, and nothing else.
 - The stars and the percentage follow from the record's filled cells and the die's grooves, as described above. Every empty cell of the crest is listed as a flaw, and no other is.
 - Of two seals for one puzzle, the one that's ranked better never has fewer stars.
+- The grooves that are taken from a die to be saved, once they're cut into its blank, make that very die again. So with the same blob and par, it earns the same stars, percentage and scars.
 - Every puzzle that's set has an answer. The tools can cut the Hint's plan into the blank die, and with the puzzle's blob that earns three stars. This holds because each plan is checked by a real pour, on every call, and what's proved is that nothing can skip the check. The search panics if 200 tries all fail it.
 
-A proof says nothing about a call that panics, and none is about state/, views/, picture/ or canvas/.
+A proof says nothing about a call that panics, and none is about views/, picture/ or canvas/. The one about saved grooves is the only one in state/.
 
 ### Only tested
 
@@ -80,6 +81,7 @@ A proof says nothing about a call that panics, and none is about state/, views/,
 - **That the page pours the die on the bench, with its puzzle's blob.** The `tested claim`s in state/ check that after every event of every page test. They also check that the tool that's shown is the one that cuts, and that no stroke outlives its die.
 - **All that the page draws or says.** A full hollow is drawn with wax in every pixel, and an empty one with none. The pictures blend cells together, and draw a bubble a little larger than its cells. A spilled drop never changes once its vent has set.
 - **The rim,** which canvas/lettering.tests reads back from the page's pixels. Drawn mixes of Latin, Hebrew, Arabic and digits are compared with a plain model of the heading's order and joins. Those tests need fonts for these scripts, and have been run with Liberation and DejaVu.
+- **Restore best:** that it reads the right seal back from the save and starts from a blank die, that one Undo reverses it, and that it changes no seal and no other die. The Cabinet pictures that seal, whatever has been cut since.
 - Strokes, Undo, the replay's controls, the lamp and saving, in one tab and in two. That includes which par a seal is judged by, and which seal is kept.
 
 ## The code

@@ -2,8 +2,10 @@
 import json { Json }
 import storage
 import ../heraldry/commission { Order }
+import ../rules/casting { Casting }
 import ../rules/die { Die }
 import ../rules/grid { Cell }
+import ../rules/pour { Blob }
 import ../rules/verdict { Verdict }
 
 pub data Grooves { wide: List<Cell> = [], narrow: List<Cell> = [] }
@@ -18,6 +20,18 @@ pub fn Grooves.cut_into(self, take blank: Die) -> Die {
   blank.engrave(@wide, :wide)
   blank.engrave(@narrow, :narrow)
   blank
+}
+
+// Whatever the tools made of a blank die, its grooves make that very die again. So a restored die
+// earns just what the kept seal did.
+pub proof fn kept_grooves_earn_the_same_seal(die: Die, blank: Die, blob: Blob, par: Int) {
+  require die.is_cut_from(blank) and every cut in blank.cuts { not cut.is_groove() }
+
+  spec restored = grooves_of(die).cut_into(blank)
+  claim restored == die
+  claim if verdict.judge(Casting(die, blob), par) returns kept {
+    verdict.judge(Casting(restored, blob), par) == kept
+  }
 }
 
 pub data KeptSeal { name: Text, grooves: Grooves, verdict: Verdict }
