@@ -19,6 +19,29 @@ Filling 90% of the crest earns one star, and all of it two. The third is for doi
 
 **Restore best** replaces all of a die's grooves with those of the seal that the Cabinet keeps for it, each with its width. That's one step of Undo, and is saved and shared between tabs as any cut is. A stroke that's under way is ended and kept first, so Undo brings it back. The button is disabled when the die has no kept seal, or already has just its grooves. It never changes the Cabinet or another die.
 
+## The loupe
+
+**Magnifying.** The power runs from 1× to 4×. Zoom in and Zoom out, or + and -, step to the next of 1×, 2× and 4×, about the view's middle. The wheel and a pinch zoom smoothly, about the pointer or the fingers. The view is square, and never goes beyond what 1× shows. The power is shown to a tenth, and reads 1×, 2× or 4× only when it's just that.
+
+**Moving about.** Two fingers drag the view, and so does Look (key 4), which never cuts. While the die holds wax every tool acts as Look, though at 1× a finger scrolls the page. The arrow keys bring the view along to keep the tool in sight, without ending a stroke. So does Space, so that it never cuts unseen.
+
+**Close work.** From 2× up, every cell is outlined and marked as brass, hollow, wide or narrow, and Burnish rubs out only the cells that it passes over.
+
+**Strokes.** Zooming by button, key or wheel ends a stroke and keeps it, unless the power is already at that end. Above 1×, a stroke that's dragged out of view is cut as far as the edge, and ends there. A second finger that lands before the first has been 10 pixels from where it landed begins a pinch, and drops the stroke. One that lands later is ignored, as is one beside a pen or a mouse that's cutting. With Look, a second finger may land at any time. No finger of a pinch ever cuts.
+
+**Reading a cell.** A line names the cell that was last pointed at, touched or reached by the arrow keys. If a zoom brings another cell under a resting mouse, it names that one. It's blank off the die, and on a die that hasn't been pointed at yet. After a pour, all but brass add what happened:
+
+| The cell, at the tick that's shown | Its reading |
+|-|-|
+| Has wax | "filled at tick 41, at 39°", with the heat once the wax had entered. The first wax enters at tick 1 |
+| Is empty, before the last tick | "empty so far" |
+| Is an empty cell of a hollow, at the last tick | "had no runner", "the wax ran out", "the wax set too soon" or "air trapped at tick 53". That's the first tick that left it no open path to the rim, or 0 if it never had one |
+| Is any other empty cell, at the last tick | "stayed empty" |
+
+Once the die is recut, readings tell of that pour until the next pour, another die or a reload, just as its rings do. A cell that's now cut differently gives only its name.
+
+**What's kept.** The view lasts through pouring, replay, Undo and Restore best. The lifted seal, the saved picture and the Cabinet are always whole, with no outlines or reading, and recutting returns to the view that was left. The view isn't saved, so another die or a reload begins at 1×, and each tab has its own.
+
 ## The rim
 
 The legend is "✠ SIGILLVM ·" and then the name in capitals, clockwise from the top. The name has the order and the joins that it has in the heading, whose left to right is the rim's clockwise. The die, the seal, the saved picture and the Cabinet all have the same legend.
