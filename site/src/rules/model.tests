@@ -7,6 +7,7 @@ import ./fixtures { at }
 import ./grid { Cell, center_of }
 import ./point { Point }
 import ./pour { Blob }
+import ./reading
 
 // The ticks between a cell's turns to fill, and the degrees that wax loses on entering it.
 table toll(cut: Cut) -> (Int, Int) {
@@ -147,5 +148,35 @@ test "an empty cell that more wax would have filled is blamed on the wax running
   for _ in 0..4 {
     cast = Casting(die, Blob { ..ample.blob, cells: rng.below(min(needed, 100) + 1) })
     expect cast.flaws.all((cell, flaw) => flaw == :ran_out or ample.flaws.has(cell))
+  }
+}
+
+// Watches the plain pour, and notes what each cut cell should read as it goes.
+test "every cell's reading is what a plain pour did there" (seed: u32) {
+  set_time_limit(120s)
+  var rng = random.new(seed)
+  (die, blob) = (scribbled(edit rng), Blob { cells: rng.below(160), heat: rng.below(130) })
+  cast = Casting(die, blob)
+  var model = Model(die, blob), filled = Map<Cell, Text>(), shut_in = Map<Cell, Int>()
+  for tick in 0..=cast.last_tick() {
+    if tick > 0 { model.step(tick - 1) }
+    vented = model.vented()
+    for cell in model.beside.keys().filter(grid.is_on_face) {
+      if model.heat.get(cell) is some(degrees) and not filled.has(cell) {
+        filled[cell] = "filled at tick {tick}, at {degrees}°"
+      }
+
+      if not vented.has(cell) and not shut_in.has(cell) { shut_in[cell] = tick }
+      wanted: Text = filled.get(cell) else match cast.flaws.get(cell) {
+        _ if tick < cast.last_tick() => "empty so far"
+        none => "stayed empty"
+        some(:no_runner) => "had no runner"
+        some(:ran_out) => "the wax ran out"
+        some(:too_cold) => "the wax set too soon"
+        some(:trapped_air) => "air trapped at tick {shut_in[cell]}"
+      }
+
+      expect reading.of(cell, die, cast, tick).ends_with(": {wanted}")
+    }
   }
 }
