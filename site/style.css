@@ -76,6 +76,9 @@ h2 { margin: 0.4rem 0 0.2rem; font-size: 1.9rem; font-weight: 400; line-height: 
 
 .panel .next-step { min-height: 3rem; font-size: 1.15rem }
 
+.replay { position: relative }
+#tick { position: absolute; inset: 0 0 auto auto; font-size: 0.9rem; font-variant-numeric: lining-nums tabular-nums }
+
 .message:empty { margin-top: -1rem }
 
 .coach {

@@ -5,6 +5,7 @@ import site
 import widgets/toasts
 import ./heraldry/commission { Order, Patron }
 import ./state/bench
+import ./state/hand
 import ./views/cabinet { Cabinet }
 import ./views/help { Help }
 import ./views/panel { Panel }
@@ -46,7 +47,10 @@ view Page() {
         <p class="blazon">{bench.job?.commission.arms.blazon else ""}</p>
       </header>
       if bench.job is some(job) {
-        <div class="work"><Stage key={job.commission.order.key} job={job}/></div>
+        // The stage is round, and its corners are off the die too.
+        <div class="work" on.pointerover={if event.target_is_self { hand.stop_reading() }}>
+          <Stage key={job.commission.order.key} job={job}/>
+        </div>
         <Panel job={job}/>
       } else {
         <div class="work waiting"><p role="status">"Sinking the die…"</p></div>

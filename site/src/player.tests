@@ -63,3 +63,14 @@ pub fn reload(tab: BrowserTab) {
   tab.reload()
   wait_for_die(tab)
 }
+
+pub fn press_all(tab: BrowserTab, keys: Str) {
+  for key in keys.split(' ') { tab.press(key) }
+}
+
+pub fn reading(tab: BrowserTab) -> Text { text_of(tab, "#reading") }
+
+pub fn reading_at(tab: BrowserTab, x: F64, y: F64) -> Text {
+  point_at(tab, x, y)
+  reading(tab)
+}

@@ -10,6 +10,7 @@ import ../picture/relief { Relief }
 import ../rules/casting { Casting }
 import ../rules/verdict
 import ./engraving
+import ./hand
 import ./pouring
 import ./saves
 
@@ -43,6 +44,7 @@ pub action open(order: Order) {
   @job = none
   @shows_plan = false
   pouring.forget()
+  hand.stop_reading()
   legend = lettering.relief_of(order.name, layer.size)
   prepared = await worker.run(() => prepare(order, legend)) else prepare(order, legend)
   engraving.begin(order.key, prepared.commission.arms.blank_die())

@@ -1,4 +1,4 @@
-// Turns the pointer's and the keyboard's events into strokes, and into moves of the lamp.
+// Turns the pointer's and the keyboard's events into strokes, readings and moves of the lamp.
 import ../picture/image { bench_side }
 import ../picture/relief
 import ../rules/grid { Cell }
@@ -15,23 +15,31 @@ pub var lamp_side = bench_side
 // The cell that the tool is over.
 pub var cursor = grid.cell_at(Point {})
 
-fn aim_at(point: Point) { @cursor = grid.cell_at(point) }
+var is_reading = false
+pub live cell_to_read: Cell? = if @is_reading { @cursor } else { none }
+
+fn aim_at(point: Point) {
+  @cursor = grid.cell_at(point)
+  @is_reading = true
+}
+
+pub fn stop_reading() { @is_reading = false }
 
 fn point_of(event: PointerEvent) -> Point {
   Point(event.x / event.width - 0.5, event.y / event.height - 0.5).times(relief.span)
 }
 
 pub fn pointer_down(event: PointerEvent) {
-  if pouring.phase != :engraving or event.button != 0 { return }
+  if pouring.phase == :lifted or event.button != 0 { return }
   if @holder is not none and engraving.is_cutting { return }
   @holder = event.id
   aim_at(point_of(event))
-  engraving.press(@cursor)
+  if pouring.phase == :engraving { engraving.press(@cursor) }
 }
 
 pub fn pointer_move(event: PointerEvent) {
   @lamp_side = point_of(event)
-  if engraving.is_cutting and @holder != event.id { return }
+  if pouring.phase == :lifted or (engraving.is_cutting and @holder != event.id) { return }
   aim_at(point_of(event))
   engraving.move_to(@cursor)
 }
@@ -52,11 +60,7 @@ pub fn pointer_leave() { @lamp_side = bench_side }
 
 pub fn key_down(event: KeyEvent) {
   if event.alt or event.meta or event.ctrl { return }
-  match pouring.phase {
-    :engraving => guide_tool(event)
-    :lifted => carry_lamp(event)
-    :flowing | :set => {}
-  }
+  if pouring.phase == :lifted { carry_lamp(event) } else { guide_tool(event) }
 }
 
 fn carry_lamp(event: KeyEvent) {
@@ -76,7 +80,7 @@ fn guide_tool(event: KeyEvent) {
     "ArrowDown" => step_along(1.0)
     "ArrowLeft" => step_across(-1.0)
     "ArrowRight" => step_across(1.0)
-    " " => if not event.repeat { lower_or_raise() }
+    " " if pouring.phase == :engraving => if not event.repeat { lower_or_raise() }
     "Escape" => engraving.abandon_stroke()
     else => return
   }

@@ -1,12 +1,8 @@
 import test_tabs { BrowserTab, css }
-import ../player { color_at, cut, open_bench, scars, stage }
+import ../player { color_at, cut, open_bench, press_all, scars, stage }
 import ../rules/point { Point }
 
 with test_tabs
-
-fn press_all(tab: BrowserTab, keys: Str) {
-  for key in keys.split(' ') { tab.press(key) }
-}
 
 test "a groove can be cut, dropped and undone with the keyboard alone" {
   set_time_limit(120s)

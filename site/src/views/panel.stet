@@ -6,6 +6,7 @@ import ../state/bench { Job }
 import ../state/engraving
 import ../state/pouring { Phase }
 import ./keepsakes { Keepsakes }
+import ./loupe { Loupe }
 import ./outcome { Checklist, Findings, Judgment }
 import ./toolbox { Toolbox }
 
@@ -24,6 +25,7 @@ pub view Panel(job: Frozen<Job>) {
     <button class="primary next-step" on.click={bench.take_next_step()}>
       {next_step(pouring.phase)}
     </button>
+    if pouring.phase != :lifted { <Loupe/> }
     <div class="message" role="status">
       if pouring.phase == :engraving {
         <Coach hollows={hollows}/>
@@ -97,14 +99,17 @@ view Ledger(cast: Frozen<Casting>) {
 }
 
 view Replay(last_tick: Int) {
-  <label>
-    "Replay the pour"
-    <input
-      type="range"
-      min="0"
-      max={last_tick}
-      value={pouring.tick}
-      on.input={pouring.show_tick(value)}
-    />
-  </label>
+  <div class="replay">
+    <label>
+      "Replay the pour"
+      <input
+        type="range"
+        min="0"
+        max={last_tick}
+        value={pouring.tick}
+        on.input={pouring.show_tick(value)}
+      />
+    </label>
+    <span id="tick" class="muted">"Tick {pouring.tick} of {last_tick}"</span>
+  </div>
 }
