@@ -8,6 +8,7 @@ pub fn Point.polar(radius: F64, angle: F64) -> Point {
 }
 
 pub fn Point.plus(self, other: Point) -> Point { Point(@x + other.x, @y + other.y) }
+pub fn Point.minus(self, other: Point) -> Point { Point(@x - other.x, @y - other.y) }
 pub fn Point.times(self, factor: F64) -> Point { Point(@x * factor, @y * factor) }
 pub fn Point.length(self) -> F64 { (@x * @x + @y * @y).sqrt() }
 pub fn Point.distance_to(self, other: Point) -> F64 { Point(@x - other.x, @y - other.y).length() }
