@@ -1,5 +1,5 @@
 // Steps that the page tests share. Places are in cells from the middle of the die.
-import test_tabs { BrowserTab, TestColor, becomes_true, css, open_tab }
+import test_tabs { BoundingBox, BrowserTab, TestColor, becomes_true, css, open_tab }
 
 pub const stage = css("#stage")
 
@@ -19,7 +19,8 @@ pub fn pixels(tab: BrowserTab, cells: F64) -> F64 {
 }
 
 pub fn point_at(tab: BrowserTab, x: F64, y: F64) {
-  tab.point_at(stage, pixels(tab, x), pixels(tab, y))
+  (across, down) = place_of(tab, x, y)
+  tab.point_at(stage, across, down)
 }
 
 pub fn cut(tab: BrowserTab, tool: Str, from: (F64, F64), to: (F64, F64)) {
@@ -32,6 +33,12 @@ pub fn cut(tab: BrowserTab, tool: Str, from: (F64, F64), to: (F64, F64)) {
 
 pub fn color_at(tab: BrowserTab, layer: Str, x: F64, y: F64) -> TestColor {
   tab.color_at(css("#{layer}"), pixels(tab, x), pixels(tab, y))
+}
+
+// The marks aren't stretched with the brass, but have to line up with it in any view.
+pub fn mark_at(tab: BrowserTab, x: F64, y: F64) -> TestColor {
+  (across, down) = place_of(tab, x, y)
+  tab.color_at(css("#marks"), across, down)
 }
 
 pub fn text_of(tab: BrowserTab, selector: Str) -> Text { tab.texts(css(selector)).join(" | ") }
@@ -74,3 +81,33 @@ pub fn reading_at(tab: BrowserTab, x: F64, y: F64) -> Text {
   point_at(tab, x, y)
   reading(tab)
 }
+
+pub fn power(tab: BrowserTab) -> Text { text_of(tab, "#power") }
+
+// The box of the die's picture or the seal's, in the stage's pixels. Places are measured from this,
+// so that they don't rest on the page's own arithmetic.
+fn picture_box(tab: BrowserTab) -> BoundingBox {
+  frame = tab.bounding_box(stage)
+  box = tab.bounding_box(css(if tab.count(css("#seal")) > 0 { "#seal" } else { "#brass" }))
+  BoundingBox { ..box, x: box.x - frame.x, y: box.y - frame.y }
+}
+
+// Where a point of the die is drawn, in the stage's pixels.
+pub fn place_of(tab: BrowserTab, x: F64, y: F64) -> (F64, F64) {
+  box = picture_box(tab)
+  (box.x + (x / 56.0 + 0.5) * box.width, box.y + (y / 56.0 + 0.5) * box.height)
+}
+
+// The part of the die that's in view, to a tenth of a cell.
+pub fn in_view(tab: BrowserTab) -> Text {
+  (box, width) = (picture_box(tab), tab.bounding_box(stage).width)
+  edges = [box.x, box.y].map(start => {
+    [-start, width - start]
+      .map(edge => "{((edge / box.width - 0.5) * 560.0).round() / 10.0 + 0.0}")
+      .join(" to ")
+  })
+
+  "x {edges[0]}, y {edges[1]}"
+}
+
+pub const whole_die = "x -28 to 28, y -28 to 28"

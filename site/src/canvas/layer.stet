@@ -2,6 +2,7 @@
 import browser
 import math { tau }
 import ../picture/image { Image }
+import ../picture/lens { Lens }
 import ../picture/relief
 import ../rules/point { Point }
 
@@ -25,9 +26,17 @@ pub fn cell_pen(id: Str) -> CanvasRenderingContext2D? {
   pen
 }
 
-pub fn wiped(id: Str) -> CanvasRenderingContext2D? {
+// Wipes a layer that isn't stretched with the die, and returns a pen that draws on it through the
+// lens. The layer gets a pixel for each of the screen's, so its lines are sharp at any power.
+pub fn wiped(id: Str, through: Lens) -> CanvasRenderingContext2D? {
+  canvas = (try pen_of(id)).canvas
+  pixels = (F64(canvas.client_width) * window.device_pixel_ratio).round().to_int_clamped()
+  canvas.width = pixels
+  canvas.height = pixels
   pen = try cell_pen(id)
-  pen.clear_rect(-relief.span / 2.0, -relief.span / 2.0, relief.span, relief.span)
+  origin = through.spot_of(Point {})
+  pen.translate(origin.x, origin.y)
+  pen.scale(through.power(), through.power())
   pen
 }
 

@@ -11,6 +11,7 @@ import ../rules/casting { Casting }
 import ../rules/verdict
 import ./engraving
 import ./hand
+import ./looking
 import ./pouring
 import ./saves
 
@@ -44,6 +45,7 @@ pub action open(order: Order) {
   @job = none
   @shows_plan = false
   pouring.forget()
+  looking.reset()
   hand.stop_reading()
   legend = lettering.relief_of(order.name, layer.size)
   prepared = await worker.run(() => prepare(order, legend)) else prepare(order, legend)

@@ -1,9 +1,12 @@
-// Turns the pointer's and the keyboard's events into strokes, readings and moves of the lamp.
+// Turns the pointer's and the keyboard's events into strokes, readings, and moves of the loupe and
+// the lamp.
 import ../picture/image { bench_side }
+import ../picture/lens { Lens }
 import ../picture/relief
 import ../rules/grid { Cell }
 import ../rules/point { Point }
 import ./engraving
+import ./looking
 import ./pouring
 
 // The pointer that's cutting. Any other, such as a resting palm, is ignored.
@@ -12,35 +15,67 @@ var holder: Int? = none
 // The side that a seal is lit from.
 pub var lamp_side = bench_side
 
+// The spot that the holder last moved to.
+var held_at = Point {}
+
+// The cell that was last pointed at, touched or reached by the keys.
+var reached = grid.cell_at(Point {})
+
+// The spot where a mouse or a pen is. A zoom can bring another cell under it.
+var hover: Point? = none
+
 // The cell that the tool is over.
-pub var cursor = grid.cell_at(Point {})
+pub live cursor = if @hover is some(spot) { cell_under(spot, looking.at_die) } else { @reached }
 
 var is_reading = false
 pub live cell_to_read: Cell? = if @is_reading { @cursor } else { none }
 
-fn aim_at(point: Point) {
-  @cursor = grid.cell_at(point)
+fn cell_under(spot: Point, through: Lens) -> Cell { grid.cell_at(through.point_under(spot)) }
+
+fn spot_of(event: PointerEvent) -> Point {
+  Point(event.x / event.width - 0.5, event.y / event.height - 0.5).times(relief.span)
+}
+
+fn aim_at(cell: Cell) {
+  @reached = cell
+  @hover = none
   @is_reading = true
 }
 
-pub fn stop_reading() { @is_reading = false }
+// At 1× there's no more of the die outside the frame, but above it there are cells that can't be
+// seen.
+fn is_out_of_view(spot: Point) -> Bool { looking.shown.is_magnified() and not lens.is_in_frame(spot) }
 
-fn point_of(event: PointerEvent) -> Point {
-  Point(event.x / event.width - 0.5, event.y / event.height - 0.5).times(relief.span)
+fn point_with(event: PointerEvent) {
+  spot = spot_of(event)
+  if pouring.phase != :lifted and not is_out_of_view(spot) { aim_at(cell_under(spot, looking.at_die)) }
+  @hover = if event.touch or not lens.is_in_frame(spot) { none } else { spot }
 }
+
+pub fn stop_reading() { @is_reading = false }
 
 pub fn pointer_down(event: PointerEvent) {
   if pouring.phase == :lifted or event.button != 0 { return }
   if @holder is not none and engraving.is_cutting { return }
   @holder = event.id
-  aim_at(point_of(event))
+  @held_at = spot_of(event)
+  point_with(event)
   if pouring.phase == :engraving { engraving.press(@cursor) }
 }
 
 pub fn pointer_move(event: PointerEvent) {
-  @lamp_side = point_of(event)
-  if pouring.phase == :lifted or (engraving.is_cutting and @holder != event.id) { return }
-  aim_at(point_of(event))
+  spot = spot_of(event)
+  @lamp_side = spot
+  if engraving.is_cutting and @holder != event.id { return }
+  if engraving.is_cutting and is_out_of_view(spot) {
+    aim_at(cell_under(lens.exit_of(@held_at, spot), looking.at_die))
+    engraving.move_to(@cursor)
+    engraving.raise()
+    return
+  }
+
+  @held_at = spot
+  point_with(event)
   engraving.move_to(@cursor)
 }
 
@@ -56,7 +91,19 @@ pub fn pointer_cancel(event: PointerEvent) {
   engraving.abandon_stroke()
 }
 
-pub fn pointer_leave() { @lamp_side = bench_side }
+pub fn pointer_leave() {
+  @lamp_side = bench_side
+  if pouring.phase != :lifted { @reached = @cursor }
+  @hover = none
+}
+
+pub fn zoom_in() { step_to(looking.at_die.stop_above() else return) }
+pub fn zoom_out() { step_to(looking.at_die.stop_below() else return) }
+
+fn step_to(power: F64) {
+  engraving.raise()
+  looking.zoom_to(power)
+}
 
 pub fn key_down(event: KeyEvent) {
   if event.alt or event.meta or event.ctrl { return }
@@ -89,14 +136,21 @@ fn guide_tool(event: KeyEvent) {
   engraving.move_to(@cursor)
 }
 
+// The keys take the tool from the pointer, and the view comes along with it.
+fn reach(cell: Cell) {
+  aim_at(cell)
+  looking.bring_into_sight(grid.center_of(cell))
+}
+
 fn lower_or_raise() {
+  reach(@cursor)
   if engraving.is_cutting { engraving.raise() } else { engraving.press(@cursor) }
 }
 
-fn step_along(direction: F64) { aim_at(grid.center_of(@cursor).plus(Point(0.0, direction))) }
+fn step_along(direction: F64) { reach(grid.cell_at(grid.center_of(@cursor).plus(Point(0.0, direction)))) }
 
 // Each column is half a cell out of line with the next, so this steps up and down by turns.
 fn step_across(direction: F64) {
   here = grid.center_of(@cursor)
-  aim_at(Point(here.x + direction, here.y.floor() + 0.25))
+  reach(grid.cell_at(Point(here.x + direction, here.y.floor() + 0.25)))
 }

@@ -6,10 +6,11 @@ import ../rules/die { Tool }
 import ../rules/verdict { passing_percent }
 import ../state/bench
 import ../state/engraving
-import ../state/pouring
+import ../state/hand
+import ../state/pouring { Phase }
 import ./outcome { Stars }
 
-type Shortcut = next_step | choose(Tool) | undo | redo | hint
+type Shortcut = next_step | choose(Tool) | undo | redo | hint | zoom_in | zoom_out
 
 const commands: List<Command<Shortcut>> = [
   Command { id: :next_step, label: "Pour, lift or recut", keys: "p" },
@@ -19,7 +20,20 @@ const commands: List<Command<Shortcut>> = [
   Command { id: :undo, label: "Undo", keys: "mod+z" },
   Command { id: :redo, label: "Redo", keys: "mod+shift+z" },
   Command { id: :hint, label: "Show the master's plan", keys: "h" },
+  Command { id: :zoom_in, label: "Zoom in", keys: "plus" },
+  Command { id: :zoom_out, label: "Zoom out", keys: "-" },
 ]
+
+// Many keyboards need Shift for a plus. The sheet doesn't list it twice.
+const shifted_plus = Command { id: Shortcut.zoom_in, label: "Zoom in", keys: "shift+plus" }
+
+// A die that holds wax can be looked at, but not changed.
+table works_in(shortcut: Shortcut, phase: Phase) -> Bool {
+  :next_step            | _                => true
+  :zoom_in or :zoom_out | :flowing or :set => true
+  _                     | :engraving       => true
+  _                     | _                => false
+}
 
 var listener = shortcuts.Listener()
 
@@ -27,14 +41,15 @@ pub fn run_shortcut(event: KeyEvent) {
   // Until the next die is on the bench, a key would act unseen on the last one.
   if bench.job is none { return }
 
-  // A die that holds wax can't be changed.
-  available = commands.filter(it => it.id == :next_step or pouring.phase == :engraving)
+  available = (commands + [shifted_plus]).filter(it => works_in(it.id, pouring.phase))
   match @listener.press(event, available) else return {
     :next_step => if not event.repeat { bench.take_next_step() }
     :choose(tool) => engraving.choose(tool)
     :undo => engraving.undo()
     :redo => engraving.redo()
     :hint => bench.toggle_plan()
+    :zoom_in => hand.zoom_in()
+    :zoom_out => hand.zoom_out()
   }
 }
 

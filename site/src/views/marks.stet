@@ -6,19 +6,23 @@ import ../rules/casting { Casting }
 import ../rules/die { Die }
 import ../rules/grid
 import ../state/bench { Job }
+import ../state/looking
 import ../state/pouring
 
 pub view Marks(job: Frozen<Job>) {
   task paint {
-    restart on pouring.has_ended, bench.shows_plan, pouring.phase
+    restart on pouring.has_ended, bench.shows_plan, pouring.phase, looking.shown
 
     await next_draw()
-    pen = layer.wiped("marks") else return
-    if bench.shows_plan and pouring.phase == :engraving { draw_plan(pen, job.commission.plan.die) }
-    if pouring.has_ended and pouring.latest is some(cast) { draw_flaws(pen, cast) }
+    loop {
+      pen = layer.wiped("marks", looking.shown) else return
+      if bench.shows_plan and pouring.phase == :engraving { draw_plan(pen, job.commission.plan.die) }
+      if pouring.has_ended and pouring.latest is some(cast) { draw_flaws(pen, cast) }
+      await Window.wait_for(["resize"])
+    }
   }
 
-  <canvas id="marks" width={layer.size} height={layer.size}></canvas>
+  <canvas id="marks"></canvas>
 }
 
 fn draw_flaws(pen: CanvasRenderingContext2D, cast: Casting) {

@@ -8,7 +8,10 @@
 
 .stage[data-phase="engraving"] { cursor: crosshair; touch-action: none }
 
+.stage.magnified { overflow: clip; border-radius: 0; box-shadow: 0 0 0 1px var(--border) }
+
 .signet,
+.face,
 .stage :global(canvas) {
   position: absolute;
   inset: 0;
@@ -18,7 +21,7 @@
 }
 
 /* This is the side of the die, and its shadow on the bench. */
-.signet::before {
+.face::before {
   content: "";
   position: absolute;
   inset: 6.2%;
@@ -42,7 +45,7 @@
 
 .cursor {
   position: absolute;
-  width: 2.4%;
+  width: calc(2.4% * var(--power));
   aspect-ratio: 1;
   translate: -50% -50%;
   border: 2px solid white;
@@ -52,8 +55,8 @@
   pointer-events: none;
 }
 
-.cursor-narrow { width: 1.4% }
-.cursor-burnish { width: 5.2% }
+.cursor-narrow { width: calc(1.4% * var(--power)) }
+.cursor-burnish { width: calc(5.2% * var(--power)) }
 .cursor.lowered { background: rgb(255 255 255 / 0.6); opacity: 1 }
 .stage:focus-visible .cursor { opacity: 1 }
 

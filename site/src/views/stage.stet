@@ -1,11 +1,14 @@
 // The signet itself.
 import ../canvas/layer
 import ../picture/brass
+import ../picture/lens { Lens }
 import ../picture/relief
 import ../rules/grid
+import ../rules/point { Point }
 import ../state/bench { Job }
 import ../state/engraving
 import ../state/hand
+import ../state/looking
 import ../state/pouring
 import ./marks { Marks }
 import ./wax { FinishedSeal, FlowingWax }
@@ -23,8 +26,11 @@ pub view Stage(job: Frozen<Job>) {
     layer.show("grooves", brass.cut_grooves(job.artwork, engraving.die))
   }
 
+  origin = percent_of(Point {}, looking.shown)
+
   <div
     class="stage"
+    class.magnified={looking.shown.is_magnified()}
     data-phase={pouring.phase.name}
     id="stage"
     role="application"
@@ -42,23 +48,29 @@ pub view Stage(job: Frozen<Job>) {
       <FinishedSeal job={job} cast={cast}/>
     }
     <div class="signet">
-      <canvas id="brass" width={layer.size} height={layer.size}></canvas>
-      <canvas id="grooves" width={layer.size} height={layer.size}></canvas>
-      if pouring.phase != :engraving and pouring.latest is some(cast) {
-        <FlowingWax job={job} cast={cast}/>
-      }
+      <div class="face" style.translate="{origin.x}% {origin.y}%" style.scale={looking.shown.power()}>
+        <canvas id="brass" width={layer.size} height={layer.size}></canvas>
+        <canvas id="grooves" width={layer.size} height={layer.size}></canvas>
+        if pouring.phase != :engraving and pouring.latest is some(cast) {
+          <FlowingWax job={job} cast={cast}/>
+        }
+      </div>
       <Marks job={job}/>
     </div>
     if pouring.phase == :engraving { <Cursor/> }
   </div>
 }
 
+// How far from the stage's middle a point of the die is drawn.
+fn percent_of(point: Point, through: Lens) -> Point { through.spot_of(point).times(100.0 / relief.span) }
+
 view Cursor() {
-  center = grid.center_of(hand.cursor).times(100.0 / relief.span)
+  center = percent_of(grid.center_of(hand.cursor), looking.shown)
 
   <div
     class="cursor cursor-{engraving.tool.name}"
     class.lowered={engraving.is_cutting}
+    style.--power={looking.shown.power()}
     style.left="{50.0 + center.x}%"
     style.top="{50.0 + center.y}%"
   ></div>

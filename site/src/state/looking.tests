@@ -1,0 +1,119 @@
+import test_tabs { BrowserTab, css }
+import ../player {
+  cut, in_view, mark_at, open_bench, point_at, power, press_all, reading, reading_at, scars, stage,
+  whole_die,
+}
+
+with test_tabs
+
+fn zoom_to_four(tab: BrowserTab) {
+  tab.click("Zoom in")
+  tab.click("Zoom in")
+}
+
+test "the buttons and the keys step the power, and each stops at its end" {
+  set_time_limit(120s)
+  tab = open_bench()
+  expect power(tab) == "1×" and in_view(tab) == whole_die
+  expect tab.is_disabled("Zoom out") and tab.is_enabled("Zoom in")
+  tab.click("Zoom in")
+  expect power(tab) == "2×" and in_view(tab) == "x -14 to 14, y -14 to 14"
+  tab.click("Zoom in")
+  expect power(tab) == "4×" and in_view(tab) == "x -7 to 7, y -7 to 7"
+  expect tab.is_disabled("Zoom in") and tab.is_enabled("Zoom out")
+  for (key, shown) in [("+", "4×"), ("-", "2×"), ("-", "1×"), ("-", "1×"), ("+", "2×")] {
+    tab.press(key)
+    expect power(tab) == shown
+  }
+
+  // This is a plus that's typed without Shift, as on a keypad.
+  tab.key_down("+")
+  expect power(tab) == "4×"
+}
+
+test "a stroke that's dragged out of view is cut to the edge, and doesn't start again" {
+  set_time_limit(120s)
+  tab = open_bench()
+
+  // This leaves room on the screen for where (0, 20) would be.
+  tab.resize(400, 1000)
+  zoom_to_four(tab)
+  point_at(tab, 0.0, -3.0)
+  tab.pointer_down()
+  point_at(tab, 0.0, 20.0)
+  expect scars(tab) == 8 and tab.is_enabled("Undo") and reading(tab) == "Hollow"
+  point_at(tab, 6.06, 0.5)
+  point_at(tab, -6.06, 0.5)
+  tab.pointer_up()
+  expect scars(tab) == 8
+  press_all(tab, "- -")
+  expect reading_at(tab, 0.0, 3.0) == "Wide groove" and reading_at(tab, 0.0, 14.0) == "Brass"
+  tab.click("Undo")
+  cut(tab, "Wide", (0.0, -3.0), (0.0, 20.0))
+  expect scars(tab) == 22
+}
+
+test "zooming ends a stroke and keeps it, unless there's no further to go" {
+  set_time_limit(120s)
+  tab = open_bench()
+  point_at(tab, 8.66, -5.0)
+  tab.pointer_down()
+  tab.press("-")
+  point_at(tab, 8.66, 4.0)
+  tab.press("+")
+  expect scars(tab) == 20 and tab.is_enabled("Undo")
+  point_at(tab, 8.66, 9.0)
+  tab.pointer_up()
+  expect scars(tab) == 20
+}
+
+test "a resting mouse reads and cuts the cell that a zoom brings under it" {
+  set_time_limit(120s)
+  tab = open_bench()
+  tab.focus(stage)
+  expect reading_at(tab, 0.0, 8.0) == "Hollow"
+  press_all(tab, "+ +")
+  expect reading(tab) == "Brass"
+  press_all(tab, "space space")
+  expect scars(tab) == 2 and reading_at(tab, 0.0, 2.0) == "Wide groove"
+}
+
+fn is_tool_in_sight(tab: BrowserTab) -> Bool {
+  (frame, tool) = (tab.bounding_box(stage), tab.bounding_box(css(".cursor")))
+  frame.x <= tool.x <= frame.x + frame.width - tool.width
+    and frame.y <= tool.y <= frame.y + frame.height - tool.height
+}
+
+test "the arrows bring the view along, without ending the stroke" {
+  set_time_limit(180s)
+  tab = open_bench()
+  tab.focus(stage)
+  for key in "+ + 2 space {"down ".repeat(20)}space".split(' ') {
+    tab.press(key)
+    expect is_tool_in_sight(tab)
+  }
+
+  expect scars(tab) == 11 and reading(tab) == "Narrow groove"
+  tab.click("Undo")
+  expect scars(tab) == 0
+}
+
+test "Space brings back a tool that a zoom has left out of sight" {
+  set_time_limit(120s)
+  tab = open_bench()
+  point_at(tab, -17.32, -10.0)
+  zoom_to_four(tab)
+  expect not is_tool_in_sight(tab)
+  tab.press_in(stage, "space")
+  expect is_tool_in_sight(tab) and reading_at(tab, -17.32, -10.0) == "Wide groove"
+}
+
+test "the chalk is drawn afresh where the view has it, with a pixel for each of the screen's" {
+  set_time_limit(120s)
+  tab = open_bench()
+  tab.click("Hint")
+  tab.resize(360, 740, pixel_ratio: 3.0)
+  zoom_to_four(tab)
+  expect tab.attribute(css("#marks"), "width") == "1080"
+  expect mark_at(tab, 0.0, 2.0).r == 255 and mark_at(tab, -3.46, 2.0).a == 0
+}
