@@ -111,3 +111,10 @@ pub fn in_view(tab: BrowserTab) -> Text {
 }
 
 pub const whole_die = "x -28 to 28, y -28 to 28"
+
+// Turns the wheel at the middle of the cell that the tool is over. Notches above 0 zoom in.
+pub fn wheel(tab: BrowserTab, notches: Int) {
+  for _ in 0..notches.abs() {
+    tab.scroll_by(css(".cursor"), 0.0, if notches > 0 { -100.0 } else { 100.0 })
+  }
+}

@@ -46,7 +46,7 @@ pub action open(order: Order) {
   @shows_plan = false
   pouring.forget()
   looking.reset()
-  hand.stop_reading()
+  hand.let_go()
   legend = lettering.relief_of(order.name, layer.size)
   prepared = await worker.run(() => prepare(order, legend)) else prepare(order, legend)
   engraving.begin(order.key, prepared.commission.arms.blank_die())

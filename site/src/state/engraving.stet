@@ -9,7 +9,15 @@ import ./saves
 
 const no_die = Die(grid.cell_at(Point {}), [])
 
-pub var tool = Tool.wide
+// What the player can take in hand.
+pub table Implement | cutter: Tool? {
+  wide | :wide
+  narrow | :narrow
+  burnish | :burnish
+  look | none
+}
+
+pub var tool = Implement.wide
 
 var order_key = ""
 var blank = no_die
@@ -20,6 +28,9 @@ var history = undoing.History<Die>.new(max_steps: 200)
 // This includes the stroke that's under way.
 pub live die = with_stroke(@finished, @stroke)
 pub live is_cutting = @stroke is not none
+
+// While the die holds wax, every tool acts as Look.
+pub live tool_in_effect = if pouring.phase == :engraving { @tool } else { Implement.look }
 pub live can_undo = @history.can_undo()
 pub live can_redo = @history.can_redo()
 
@@ -28,7 +39,7 @@ live best = saves.seals.get(@order_key)?.grooves.cut_into(@blank)
 pub live can_restore = @best is some(kept) and kept != @die
 
 // The tool that's shown is the one that cuts.
-tested claim if @stroke is some(it) { it.tool == @tool }
+tested claim if @stroke is some(it) { it.tool == @tool.cutter }
 
 fn with_stroke(take base: Die, pass: Stroke?) -> Die {
   if pass is some(it) { base.engrave(it.covered(), it.tool) }
@@ -65,14 +76,14 @@ fn catch_up() {
   }
 }
 
-pub fn choose(chosen: Tool) {
+pub fn choose(chosen: Implement) {
   if chosen != @tool { raise() }
   @tool = chosen
 }
 
 pub fn press(cell: Cell) {
   raise()
-  @stroke = Stroke(@tool, cell)
+  if @tool_in_effect.cutter is some(cutter) { @stroke = Stroke(cutter, cell) }
 }
 
 pub fn move_to(cell: Cell) {

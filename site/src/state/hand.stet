@@ -1,5 +1,6 @@
 // Turns the pointer's and the keyboard's events into strokes, readings, and moves of the loupe and
 // the lamp.
+import extra/gestures { Pointers }
 import ../picture/image { bench_side }
 import ../picture/lens { Lens }
 import ../picture/relief
@@ -11,6 +12,9 @@ import ./pouring
 
 // The pointer that's cutting. Any other, such as a resting palm, is ignored.
 var holder: Int? = none
+
+// The pointers that are moving the view. None of them ever cuts.
+var movers = Pointers()
 
 // The side that a seal is lit from.
 pub var lamp_side = bench_side
@@ -54,19 +58,28 @@ fn point_with(event: PointerEvent) {
 
 pub fn stop_reading() { @is_reading = false }
 
+// A stage that's taken away doesn't hear its pointers lift.
+pub fn let_go() {
+  @holder = none
+  @movers = Pointers()
+  @hover = none
+  stop_reading()
+}
+
 pub fn pointer_down(event: PointerEvent) {
   if pouring.phase == :lifted or event.button != 0 { return }
   if @holder is not none and engraving.is_cutting { return }
   @holder = event.id
   @held_at = spot_of(event)
   point_with(event)
-  if pouring.phase == :engraving { engraving.press(@cursor) }
+  if engraving.tool_in_effect == :look { @movers.press(event) } else { engraving.press(@cursor) }
 }
 
 pub fn pointer_move(event: PointerEvent) {
   spot = spot_of(event)
   @lamp_side = spot
   if engraving.is_cutting and @holder != event.id { return }
+  if @movers.move(event) is some(motion) { looking.follow(motion, event.width) }
   if engraving.is_cutting and is_out_of_view(spot) {
     aim_at(cell_under(lens.exit_of(@held_at, spot), looking.at_die))
     engraving.move_to(@cursor)
@@ -80,12 +93,14 @@ pub fn pointer_move(event: PointerEvent) {
 }
 
 pub fn pointer_up(event: PointerEvent) {
+  @movers.lift(event)
   if @holder != event.id { return }
   @holder = none
   engraving.raise()
 }
 
 pub fn pointer_cancel(event: PointerEvent) {
+  @movers.cancel(event)
   if @holder != event.id { return }
   @holder = none
   engraving.abandon_stroke()
@@ -95,6 +110,16 @@ pub fn pointer_leave() {
   @lamp_side = bench_side
   if pouring.phase != :lifted { @reached = @cursor }
   @hover = none
+}
+
+pub fn turn_wheel(event: PointerEvent) {
+  if pouring.phase == :lifted or event.dy == 0.0 { return }
+  event.prevent_default()
+  next_stop = if event.dy < 0.0 { looking.at_die.stop_above() } else { looking.at_die.stop_below() }
+  if next_stop is none { return }
+  engraving.raise()
+  looking.follow(gestures.wheel(event, always_zooms: true), event.width)
+  point_with(event)
 }
 
 pub fn zoom_in() { step_to(looking.at_die.stop_above() else return) }

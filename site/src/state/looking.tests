@@ -1,7 +1,7 @@
 import test_tabs { BrowserTab, css }
 import ../player {
-  cut, in_view, mark_at, open_bench, point_at, power, press_all, reading, reading_at, scars, stage,
-  whole_die,
+  cut_down_the_middle, place_of, pour, wheel, text_of, cut, in_view, mark_at, open_bench, point_at,
+  power, press_all, reading, reading_at, scars, stage, whole_die,
 }
 
 with test_tabs
@@ -116,4 +116,76 @@ test "the chalk is drawn afresh where the view has it, with a pixel for each of 
   zoom_to_four(tab)
   expect tab.attribute(css("#marks"), "width") == "1080"
   expect mark_at(tab, 0.0, 2.0).r == 255 and mark_at(tab, -3.46, 2.0).a == 0
+}
+
+fn drag(tab: BrowserTab, from: (F64, F64), to: (F64, F64)) {
+  end = place_of(tab, to.0, to.1)
+  point_at(tab, from.0, from.1)
+  tab.pointer_down()
+  tab.point_at(stage, end.0, end.1)
+  tab.pointer_up()
+}
+
+test "Look drags the view until it stops at the edge, and never cuts" {
+  set_time_limit(120s)
+  tab = open_bench()
+  zoom_to_four(tab)
+  tab.click("Look")
+  drag(tab, (0.0, -6.0), (0.0, 6.0))
+  expect in_view(tab) == "x -7 to 7, y -19 to -5"
+  drag(tab, (0.0, -18.0), (0.0, -6.0))
+  expect in_view(tab) == "x -7 to 7, y -28 to -14"
+  expect reading_at(tab, 0.0, -21.0) == "Brass" and reading_at(tab, 0.0, -17.0) == "Well"
+  press_all(tab, "1 4 space up up up space")
+  expect scars(tab) == 0 and tab.is_disabled("Undo")
+  tab.click("Zoom out")
+  tab.click("Zoom out")
+  expect in_view(tab) == whole_die
+}
+
+test "the wheel zooms smoothly about the pointer, and ends a stroke" {
+  set_time_limit(120s)
+  tab = open_bench()
+  point_at(tab, 0.0, 14.0)
+  tab.pointer_down()
+  wheel(tab, -1)
+  point_at(tab, 0.0, 18.0)
+  wheel(tab, 1)
+  expect power(tab) == "1.3×" and scars(tab) == 10 and tab.is_enabled("Undo")
+  wheel(tab, 5)
+  expect power(tab) == "4×" and in_view(tab) == "x -7 to 7, y 6.5 to 20.5"
+  expect reading(tab) == "Wide groove"
+  point_at(tab, 0.0, 20.0)
+  tab.pointer_up()
+  expect scars(tab) == 10
+  wheel(tab, -1)
+  tab.click("Zoom out")
+  expect power(tab) == "2×"
+  wheel(tab, -3)
+  expect power(tab) == "1×" and in_view(tab) == whole_die
+}
+
+test "while the die holds wax a cutting tool drags the view, and reads as it does at 1×" {
+  set_time_limit(180s)
+  tab = open_bench()
+  cut_down_the_middle(tab)
+  pour(tab)
+  press_all(tab, "+ +")
+  expect reading_at(tab, 0.0, 2.0) == "Wide groove: filled at tick 30, at 50°"
+  drag(tab, (0.0, -6.0), (0.0, 6.0))
+  expect reading_at(tab, 0.0, -17.0) == "Well: filled at tick 1, at 79°"
+  drag(tab, (0.0, -6.0), (0.0, -18.0))
+  drag(tab, (6.0, 6.0), (2.0, -7.0))
+  drag(tab, (4.0, 10.0), (4.0, 9.0))
+  expect in_view(tab) == "x -3 to 11, y 7 to 21"
+  expect reading_at(tab, 0.0, 8.0) == "Hollow: filled at tick 41, at 39°"
+  expect reading_at(tab, 0.0, 14.0) == "Narrow groove: filled at tick 53, at 20°"
+  expect reading_at(tab, 3.46, 13.0) == "Hollow: air trapped at tick 53"
+  expect reading_at(tab, 0.0, 20.0) == "Narrow groove: stayed empty"
+  expect reading_at(tab, 8.66, 8.0) == "Brass"
+  tab.type("Replay the pour", "40")
+  expect reading_at(tab, 0.0, 8.0) == "Hollow: empty so far"
+  expect in_view(tab) == "x -3 to 11, y 7 to 21"
+  press_all(tab, "p p")
+  expect scars(tab) == 26
 }

@@ -2,21 +2,21 @@
 import icons { Icon }
 import widgets/dialog
 import widgets/shortcuts { Command }
-import ../rules/die { Tool }
 import ../rules/verdict { passing_percent }
 import ../state/bench
-import ../state/engraving
+import ../state/engraving { Implement }
 import ../state/hand
 import ../state/pouring { Phase }
 import ./outcome { Stars }
 
-type Shortcut = next_step | choose(Tool) | undo | redo | hint | zoom_in | zoom_out
+type Shortcut = next_step | choose(Implement) | undo | redo | hint | zoom_in | zoom_out
 
 const commands: List<Command<Shortcut>> = [
   Command { id: :next_step, label: "Pour, lift or recut", keys: "p" },
   Command { id: :choose(:wide), label: "Wide groove", keys: "1" },
   Command { id: :choose(:narrow), label: "Narrow groove", keys: "2" },
   Command { id: :choose(:burnish), label: "Burnisher", keys: "3" },
+  Command { id: :choose(:look), label: "Look", keys: "4" },
   Command { id: :undo, label: "Undo", keys: "mod+z" },
   Command { id: :redo, label: "Redo", keys: "mod+shift+z" },
   Command { id: :hint, label: "Show the master's plan", keys: "h" },

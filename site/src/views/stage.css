@@ -8,7 +8,8 @@
 
 .stage[data-phase="engraving"] { cursor: crosshair; touch-action: none }
 
-.stage.magnified { overflow: clip; border-radius: 0; box-shadow: 0 0 0 1px var(--border) }
+.stage.magnified { overflow: clip; border-radius: 0; box-shadow: 0 0 0 1px var(--border); touch-action: none }
+.stage.magnified[data-tool="look"] { cursor: grab }
 
 .signet,
 .face,
@@ -57,8 +58,12 @@
 
 .cursor-narrow { width: calc(1.4% * var(--power)) }
 .cursor-burnish { width: calc(5.2% * var(--power)) }
+.cursor-look { width: calc(1.8% * var(--power)) }
 .cursor.lowered { background: rgb(255 255 255 / 0.6); opacity: 1 }
 .stage:focus-visible .cursor { opacity: 1 }
+
+/* A finger can't hover, and so wouldn't otherwise see which cell it had read. */
+.magnified .cursor-look.reading { opacity: 1 }
 
 @media (hover: hover) {
   .stage:hover .cursor { opacity: 1 }

@@ -32,6 +32,7 @@ pub view Stage(job: Frozen<Job>) {
     class="stage"
     class.magnified={looking.shown.is_magnified()}
     data-phase={pouring.phase.name}
+    data-tool={engraving.tool_in_effect.name}
     id="stage"
     role="application"
     tabindex="0"
@@ -40,6 +41,7 @@ pub view Stage(job: Frozen<Job>) {
     on.pointermove={hand.pointer_move(event)}
     on.pointerup={hand.pointer_up(event)}
     on.pointercancel={hand.pointer_cancel(event)}
+    on.wheel={hand.turn_wheel(event)}
     on.keydown={hand.key_down(event)}
     on.blur={engraving.raise()}
     on.pointerleave={hand.pointer_leave()}
@@ -57,7 +59,7 @@ pub view Stage(job: Frozen<Job>) {
       </div>
       <Marks job={job}/>
     </div>
-    if pouring.phase == :engraving { <Cursor/> }
+    if pouring.phase != :lifted { <Cursor/> }
   </div>
 }
 
@@ -68,7 +70,8 @@ view Cursor() {
   center = percent_of(grid.center_of(hand.cursor), looking.shown)
 
   <div
-    class="cursor cursor-{engraving.tool.name}"
+    class="cursor cursor-{engraving.tool_in_effect.name}"
+    class.reading={hand.cell_to_read is not none}
     class.lowered={engraving.is_cutting}
     style.--power={looking.shown.power()}
     style.left="{50.0 + center.x}%"

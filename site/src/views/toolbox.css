@@ -1,5 +1,5 @@
 .toolbox { display: grid; gap: 0.5rem }
-.tools { display: grid; grid-template-columns: repeat(3, 1fr); gap: 0.5rem }
+.tools { display: grid; grid-template-columns: repeat(4, 1fr); gap: 0.5rem }
 
 .tools button {
   flex-direction: column;
@@ -16,6 +16,7 @@
 
 .nib { width: 2.8rem; height: 0.7rem; border-radius: 1rem; background: currentColor }
 .nib-narrow { height: 0.2rem; margin-block: 0.25rem }
+.nib-look { width: 0.7rem; border: 2px solid; background: none }
 .nib-burnish { border: 1px dashed; background: none }
 
 /* There's room for two lines, so that changing tools moves nothing. */

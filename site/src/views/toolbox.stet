@@ -1,25 +1,26 @@
 // The engraver's tools.
 import icons { Icon }
-import ../rules/die { Tool }
 import ../state/bench
-import ../state/engraving
+import ../state/engraving { Implement }
 
-pub table name_of(tool: Tool) -> Str {
+pub table name_of(tool: Implement) -> Str {
   :wide    => "Wide"
   :narrow  => "Narrow"
   :burnish => "Burnish"
+  :look => "Look"
 }
 
-table use_of(tool: Tool) -> Str {
+table use_of(tool: Implement) -> Str {
   :wide    => "For runners. Wax races through and stays hot. Two scars a cell."
   :narrow  => "For vents. Air passes freely, but wax crawls and soon sets. One scar a cell."
   :burnish => "Rubs grooves out, and their scars with them."
+  :look => "Drags the magnified view about, and reads cells. It never cuts."
 }
 
 pub view Toolbox() {
   <section class="toolbox" aria-label="Tools">
     <div class="tools">
-      for tool in Tool.all {
+      for tool in Implement.all {
         <button aria-pressed={engraving.tool == tool} on.click={engraving.choose(tool)}>
           <span class="nib nib-{tool.name}"></span>
           {name_of(tool)}
