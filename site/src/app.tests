@@ -40,10 +40,11 @@ test "a stroke is one step to undo, and so is Clear" {
   expect scars(tab) == 30
 }
 
-test "a second finger is ignored, and a touch that's canceled cuts nothing" {
+test "a second finger that lands late is ignored, and a touch that's canceled cuts nothing" {
   set_time_limit(120s)
   tab = open_bench()
   tab.finger_down(stage, pixels(tab, 8.66), pixels(tab, -5.0))
+  tab.finger_move(stage, pixels(tab, 8.66), pixels(tab, 0.0))
   tab.finger_down(stage, pixels(tab, -8.66), pixels(tab, 0.0), finger: 2)
   tab.finger_move(stage, pixels(tab, -8.66), pixels(tab, 9.0), finger: 2)
   tab.finger_up(finger: 2)

@@ -1,6 +1,6 @@
 // Turns the pointer's and the keyboard's events into strokes, readings, and moves of the loupe and
 // the lamp.
-import extra/gestures { Pointers }
+import extra/gestures
 import ../picture/image { bench_side }
 import ../picture/lens { Lens }
 import ../picture/relief
@@ -10,17 +10,17 @@ import ./engraving
 import ./looking
 import ./pouring
 
-// The pointer that's cutting. Any other, such as a resting palm, is ignored.
-var holder: Int? = none
+// Until a finger has gone this many pixels from where it landed, it may be the first of a pinch.
+const pinch_slack = 10.0
 
-// The pointers that are moving the view. None of them ever cuts.
-var movers = Pointers()
+// `latest` is its last event inside the frame.
+data Holder { landed: PointerEvent, latest: PointerEvent, has_set_off: Bool = false }
+
+// The pointer that's cutting. Once it has set off, any other, such as a resting palm, is ignored.
+var holder: Holder? = none
 
 // The side that a seal is lit from.
 pub var lamp_side = bench_side
-
-// The spot that the holder last moved to.
-var held_at = Point {}
 
 // The cell that was last pointed at, touched or reached by the keys.
 var reached = grid.cell_at(Point {})
@@ -48,11 +48,16 @@ fn aim_at(cell: Cell) {
 
 // At 1× there's no more of the die outside the frame, but above it there are cells that can't be
 // seen.
-fn is_out_of_view(spot: Point) -> Bool { looking.shown.is_magnified() and not lens.is_in_frame(spot) }
+fn is_out_of_view(spot: Point) -> Bool {
+  looking.shown.is_magnified() and not lens.is_in_frame(spot)
+}
 
 fn point_with(event: PointerEvent) {
   spot = spot_of(event)
-  if pouring.phase != :lifted and not is_out_of_view(spot) { aim_at(cell_under(spot, looking.at_die)) }
+  if pouring.phase != :lifted and not is_out_of_view(spot) {
+    aim_at(cell_under(spot, looking.at_die))
+  }
+
   @hover = if event.touch or not lens.is_in_frame(spot) { none } else { spot }
 }
 
@@ -61,47 +66,71 @@ pub fn stop_reading() { @is_reading = false }
 // A stage that's taken away doesn't hear its pointers lift.
 pub fn let_go() {
   @holder = none
-  @movers = Pointers()
   @hover = none
   stop_reading()
 }
 
 pub fn pointer_down(event: PointerEvent) {
   if pouring.phase == :lifted or event.button != 0 { return }
-  if @holder is not none and engraving.is_cutting { return }
-  @holder = event.id
-  @held_at = spot_of(event)
+  if event.touch and @holder is some(first) and first.landed.touch and first.landed.id != event.id {
+    if not first.has_set_off { begin_pinch(first.latest, event) }
+  } else if event.touch and looking.pointer_count > 0 {
+    looking.grab(event)
+  } else if @holder is none or not engraving.is_cutting {
+    take_up_tool(event)
+  }
+}
+
+fn take_up_tool(event: PointerEvent) {
+  looking.release_all()
   point_with(event)
-  if engraving.tool_in_effect == :look { @movers.press(event) } else { engraving.press(@cursor) }
+  if engraving.tool_in_effect == :look { return looking.grab(event) }
+  @holder = Holder { landed: event, latest: event }
+  engraving.press(@cursor)
+}
+
+fn begin_pinch(take first: PointerEvent, second: PointerEvent) {
+  @holder = none
+  engraving.abandon_stroke()
+  looking.grab(first)
+  looking.grab(second)
 }
 
 pub fn pointer_move(event: PointerEvent) {
+  @lamp_side = spot_of(event)
+  if @holder is some(held) and held.landed.id == event.id { return move_tool(held, event) }
+  if engraving.is_cutting { return }
+  looking.move(event)
+  if looking.pointer_count < 2 { point_with(event) }
+}
+
+fn move_tool(take held: Holder, event: PointerEvent) {
   spot = spot_of(event)
-  @lamp_side = spot
-  if engraving.is_cutting and @holder != event.id { return }
-  if @movers.move(event) is some(motion) { looking.follow(motion, event.width) }
   if engraving.is_cutting and is_out_of_view(spot) {
-    aim_at(cell_under(lens.exit_of(@held_at, spot), looking.at_die))
+    aim_at(cell_under(lens.exit_of(spot_of(held.latest), spot), looking.at_die))
     engraving.move_to(@cursor)
     engraving.raise()
-    return
+  } else {
+    point_with(event)
+    engraving.move_to(@cursor)
   }
 
-  @held_at = spot
-  point_with(event)
-  engraving.move_to(@cursor)
+  if lens.is_in_frame(spot) { held.latest = event }
+  distance = Point(event.x, event.y).distance_to(Point(held.landed.x, held.landed.y))
+  if distance >= pinch_slack { held.has_set_off = true }
+  @holder = held
 }
 
 pub fn pointer_up(event: PointerEvent) {
-  @movers.lift(event)
-  if @holder != event.id { return }
+  looking.release(event)
+  if @holder?.landed.id != event.id { return }
   @holder = none
   engraving.raise()
 }
 
 pub fn pointer_cancel(event: PointerEvent) {
-  @movers.cancel(event)
-  if @holder != event.id { return }
+  looking.release(event)
+  if @holder?.landed.id != event.id { return }
   @holder = none
   engraving.abandon_stroke()
 }
@@ -172,7 +201,9 @@ fn lower_or_raise() {
   if engraving.is_cutting { engraving.raise() } else { engraving.press(@cursor) }
 }
 
-fn step_along(direction: F64) { reach(grid.cell_at(grid.center_of(@cursor).plus(Point(0.0, direction)))) }
+fn step_along(direction: F64) {
+  reach(grid.cell_at(grid.center_of(@cursor).plus(Point(0.0, direction))))
+}
 
 // Each column is half a cell out of line with the next, so this steps up and down by turns.
 fn step_across(direction: F64) {

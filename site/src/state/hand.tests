@@ -1,0 +1,133 @@
+import test_tabs { BrowserTab, css }
+import ../player {
+  in_view, open_bench, pixels, point_at, pour, power, press_all, reading, scars, stage, whole_die,
+}
+
+with test_tabs
+
+// These take the point of the die that would be under the finger at 1×.
+fn land(tab: BrowserTab, finger: Int, x: F64, y: F64) {
+  tab.finger_down(stage, pixels(tab, x), pixels(tab, y), finger: finger)
+}
+
+fn slide(tab: BrowserTab, finger: Int, x: F64, y: F64) {
+  tab.finger_move(stage, pixels(tab, x), pixels(tab, y), finger: finger)
+}
+
+fn lift_both(tab: BrowserTab) {
+  tab.finger_up(finger: 1)
+  tab.finger_up(finger: 2)
+}
+
+fn spread_threefold(tab: BrowserTab) {
+  land(tab, 1, 0.0, -2.0)
+  land(tab, 2, 0.0, 2.0)
+  slide(tab, 1, 0.0, -6.0)
+  slide(tab, 2, 0.0, 6.0)
+}
+
+test "a pinch keeps its points under the fingers, and drops the stroke that it began as" {
+  set_time_limit(120s)
+  tab = open_bench()
+  spread_threefold(tab)
+  expect power(tab) == "3×" and in_view(tab) == "x -9.3 to 9.3, y -9.3 to 9.3"
+  expect scars(tab) == 0
+
+  // The finger that's left goes on dragging the view.
+  tab.finger_up(finger: 1)
+  slide(tab, 2, 12.0, 6.0)
+  tab.finger_up(finger: 2)
+  expect in_view(tab) == "x -13.3 to 5.3, y -9.3 to 9.3"
+  expect scars(tab) == 0 and tab.is_disabled("Undo")
+}
+
+test "a second finger that lands once the first has set off doesn't zoom or cut" {
+  set_time_limit(120s)
+  tab = open_bench()
+  land(tab, 1, 8.66, -5.0)
+  slide(tab, 1, 8.66, 0.0)
+  land(tab, 2, -8.66, 0.0)
+  slide(tab, 2, -18.0, 9.0)
+  tab.finger_up(finger: 2)
+  slide(tab, 1, 8.66, 4.0)
+  tab.finger_up(finger: 1)
+  expect scars(tab) == 20 and power(tab) == "1×"
+}
+
+test "a finger sets off at 10 pixels, even if it then comes back" {
+  set_time_limit(120s)
+  tab = open_bench()
+  (x, y) = (pixels(tab, 8.66), pixels(tab, 0.0))
+  for (drift, left) in [(9.5, 0), (10.5, 2)] {
+    tab.finger_down(stage, x, y)
+    tab.finger_move(stage, x, y + drift)
+    tab.finger_move(stage, x, y)
+    land(tab, 2, -8.66, 0.0)
+    lift_both(tab)
+    expect scars(tab) == left and tab.is_disabled("Undo") == (left == 0)
+  }
+}
+
+test "a palm that lands beside a mouse's stroke is ignored, however soon it comes" {
+  set_time_limit(120s)
+  tab = open_bench()
+  point_at(tab, 8.66, -5.0)
+  tab.pointer_down()
+  land(tab, 1, -8.66, 0.0)
+  slide(tab, 1, -18.0, 9.0)
+  point_at(tab, 8.66, 4.0)
+  tab.finger_up()
+  tab.pointer_up()
+  expect scars(tab) == 20 and power(tab) == "1×"
+}
+
+test "two fingers drag the view, and leave the power as it was even at 4×" {
+  set_time_limit(120s)
+  tab = open_bench()
+  press_all(tab, "+ +")
+  land(tab, 1, -5.0, 4.0)
+  land(tab, 2, 5.0, 4.0)
+  slide(tab, 1, -13.0, 16.0)
+  slide(tab, 2, -3.0, 16.0)
+  lift_both(tab)
+  expect power(tab) == "4×" and in_view(tab) == "x -5 to 9, y -10 to 4"
+  expect scars(tab) == 0 and tab.is_disabled("Undo")
+}
+
+test "over wax, a finger scrolls the page at 1× and drags the view above it" {
+  set_time_limit(120s)
+  tab = open_bench()
+  tab.resize(360, 500)
+  pour(tab)
+  top = tab.bounding_box(stage).y
+  land(tab, 1, 0.0, 8.0)
+  expect reading(tab) == "Hollow: had no runner"
+  slide(tab, 1, 0.0, 0.0)
+  tab.finger_up()
+  scrolled = tab.bounding_box(stage).y
+  expect scrolled < top - 20.0 and in_view(tab) == whole_die
+
+  spread_threefold(tab)
+  lift_both(tab)
+  expect power(tab) == "3×"
+  land(tab, 1, 0.0, 9.0)
+  slide(tab, 1, 0.0, 0.0)
+  tab.finger_up()
+  expect tab.bounding_box(stage).y == scrolled and in_view(tab) == "x -9.3 to 9.3, y -6.3 to 12.3"
+}
+
+test "fingers that are down when the die is changed don't stop the next from being cut" {
+  set_time_limit(120s)
+  tab = open_bench()
+  tab.click("Cabinet")
+  tab.click(css(".tile:nth-child(2)"))
+  player.wait_for_die(tab)
+  spread_threefold(tab)
+  tab.back()
+  player.wait_for_die(tab)
+  lift_both(tab)
+  land(tab, 1, 8.66, -5.0)
+  slide(tab, 1, 8.66, 4.0)
+  tab.finger_up()
+  expect scars(tab) == 20 and power(tab) == "1×"
+}
