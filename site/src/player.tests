@@ -35,10 +35,10 @@ pub fn color_at(tab: BrowserTab, layer: Str, x: F64, y: F64) -> TestColor {
   tab.color_at(css("#{layer}"), pixels(tab, x), pixels(tab, y))
 }
 
-// The marks aren't stretched with the brass, but have to line up with it in any view.
-pub fn mark_at(tab: BrowserTab, x: F64, y: F64) -> TestColor {
+// The marks and the cells aren't stretched with the brass, but have to line up with it in any view.
+pub fn mark_at(tab: BrowserTab, x: F64, y: F64, layer: Str = "marks") -> TestColor {
   (across, down) = place_of(tab, x, y)
-  tab.color_at(css("#marks"), across, down)
+  tab.color_at(css("#{layer}"), across, down)
 }
 
 pub fn text_of(tab: BrowserTab, selector: Str) -> Text { tab.texts(css(selector)).join(" | ") }

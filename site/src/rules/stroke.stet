@@ -2,9 +2,16 @@
 import ./die { Tool }
 import ./grid { Cell }
 
-pub type Stroke { pub readonly tool: Tool, pub readonly cells: List<Cell> }
+// `is_close` says that it's made under the loupe.
+pub type Stroke {
+  pub readonly tool: Tool,
+  pub readonly is_close: Bool,
+  pub readonly cells: List<Cell>,
+}
 
-pub fn Stroke.new(tool: Tool, start: Cell) -> Stroke { Stroke { tool, cells: [start] } }
+pub fn Stroke.new(tool: Tool, start: Cell, is_close: Bool = false) -> Stroke {
+  Stroke { tool, is_close, cells: [start] }
+}
 
 // A hand can move many cells between two events, so this goes through all that lie between.
 pub fn Stroke.move_to(edit self, target: Cell) {
@@ -34,7 +41,11 @@ fn Stroke.steady(edit self, cell: Cell) {
 
 fn is_within_reach(from: Cell, to: Cell) -> Bool { from == to or grid.are_adjacent(from, to) }
 
-// The burnisher is broad, since nobody can retrace a groove cell for cell.
+// The burnisher is broad, since without the loupe nobody can retrace a groove cell for cell.
 pub fn Stroke.covered(self) -> List<Cell> {
-  if @tool == :burnish { @cells + @cells.flat_map(grid.neighbors) } else { @cells }
+  if @tool == :burnish and not @is_close {
+    @cells + @cells.flat_map(grid.neighbors)
+  } else {
+    @cells
+  }
 }

@@ -33,3 +33,9 @@ test "a hand that overshoots the rim and drifts sideways cuts nothing more" {
   cells = through(:narrow, [at(30), grid.cell_at(Point(12.0, 28.0))]).covered()
   expect cells.filter(grid.is_on_face) == column(0, 23)
 }
+
+test "under the loupe, a burnisher covers only the cells that it passes over" {
+  var stroke = Stroke(:burnish, at(0), is_close: true)
+  stroke.move_to(at(4))
+  expect stroke.covered() == column(0, 4)
+}

@@ -4,6 +4,7 @@ import ../rules/die { Die, Tool }
 import ../rules/grid { Cell }
 import ../rules/point { Point }
 import ../rules/stroke { Stroke }
+import ./looking
 import ./pouring
 import ./saves
 
@@ -11,10 +12,10 @@ const no_die = Die(grid.cell_at(Point {}), [])
 
 // What the player can take in hand.
 pub table Implement | cutter: Tool? {
-  wide | :wide
-  narrow | :narrow
-  burnish | :burnish
-  look | none
+  wide              | :wide
+  narrow            | :narrow
+  burnish           | :burnish
+  look              | none
 }
 
 pub var tool = Implement.wide
@@ -38,8 +39,10 @@ pub live can_redo = @history.can_redo()
 live best = saves.seals.get(@order_key)?.grooves.cut_into(@blank)
 pub live can_restore = @best is some(kept) and kept != @die
 
-// The tool that's shown is the one that cuts.
-tested claim if @stroke is some(it) { it.tool == @tool.cutter }
+// The tool that's shown is the one that cuts, and is as broad as it's shown.
+tested claim if @stroke is some(it) {
+  it.tool == @tool.cutter and it.is_close == looking.shown.is_close()
+}
 
 fn with_stroke(take base: Die, pass: Stroke?) -> Die {
   if pass is some(it) { base.engrave(it.covered(), it.tool) }
@@ -83,7 +86,9 @@ pub fn choose(chosen: Implement) {
 
 pub fn press(cell: Cell) {
   raise()
-  if @tool_in_effect.cutter is some(cutter) { @stroke = Stroke(cutter, cell) }
+  if @tool_in_effect.cutter is some(cutter) {
+    @stroke = Stroke(cutter, cell, is_close: looking.shown.is_close())
+  }
 }
 
 pub fn move_to(cell: Cell) {

@@ -189,3 +189,31 @@ test "while the die holds wax a cutting tool drags the view, and reads as it doe
   press_all(tab, "p p")
   expect scars(tab) == 26
 }
+
+fn cells_across_cursor(tab: BrowserTab) -> Text {
+  (tab.bounding_box(css(".cursor")).width * 56.0 / tab.bounding_box(css("#brass")).width).to_fixed(
+    0
+  )
+}
+
+test "from 2× up, Burnish rubs out one cell at a time, and its cursor shrinks to match" {
+  set_time_limit(180s)
+  tab = open_bench()
+  cut_down_the_middle(tab)
+  for (notches, shown, left, across) in [
+    (0, "1×", 23, "3"), (2, "1.8×", 23, "3"), (3, "4×", 25, "1"),
+  ] {
+    point_at(tab, 0.0, 18.0)
+    wheel(tab, notches)
+    expect power(tab) == shown and reading(tab) == "Narrow groove"
+    view = in_view(tab)
+    cut(tab, "Burnish", (0.0, 18.0), (0.0, 18.0))
+    expect scars(tab) == left and cells_across_cursor(tab) == across
+    tab.click("Undo")
+    expect scars(tab) == 26 and in_view(tab) == view
+  }
+
+  tab.click("Zoom out")
+  cut(tab, "Burnish", (0.0, 17.0), (0.0, 18.0))
+  expect power(tab) == "2×" and scars(tab) == 24 and cells_across_cursor(tab) == "1"
+}

@@ -16,7 +16,10 @@ pub view Marks(job: Frozen<Job>) {
     await next_draw()
     loop {
       pen = layer.wiped("marks", looking.shown) else return
-      if bench.shows_plan and pouring.phase == :engraving { draw_plan(pen, job.commission.plan.die) }
+      if bench.shows_plan and pouring.phase == :engraving {
+        draw_plan(pen, job.commission.plan.die)
+      }
+
       if pouring.has_ended and pouring.latest is some(cast) { draw_flaws(pen, cast) }
       await Window.wait_for(["resize"])
     }

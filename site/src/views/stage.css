@@ -61,6 +61,7 @@
 
 .cursor-narrow { width: calc(1.4% * var(--power)) }
 .cursor-burnish { width: calc(5.2% * var(--power)) }
+.cursor-burnish.close,
 .cursor-look { width: calc(1.8% * var(--power)) }
 .cursor.lowered { background: rgb(255 255 255 / 0.6); opacity: 1 }
 .stage:focus-visible .cursor { opacity: 1 }

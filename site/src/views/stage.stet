@@ -10,6 +10,7 @@ import ../state/engraving
 import ../state/hand
 import ../state/looking
 import ../state/pouring
+import ./cells { Cells }
 import ./marks { Marks }
 import ./wax { FinishedSeal, FlowingWax }
 
@@ -50,13 +51,18 @@ pub view Stage(job: Frozen<Job>) {
       <FinishedSeal job={job} cast={cast}/>
     }
     <div class="signet">
-      <div class="face" style.translate="{origin.x}% {origin.y}%" style.scale={looking.shown.power()}>
+      <div
+        class="face"
+        style.translate="{origin.x}% {origin.y}%"
+        style.scale={looking.shown.power()}
+      >
         <canvas id="brass" width={layer.size} height={layer.size}></canvas>
         <canvas id="grooves" width={layer.size} height={layer.size}></canvas>
         if pouring.phase != :engraving and pouring.latest is some(cast) {
           <FlowingWax job={job} cast={cast}/>
         }
       </div>
+      if looking.shown.is_close() { <Cells/> }
       <Marks job={job}/>
     </div>
     if pouring.phase != :lifted { <Cursor/> }
@@ -64,7 +70,9 @@ pub view Stage(job: Frozen<Job>) {
 }
 
 // How far from the stage's middle a point of the die is drawn.
-fn percent_of(point: Point, through: Lens) -> Point { through.spot_of(point).times(100.0 / relief.span) }
+fn percent_of(point: Point, through: Lens) -> Point {
+  through.spot_of(point).times(100.0 / relief.span)
+}
 
 view Cursor() {
   center = percent_of(grid.center_of(hand.cursor), looking.shown)
@@ -72,6 +80,7 @@ view Cursor() {
   <div
     class="cursor cursor-{engraving.tool_in_effect.name}"
     class.reading={hand.cell_to_read is not none}
+    class.close={looking.shown.is_close()}
     class.lowered={engraving.is_cutting}
     style.--power={looking.shown.power()}
     style.left="{50.0 + center.x}%"

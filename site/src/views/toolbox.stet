@@ -7,14 +7,14 @@ pub table name_of(tool: Implement) -> Str {
   :wide    => "Wide"
   :narrow  => "Narrow"
   :burnish => "Burnish"
-  :look => "Look"
+  :look    => "Look"
 }
 
 table use_of(tool: Implement) -> Str {
   :wide    => "For runners. Wax races through and stays hot. Two scars a cell."
   :narrow  => "For vents. Air passes freely, but wax crawls and soon sets. One scar a cell."
   :burnish => "Rubs grooves out, and their scars with them."
-  :look => "Drags the magnified view about, and reads cells. It never cuts."
+  :look    => "Drags the magnified view about, and reads cells. It never cuts."
 }
 
 pub view Toolbox() {
