@@ -87,6 +87,13 @@ view Rules() {
       "Wax stalls against air that has no open path to the rim. It plugs each vent that it "
       "reaches, so vent the corners that fill last. Vents can share a way out."
     </p>
+    <h3>"Use the loupe"</h3>
+    <p>
+      "Zoom in with the buttons, the wheel or a pinch, and drag the view with Look or two fingers. "
+      "From 2× every cell is outlined: hollows are dark, wide grooves orange and narrow ones green. "
+      "Burnish then rubs out a cell at a time. Point at a cell or touch it to read what it is, "
+      "and after a pour, when the wax reached it and how hot, or why none did."
+    </p>
     <h3>"Leave few scars"</h3>
     <p><Stars count={1}/>" Fill {passing_percent}% of the crest."</p>
     <p><Stars count={2}/>" Fill all of it."</p>

@@ -108,3 +108,11 @@ test "they light it from every side, just as the pointer does" {
     expect (light_on_acorns_left(tab) - level).abs() <= 1
   }
 }
+
+test "How to play explains the loupe, and lists its keys" {
+  set_time_limit(120s)
+  tab = open_bench()
+  tab.click("How to play")
+  expect tab.is_visible("Use the loupe")
+  expect ["Look", "Zoom in", "Zoom out"].all(label => tab.count(css("dialog dt", text: label)) == 1)
+}

@@ -1,4 +1,4 @@
-import test_tabs { BrowserTab, css }
+import test_tabs { BrowserTab, css, open_blank_tab }
 import ../player {
   cut, cut_down_the_middle, open_bench, pixels, pour, press_all, reading_at, scars, stage, text_of,
 }
@@ -75,4 +75,23 @@ test "a seal has no reading, and another die has none of the last one's pour" {
   tab.back()
   player.wait_for_die(tab)
   expect reading_at(tab, 0.0, 8.0) == "Hollow"
+}
+
+test "on a phone, the die, the zoom buttons and the reading are in sight together" {
+  set_time_limit(240s)
+  tab = open_blank_tab()
+  tab.add_touch_screen()
+  tab.resize(360, 740)
+  tab.set_frame_rate(5)
+  tab.visit(each("/", "/?name=WWWWWWWWWWWWWWWWWWWWWWWWWWWW"))
+  player.wait_for_die(tab)
+  pour(tab)
+  tab.tap("Zoom in")
+  touch(tab, 0.0, 16.0)
+  expect player.reading(tab) != "" and not tab.overflows_horizontally(css("html"))
+  boxes = tab.bounding_boxes(css("#stage, .loupe button, #power, #reading"))
+  expect boxes.size == 5
+  for box in boxes {
+    expect 0.0 <= box.x <= 360.0 - box.width and 0.0 <= box.y <= 740.0 - box.height
+  }
 }
