@@ -1,4 +1,5 @@
-import test_tabs { BrowserTab, css }
+import random
+import test_tabs { BrowserTab, becomes_true, css }
 import ../player {
   cut_down_the_middle, place_of, pour, wheel, text_of, cut, in_view, mark_at, open_bench, point_at,
   power, press_all, reading, reading_at, scars, stage, whole_die,
@@ -216,4 +217,112 @@ test "from 2× up, Burnish rubs out one cell at a time, and its cursor shrinks t
   tab.click("Zoom out")
   cut(tab, "Burnish", (0.0, 17.0), (0.0, 18.0))
   expect power(tab) == "2×" and scars(tab) == 24 and cells_across_cursor(tab) == "1"
+}
+
+fn saved_picture(tab: BrowserTab) -> List<u8> {
+  before = tab.downloads().size
+  tab.click("Save picture")
+  expect becomes_true(5s, () => tab.downloads().size > before)
+  tab.downloads()[before].body
+}
+
+test "the seal and its picture are whole, and recutting returns to the view and the readings" {
+  set_time_limit(300s)
+  tab = open_bench()
+  cut_down_the_middle(tab)
+  pour(tab)
+  tab.click("Lift the signet")
+  from_afar = saved_picture(tab)
+  tab.click("Recut the die")
+  zoom_to_four(tab)
+  tab.click("Look")
+  drag(tab, (0.0, 6.0), (0.0, -1.0))
+  drag(tab, (0.0, 13.0), (0.0, 6.0))
+  left = "x -7 to 7, y 7 to 21"
+  pour(tab)
+  expect in_view(tab) == left and tab.count(css("#cells, #reading")) == 2
+
+  // Nothing zooms or drags a seal, or the view that's waiting behind it.
+  tab.click("Lift the signet")
+  press_all(tab, "-")
+  drag(tab, (0.0, 0.0), (9.0, 9.0))
+  tab.scroll_by(stage, 0.0, 100.0)
+  expect in_view(tab) == whole_die and tab.count(css("#cells, #reading")) == 0
+  expect text_of(tab, ".measure") == "95% of the crest filled, with 26 scars. Par is 32."
+  expect saved_picture(tab) == from_afar
+
+  tab.click("Recut the die")
+  expect in_view(tab) == left and reading_at(tab, 3.46, 13.0) == "Hollow: air trapped at tick 53"
+  expect [0.25, 0.34, 0.43].map(out => mark_at(tab, 3.464 + out, 13.0).b) == [0, 255, 0]
+  cut(tab, "Wide", (0.0, 14.0), (0.0, 14.0))
+  expect reading(tab) == "Wide groove"
+  tab.click("Undo")
+  expect reading(tab) == "Narrow groove: filled at tick 53, at 20°"
+  tab.click("Clear")
+  tab.click("Restore best")
+  expect scars(tab) == 26 and in_view(tab) == left
+  player.reload(tab)
+  expect power(tab) == "1×" and reading_at(tab, 0.0, 14.0) == "Narrow groove"
+}
+
+test "each tab has its own view of the grooves that they share, and another die begins at 1×" {
+  set_time_limit(240s)
+  (near, far) = (open_bench(), open_bench())
+  zoom_to_four(near)
+  cut(far, "Narrow", (0.0, 0.0), (0.0, 1.0))
+  cut(near, "Wide", (0.0, 2.0), (0.0, 3.0))
+  expect (power(near), power(far)) == ("4×", "1×") and scars(near) == 6 and scars(far) == 6
+  expect reading_at(near, 0.0, 1.0) == "Narrow groove"
+    and reading_at(far, 0.0, 2.0) == "Wide groove"
+  near.click("Cabinet")
+  near.click(css(".tile:nth-child(2)"))
+  player.wait_for_die(near)
+  expect power(near) == "1×" and in_view(near) == whole_die
+}
+
+type Glance = step_in | step_out | turn_wheel | point | arrow | pinch | drag_with_look
+
+// Each kind of glance is taken in turn with each tool, at places that are drawn at random.
+test "zooming, moving the view and reading never change the grooves or the pour" {
+  set_time_limit(300s)
+  var rng = random.new(each(0, 1))
+  tab = open_bench()
+  cut_down_the_middle(tab)
+  (saved, width) = (tab.stored(:local, "drafts"), tab.bounding_box(stage).width)
+  var glances = Glance.all.flat_map(glance => ["1", "2", "3"].map(key => (glance, key)))
+  rng.shuffle(edit glances)
+  for (glance, key) in glances {
+    [x, y, other_x, other_y] =
+      List.filled_by(4, _ => width * (0.2 + 0.6 * rng.float())) else continue
+    tab.press_in(stage, key)
+    match glance {
+      :step_in => tab.press("+")
+      :step_out => tab.press("-")
+      :turn_wheel => tab.scroll_by(stage, 0.0, x - y)
+      :point => tab.point_at(stage, x, y)
+      :arrow => press_all(tab, "down left")
+      :pinch => {
+        tab.finger_down(stage, x, y)
+        tab.finger_down(stage, other_x, other_y, finger: 2)
+        tab.finger_move(stage, y, other_x)
+        tab.finger_up()
+        tab.finger_move(stage, other_y, x, finger: 2)
+        tab.finger_up(finger: 2)
+      }
+      :drag_with_look => {
+        tab.press("4")
+        tab.point_at(stage, x, y)
+        tab.pointer_down()
+        tab.press(key)
+        tab.point_at(stage, other_x, other_y)
+        tab.pointer_up()
+      }
+    }
+
+    expect scars(tab) == 26 and tab.stored(:local, "drafts") == saved
+  }
+
+  pour(tab)
+  tab.click("Lift the signet")
+  expect text_of(tab, ".measure") == "95% of the crest filled, with 26 scars. Par is 32."
 }
