@@ -14,6 +14,13 @@ const stops = [1.0, 2.0, most_power]
 const reach = span / 2.0
 
 pub type Lens { zoom: Zoom }
+  claim 1.0 <= @zoom.scale <= 4.0
+  claim is_within_bounds(@zoom)
+
+spec fn is_within_bounds(view: Zoom) -> Bool {
+  margin = 0.5 / view.scale
+  margin <= view.x <= 1.0 - margin and margin <= view.y <= 1.0 - margin
+}
 
 pub fn Lens.new() -> Lens { Lens { zoom: Zoom() } }
 
@@ -26,6 +33,22 @@ fn Lens.middle(self) -> Point { Point(@zoom.x - 0.5, @zoom.y - 0.5).times(span) 
 pub fn Lens.point_under(self, spot: Point) -> Point { @middle().plus(spot.times(1.0 / @power())) }
 
 pub fn Lens.spot_of(self, point: Point) -> Point { point.minus(@middle()).times(@power()) }
+
+// The view never goes beyond what 1× shows, by more than a rounding error.
+pub proof fn nothing_more_comes_into_view(through: Lens, spot: Point) {
+  require spot.x.abs() <= 28.0 and spot.y.abs() <= 28.0
+
+  spec seen = through.point_under(spot)
+  claim seen.x.abs() <= 28.0 + 1e-9 and seen.y.abs() <= 28.0 + 1e-9
+}
+
+// The point that's found under a spot is the one that's drawn there.
+pub proof fn a_point_is_found_where_it_is_drawn(through: Lens, point: Point) {
+  require point.x.abs() <= reach and point.y.abs() <= reach
+
+  spec found = through.point_under(through.spot_of(point))
+  claim (found.x - point.x).abs() <= 1e-9 and (found.y - point.y).abs() <= 1e-9
+}
 
 pub fn Lens.stop_above(self) -> F64? { stops.first_where(stop => stop > @power()) }
 pub fn Lens.stop_below(self) -> F64? { stops.last_where(stop => stop < @power()) }
@@ -47,10 +70,16 @@ pub fn Lens.follow(edit self, motion: Motion, width: F64) {
   @zoom.follow(motion, frame, frame, most_power)
 
   // A gesture that comes back to a stop mustn't miss it by a rounding error.
-  if stops.first_where(stop => (stop - @zoom.scale).abs() < 1e-6) is some(stop) {
-    @zoom = Zoom(stop, @zoom.x, @zoom.y)
-    @zoom.follow(Motion { x: 0.0, y: 0.0 }, frame, frame, most_power)
-  }
+  power = stops.first_where(stop => (stop - @zoom.scale).abs() < 1e-6) else @zoom.scale
+  @zoom = within_bounds(power, @zoom.x, @zoom.y)
+}
+
+fn within_bounds(power: F64, x: F64, y: F64) -> Zoom {
+  require 1.0 <= power <= most_power and 0.0 <= x <= 1.0 and 0.0 <= y <= 1.0
+  claim result.scale == power and is_within_bounds(result)
+
+  margin = 0.5 / power
+  Zoom(power, x.clamp(margin, 1.0 - margin), y.clamp(margin, 1.0 - margin))
 }
 
 pub fn Lens.zoom_to(edit self, power: F64) {

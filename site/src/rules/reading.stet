@@ -48,6 +48,27 @@ fn words_for(fate: Fate) -> Text {
 pub fn fate_of(cast: Casting, cell: Cell, tick: Int) -> Fate {
   require 0 <= tick <= cast.last_tick()
 
+  // Each is worded by the pour itself, and not by its record.
+  spec is_empty = cast.moments[tick].wax[cell] == :empty
+  spec has_ended = cast.moments[tick].is_over()
+  claim (result is :filled(_)) == not is_empty
+  claim (result == :empty_so_far) == (is_empty and not has_ended)
+  claim (result == :stayed_empty) == (is_empty and has_ended and cast.die.cuts[cell] != :hollow)
+
+  // The wax entered at just that tick, with just that heat.
+  claim if result is :filled(came) {
+    0 < came.tick <= tick
+      and cast.moments[came.tick - 1].wax[cell] == :empty
+      and cast.moments[came.tick].wax[cell] == :molten(came.heat)
+  }
+
+  // Trapped air had a way out until that tick, and none then.
+  claim if result is :trapped(since) {
+    0 <= since <= tick
+      and not cast.moments[since].vented()[cell]
+      and every earlier in 0..since { cast.moments[earlier].vented()[cell] }
+  }
+
   if cast.arrivals[cell] is some(came) and came.tick <= tick { return :filled(came) }
   if tick < cast.last_tick() { return :empty_so_far }
   match cast.flaws.get(cell) else return :stayed_empty {
@@ -60,7 +81,15 @@ pub fn fate_of(cast: Casting, cell: Cell, tick: Int) -> Fate {
 
 // The first tick that left a cell no open path to the rim.
 fn shut_in_at(cast: Casting, cell: Cell) -> Int? {
+  claim if result is some(since) {
+    0 <= since <= cast.last_tick()
+      and not cast.moments[since].vented()[cell]
+      and every earlier in 0..since { cast.moments[earlier].vented()[cell] }
+  }
+
   for tick in 0..=cast.last_tick() {
+    invariant every earlier in 0..tick { cast.moments[earlier].vented()[cell] }
+
     if not flood.spread(air_at(cast, tick), grid.rim)[cell] { return tick }
   }
 
@@ -68,6 +97,9 @@ fn shut_in_at(cast: Casting, cell: Cell) -> Int? {
 }
 
 fn air_at(cast: Casting, tick: Int) -> List<Bool> {
+  require 0 <= tick <= cast.last_tick()
+  claim result == cast.moments[tick].air()
+
   List.filled_by(cell_count, cell => {
     cast.die.cuts[cell] != :metal and not (cast.arrivals[cell] is some(came) and came.tick <= tick)
   })
