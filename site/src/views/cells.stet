@@ -44,15 +44,18 @@ fn draw_cells(pen: CanvasRenderingContext2D) {
     face.filter(cell => lens.is_in_frame(looking.shown.spot_of(grid.center_of(cell)).times(0.9)))
   for marking in Marking.all {
     cells = in_sight.filter(cell => marking.cuts.has(engraving.die.cuts[cell]))
-    trace_hexagons(pen, cells.filter(cell => not shows_wax(cell)), 1.0)
     pen.fill_style = marking.tint
-    pen.fill()
+    for cell in cells.filter(it => not shows_wax(it)) {
+      trace_hexagon(pen, cell, 1.0)
+      pen.fill()
+    }
+
     if marking != :brass {
       outline(pen, cells, marking.size, marking.weight, marking.border)
     }
   }
 
-  outline(pen, in_sight, 1.0, 0.05, "rgb(50 32 14 / 0.6)")
+  outline(pen, in_sight, 1.0, 0.04, "rgb(50 32 14 / 0.45)")
 }
 
 fn shows_wax(cell: Cell) -> Bool {
@@ -63,20 +66,21 @@ fn shows_wax(cell: Cell) -> Bool {
 }
 
 fn outline(pen: CanvasRenderingContext2D, cells: [Cell], size: F64, weight: F64, color: Str) {
-  trace_hexagons(pen, cells, size)
   pen.line_width = weight
   pen.stroke_style = color
-  pen.stroke()
+  for cell in cells {
+    trace_hexagon(pen, cell, size)
+    pen.stroke()
+  }
 }
 
-fn trace_hexagons(pen: CanvasRenderingContext2D, cells: [Cell], size: F64) {
+// Each cell has its own path, since one path of a thousand cells is slower to draw.
+fn trace_hexagon(pen: CanvasRenderingContext2D, cell: Cell, size: F64) {
+  center = grid.center_of(cell)
   pen.begin_path()
-  for center in cells.map(grid.center_of) {
-    for i, corner in corners {
-      point = center.plus(corner.times(size))
-      if i == 0 { pen.move_to(point.x, point.y) } else { pen.line_to(point.x, point.y) }
-    }
-
-    pen.close_path()
+  for corner in corners {
+    pen.line_to(center.x + corner.x * size, center.y + corner.y * size)
   }
+
+  pen.close_path()
 }
