@@ -14,6 +14,7 @@ It's a web page written in Stet, whose pages are experimental. It has been tried
 2. Cut **narrow** vents from the corners that will fill last, out through the rim.
 3. Pour the wax, and lift the signet to see your seal. The pointer moves the light, and so do the Left and Right keys.
 4. Recut as often as you like. Blue rings show where air was trapped, and Hint shows a plan that works.
+5. Zoom in to cut single cells, and point at one to read what the wax did there.
 
 Filling 90% of the crest earns one star, and all of it two. The third is for doing that with no more scars than par, which is what the Hint's plan leaves. The Cabinet has eight patrons, and makes arms for any name that you type. The browser keeps your grooves and your best seals. Tabs that have the same die open share its grooves, and a cut in one clears Undo in the others. Changing tools or leaving the die ends a stroke and keeps it. If one die's save is damaged, only that one is lost. The **?** button lists the keys.
 
@@ -25,7 +26,7 @@ Filling 90% of the crest earns one star, and all of it two. The third is for doi
 
 **Moving about.** Two fingers drag the view, and so does Look (key 4), which never cuts. While the die holds wax every tool acts as Look, though at 1× a finger scrolls the page. The arrow keys bring the view along to keep the tool in sight, without ending a stroke. So does Space, so that it never cuts unseen.
 
-**Close work.** From 2× up, every cell is outlined and marked as brass, hollow, wide or narrow, and Burnish rubs out only the cells that it passes over.
+**Close work.** From 2× up, every cell is outlined. Hollows and the well are dark with a thin border, wide grooves have a thick orange one, and narrow grooves a small green one. Burnish then rubs out only the cells that it passes over. Outlines, chalk and rings are drawn afresh for each view, while the pictures of brass and wax are only enlarged.
 
 **Strokes.** Zooming by button, key or wheel ends a stroke and keeps it, unless the power is already at that end. Above 1×, a stroke that's dragged out of view is cut as far as the edge, and ends there. A second finger that lands before the first has been 10 pixels from where it landed begins a pinch, and drops the stroke. One that lands later is ignored, as is one beside a pen or a mouse that's cutting. With Look, a second finger may land at any time. No finger of a pinch ever cuts.
 
@@ -91,9 +92,11 @@ So are these:
 - The stars and the percentage follow from the record's filled cells and the die's grooves, as described above. Every empty cell of the crest is listed as a flaw, and no other is.
 - Of two seals for one puzzle, the one that's ranked better never has fewer stars.
 - The grooves that are taken from a die to be saved, once they're cut into its blank, make that very die again. So with the same blob and par, it earns the same stars, percentage and scars.
+- What the loupe finds of a cell is what the pour did there. It finds the cell filled just when it has wax at the tick that's asked for, and gives the very tick and heat with which that wax entered. It finds "empty so far" just when the cell is empty and the pour isn't over, and "stayed empty" just when it's over and the empty cell isn't a hollow's. Air that's found trapped had a path to the rim at every earlier tick, and none at the tick that's given. Which reason an empty hollow gets, and the wording, are only tested.
+- The lens's power is always from 1× to 4×, and its view never goes beyond what 1× shows. Turning a point of the die into its place in the view, and back, gives that point again. Those last two hold to a billionth of a cell. That the page draws by the lens is only tested.
 - Every puzzle that's set has an answer. The tools can cut the Hint's plan into the blank die, and with the puzzle's blob that earns three stars. This holds because each plan is checked by a real pour, on every call, and what's proved is that nothing can skip the check. The search panics if 200 tries all fail it.
 
-A proof says nothing about a call that panics, and none is about views/, picture/ or canvas/. The one about saved grooves is the only one in state/.
+A proof says nothing about a call that panics, and none is about views/ or canvas/. Those about the lens are the only ones in picture/, and the one about saved grooves is the only one in state/.
 
 ### Only tested
 
@@ -101,22 +104,23 @@ A proof says nothing about a call that panics, and none is about views/, picture
 - **What they leave open:** which cells get the last of the blob, and the reason that's given for each empty cell. A cell that more wax would have filled is always blamed on the wax running out, though one that's blamed on that may need a vent as well.
 - **That the search finds a puzzle,** for the patrons, some twenty names and generated seeds, and that its arms make a blank die with separate hollows. No claim says that par is low or that the blob is tight.
 - **That puzzles stay as they are.** The crest, well, wax, heat and par are pinned for the patrons and nine names. So are the three wells, and the cells of every charge in every place. A save from the first version has to go on earning its three stars.
-- **That the page pours the die on the bench, with its puzzle's blob.** The `tested claim`s in state/ check that after every event of every page test. They also check that the tool that's shown is the one that cuts, and that no stroke outlives its die.
+- **That the page pours the die on the bench, with its puzzle's blob.** The `tested claim`s in state/ check that after every event of every page test. They also check that the tool that's shown is the one that cuts, at the breadth that's shown, and that no stroke outlives its die.
 - **All that the page draws or says.** A full hollow is drawn with wax in every pixel, and an empty one with none. The pictures blend cells together, and draw a bubble a little larger than its cells. A spilled drop never changes once its vent has set.
 - **The rim,** which canvas/lettering.tests reads back from the page's pixels. Drawn mixes of Latin, Hebrew, Arabic and digits are compared with a plain model of the heading's order and joins. Those tests need fonts for these scripts, and have been run with Liberation and DejaVu.
 - **Restore best:** that it reads the right seal back from the save and starts from a blank die, that one Undo reverses it, and that it changes no seal and no other die. The Cabinet pictures that seal, whatever has been cut since.
+- **The loupe on the page:** that zooming, moving the view and reading cut nothing and change no pour, with any tool in hand, and that the cell that's cut or read is the one drawn under the pointer. The tests find each place by measuring the brass's picture. Every cell's reading is also compared with the plain pour at every tick. Fingers have only been simulated, and never tried on a real phone.
 - Strokes, Undo, the replay's controls, the lamp and saving, in one tab and in two. That includes which par a seal is judged by, and which seal is kept.
 
 ## The code
 
 | In site/src | |
 |-|-|
-| rules/ | The grid, the die, the pour, the verdict, and the master engraver who solves each puzzle |
+| rules/ | The grid, the die, the pour, the verdict, a cell's reading, and the master engraver who solves each puzzle |
 | heraldry/ | Charges, coats of arms and commissions |
-| picture/ | Height maps, and the lighting that turns them into pixels |
+| picture/ | Height maps, the lighting that turns them into pixels, and the lens |
 | canvas/ | What needs a browser's canvas |
 | state/, views/ | The page |
 
 A save holds grooves and not arms. Arms are worked out again from a seed, so a change to heraldry/, the master or the wax can put saved grooves on a different puzzle. That's what it means if a pinned puzzle's test fails, so don't just update its answer.
 
-The page uses Stet's look, icons, dialog, toasts, shortcuts and extra/undo. It leaves out extra/zoomable, because that takes a drag to pan and here a drag cuts, and tooltips, because each tool's use is written beneath it, which works on a touch screen too.
+The page uses Stet's look, icons, dialog, toasts, shortcuts, extra/undo, extra/gestures and the rules of extra/zoomable. It leaves out zoomable's frame, because that takes a drag and the arrows to pan and here they cut, and its buttons, because they lie over the picture and would hide cells. It also leaves out tooltips, because each tool's use is written beneath it, which works on a touch screen too.
