@@ -43,6 +43,16 @@ Once the die is recut, readings tell of that pour until the next pour, another d
 
 **What's kept.** The view lasts through pouring, replay, Undo and Restore best. The lifted seal, the saved picture and the Cabinet are always whole, with no outlines or reading, and recutting returns to the view that was left. The view isn't saved, so another die or a reload begins at 1×, and each tab has its own.
 
+## Warming the die
+
+**Warm the die** sits with the replay. It gives all the molten wax 20° more, at the tick that's shown, and adds no wax. The pour then plays on from that tick in place of its old ending, even if the replay was standing still. Everything up to and including that tick stays as it was, so the extra glow shows just after it. A reading still gives the heat with which the wax entered its cell.
+
+**Wax that has set isn't warmed.** The ticket says "the wax in the die", but melting it would break the brief's rule that wax that has set never moves again. So a vent that has frozen stays shut, and a runner that has frozen feeds nothing more.
+
+The button can be used once in a pour, and only at a tick when some wax is molten. So it's disabled before any wax has entered, and also at the last tick, where the replay says to wind back. Afterward the replay says "Warmed at tick 20.", whichever tick it shows. The next pour begins unwarmed.
+
+A warmed pour is a trial. It's judged as any other, and its picture can be saved, but it never changes the Cabinet or what Restore best brings back. Its rings and readings last after a recut, as any pour's do. If the blob had already run out, warming moves no wax, but a cell that it makes warm enough to reach is then blamed on the wax running out.
+
 ## The rim
 
 The legend is "✠ SIGILLVM ·" and then the name in capitals, clockwise from the top. The name has the order and the joins that it has in the heading, whose left to right is the rim's clockwise. The die, the seal, the saved picture and the Cabinet all have the same legend.
