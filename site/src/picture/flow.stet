@@ -55,7 +55,7 @@ fn blends_of(cast: Casting, uncut: Relief, cavity: Relief) -> Map<Int, Blend> {
       if cast.arrivals[cell] is some(arrival) {
         blend.wax += weight
         blend.arrives += weight * F64(arrival.tick)
-        blend.sets += weight * F64(arrival.sets_at())
+        blend.sets += weight * F64(arrival.sets_at(cast.warmed_at))
       } else {
         blend.air += weight
       }

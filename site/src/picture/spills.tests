@@ -13,7 +13,7 @@ test "a drop that has set keeps its size while another vent spills" {
   die.engrave(column(-2, -23), :wide)
   die.engrave(column(-20, -23) + [at(23)], :narrow)
   cast = Casting(die, Blob { cells: 200, heat: 90 })
-  set_at = cast.arrivals[at(-23)]?.sets_at() else panic("wax reaches the upper vent")
+  set_at = cast.arrivals[at(-23)]?.sets_at(none) else panic("wax reaches the upper vent")
   expect cast.tallies[set_at].spilled < cast.tallies[cast.last_tick()].spilled
   expect drops_at(cast, set_at + 1)[0] == drops_at(cast, set_at)[0]
 }
@@ -28,6 +28,7 @@ test "drops hold the wax that has spilled, and only one whose vent is molten can
   vents: [(u8, u8); 3],
   cells: u8,
   heat: u8,
+  warming: u8?,
 ) {
   // Each vent is wide from the well, and narrow for its last few cells.
   var die = fixtures.blank()
@@ -37,12 +38,14 @@ test "drops hold the wax that has spilled, and only one whose vent is molten can
     die.engrave(vent[..narrowed % 8], :narrow)
   }
 
-  cast = Casting(die, Blob { cells, heat: heat % 100 })
+  warmed_at: Int? = warming.map(tick => Int(tick % 100))
+  cast = Casting(die, Blob { cells, heat: heat % 100 }, warmed_at: warmed_at)
   for tick in 1..=cast.last_tick() {
     (before, after) = (drops_at(cast, tick - 1), drops_at(cast, tick))
     for outlet in grid.rim_cells {
       growth = radius_outside(outlet, after) - radius_outside(outlet, before)
-      was_molten = cast.arrivals[outlet] is some(came) and came.tick < tick <= came.sets_at()
+      was_molten =
+        cast.arrivals[outlet] is some(came) and came.tick < tick <= came.sets_at(warmed_at)
       expect growth == 0.0 or (growth > 0.0 and was_molten)
     }
 

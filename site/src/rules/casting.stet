@@ -2,7 +2,7 @@
 import ./die { Die }
 import ./flood
 import ./grid { Cell, cell_count }
-import ./pour { Blob, Pour, Wax }
+import ./pour { Blob, Pour, Wax, warmth }
 
 // Where the blob's wax is at one moment.
 pub type Tally {
@@ -16,8 +16,12 @@ pub type Tally {
 // When the wax came to a cell, and how hot it was.
 pub data Arrival { tick: Int, heat: Int }
 
-// Molten wax loses a degree at each tick.
-pub fn Arrival.sets_at(self) -> Int { @tick + @heat }
+// Molten wax loses a degree at each tick. Wax that came after the warming brought its share of that
+// in with it.
+pub fn Arrival.sets_at(self, warmed_at: Int?) -> Int {
+  unwarmed = @tick + @heat
+  if warmed_at is some(tick) and @tick <= tick < unwarmed { unwarmed + warmth } else { unwarmed }
+}
 
 // Why a cell of the crest stayed empty.
 pub type Flaw = no_runner | trapped_air | ran_out | too_cold
@@ -25,6 +29,8 @@ pub type Flaw = no_runner | trapped_air | ran_out | too_cold
 pub type Casting {
   pub readonly die: Die,
   pub readonly blob: Blob,
+  // The die was warmed between this tick and the next, so this tick's record is from before that.
+  pub readonly warmed_at: Int?,
   pub readonly arrivals: List<Arrival?>,
   // There's one for each tick, and the first is from before the pour.
   pub readonly tallies: List<Tally>,
@@ -32,10 +38,10 @@ pub type Casting {
   // The whole pour at each tick. Only proofs can read this, so it's never really kept.
   pub readonly moments: ProofOnly<List<Pour>>,
 }
-  claim is_whole_pour(@moments, @die, @blob)
+  claim is_whole_pour(@moments, @die, @blob, @warmed_at)
   claim every moment in @moments { moment.die == @die and moment.blob == @blob }
   // At every tick, the record has each cell and each figure just as the pour had it.
-  claim records_cells(@arrivals, @moments)
+  claim records_cells(@arrivals, @warmed_at, @moments)
   claim records_tallies(@tallies, @moments)
   // The flaws are all of the crest's empty cells, and no others.
   claim every cell: Cell {
@@ -43,44 +49,55 @@ pub type Casting {
   }
 
 // It starts with this die and blob, goes a step at a time, and stops as soon as it's over.
-pub spec fn is_whole_pour(moments: [Pour], die: Die, blob: Blob) -> Bool {
-  moments.size > 0 and moments[moments.size - 1].is_over() and is_pour_so_far(moments, die, blob)
+pub spec fn is_whole_pour(moments: [Pour], die: Die, blob: Blob, warmed_at: Int?) -> Bool {
+  moments.size > 0
+    and moments[moments.size - 1].is_over()
+    and is_pour_so_far(moments, die, blob, warmed_at)
 }
 
-pub spec fn is_pour_so_far(moments: [Pour], die: Die, blob: Blob) -> Bool {
+pub spec fn is_pour_so_far(moments: [Pour], die: Die, blob: Blob, warmed_at: Int?) -> Bool {
   moments.size > 0
     and moments[0] == Pour(die, blob)
-    and every tick in 1..moments.size { leads_to(moments[tick - 1], moments[tick]) }
+    and every tick in 1..moments.size { leads_to(moments[tick - 1], moments[tick], warmed_at) }
 }
 
-pub spec fn leads_to(before: Pour, after: Pour) -> Bool {
-  not before.is_over() and stepped(before) returns _ and after == stepped(before)
+pub spec fn leads_to(before: Pour, after: Pour, warmed_at: Int?) -> Bool {
+  not before.is_over()
+    and stepped(before, warmed_at) returns _
+    and after == stepped(before, warmed_at)
 }
 
-// A claim can't call `step` itself, since that edits its pour.
-pub fn stepped(before: Pour) -> Pour {
+// A claim can't call `play_tick` itself, since that edits its pour.
+pub fn stepped(before: Pour, warmed_at: Int?) -> Pour {
   var after = before
-  after.step()
+  play_tick(edit after, warmed_at)
   after
 }
 
-pub spec fn records_cells(arrivals: [Arrival?], moments: [Pour]) -> Bool {
+fn play_tick(edit pour: Pour, warmed_at: Int?) {
+  if warmed_at == pour.tick { pour.warm() }
+  pour.step()
+}
+
+pub spec fn records_cells(arrivals: [Arrival?], warmed_at: Int?, moments: [Pour]) -> Bool {
   arrivals.size == cell_count
     and (every arrival in arrivals {
       if arrival is some(came) { 0 < came.tick < moments.size and came.heat > 0 }
     })
     and every tick, moment in moments {
-      every cell in 0..cell_count { shows(arrivals[cell], tick, moment.wax[cell]) }
+      every cell in 0..cell_count { shows(arrivals[cell], warmed_at, tick, moment.wax[cell]) }
     }
 }
 
 // How a cell's arrival is read, to tell what the cell held at a tick.
-pub spec fn shows(arrival: Arrival?, tick: Int, wax: Wax) -> Bool {
+pub spec fn shows(arrival: Arrival?, warmed_at: Int?, tick: Int, wax: Wax) -> Bool {
   came = arrival else return wax == :empty
+  was_warmed = warmed_at is some(at) and at < tick and came.tick <= at < came.tick + came.heat
+  heat_left = came.heat - (tick - came.tick) + if was_warmed { warmth } else { 0 }
   match wax {
     :empty => tick < came.tick
-    :molten(heat) => came.tick <= tick and heat > 0 and heat == came.tick + came.heat - tick
-    :set => came.tick + came.heat <= tick
+    :molten(heat) => came.tick <= tick and heat > 0 and heat == heat_left
+    :set => heat_left <= 0
   }
 }
 
@@ -92,12 +109,17 @@ pub spec fn records_tallies(tallies: [Tally], moments: [Pour]) -> Bool {
   }
 }
 
-pub fn Casting.new(die: Die, blob: Blob) -> Casting {
-  claim result.die == die and result.blob == blob
+// The degrees that warming has added to the pour by this tick.
+pub spec fn warmth_by(tick: Int, warmed_at: Int?) -> Int {
+  if warmed_at is some(at) and at < tick { warmth } else { 0 }
+}
 
-  // Every pour ends, by the time that the blob's heat is spent.
+pub fn Casting.new(die: Die, blob: Blob, warmed_at: Int? = none) -> Casting {
+  claim result.die == die and result.blob == blob and result.warmed_at == warmed_at
+
+  // Every pour ends, by the time that the blob's heat and any warmth are spent.
   claim terminates
-  claim 0 < result.last_tick() <= blob.heat + 1
+  claim 0 < result.last_tick() <= blob.heat + 1 + warmth_by(result.last_tick(), warmed_at)
 
   var pour = Pour(die, blob)
   var arrivals: List<Arrival?> = List.filled(cell_count, none)
@@ -105,26 +127,28 @@ pub fn Casting.new(die: Die, blob: Blob) -> Casting {
   spec var moments: List<Pour> = [pour]
   while not pour.is_over() {
     // No wax is hotter than the blob would be by now, so all of it sets in the end.
-    decreases blob.heat + 1 - pour.tick
+    decreases blob.heat + warmth + 1 - pour.tick
     invariant every wax in pour.wax {
-      if wax is :molten(heat) { heat > 0 and pour.tick + heat <= blob.heat }
+      if wax is :molten(heat) {
+        heat > 0 and pour.tick + heat <= blob.heat + warmth_by(pour.tick, warmed_at)
+      }
     }
 
     invariant moments.size == pour.tick + 1 and moments[pour.tick] == pour
-    invariant is_pour_so_far(moments, die, blob)
+    invariant is_pour_so_far(moments, die, blob, warmed_at)
 
     // The record keeps up with the pour.
-    invariant records_cells(arrivals, moments) and records_tallies(tallies, moments)
+    invariant records_cells(arrivals, warmed_at, moments) and records_tallies(tallies, moments)
 
-    pour.step()
+    play_tick(edit pour, warmed_at)
     spec moments = moments + [pour]
     tallies.push(tally_of(pour))
     note_arrivals(pour, edit arrivals)
   }
 
   ran_out_at = tallies.find_where(tally => tally.left_over == 0)
-  flaws = find_flaws(pour, arrivals, ran_out_at)
-  Casting { die, blob, arrivals, tallies, flaws, moments: proof_only(moments) }
+  flaws = find_flaws(pour, warmed_at, arrivals, ran_out_at)
+  Casting { die, blob, warmed_at, arrivals, tallies, flaws, moments: proof_only(moments) }
 }
 
 fn note_arrivals(pour: Pour, edit arrivals: List<Arrival?>) {
@@ -154,7 +178,12 @@ fn tally_of(pour: Pour) -> Tally {
   }
 }
 
-fn find_flaws(pour: Pour, arrivals: [Arrival?], ran_out_at: Int?) -> Map<Cell, Flaw> {
+fn find_flaws(
+  pour: Pour,
+  warmed_at: Int?,
+  arrivals: [Arrival?],
+  ran_out_at: Int?,
+) -> Map<Cell, Flaw> {
   require arrivals.size == cell_count
   claim every cell: Cell {
     result.has(cell) == (pour.die.cuts[cell] == :hollow and arrivals[cell] is none)
@@ -162,8 +191,18 @@ fn find_flaws(pour: Pour, arrivals: [Arrival?], ran_out_at: Int?) -> Map<Cell, F
 
   joined = pour.die.joined_to_well()
   vented = pour.vented()
-  fronts = if ran_out_at is some(tick) { live_fronts(pour.die, arrivals, tick) } else { [] }
-  last_due = if ran_out_at is some(tick) { cells_due_at(pour.die, pour.blob, tick) } else { [] }
+  fronts = if ran_out_at is some(tick) {
+    live_fronts(pour.die, warmed_at, arrivals, tick)
+  } else {
+    []
+  }
+
+  last_due = if ran_out_at is some(tick) {
+    cells_due_at(pour.die, pour.blob, warmed_at, tick)
+  } else {
+    []
+  }
+
   starved = flood.spread(pour.air(), flood.flags(fronts + last_due))
   empty = pour.die.cells_of(:hollow).filter(cell => arrivals[cell] is none)
   Map.of(
@@ -182,18 +221,20 @@ table diagnose(is_joined: Bool, was_missed: Bool, is_vented: Bool, is_starved: B
 }
 
 // The cells whose turn it was to fill at this tick, whether or not there was wax for them.
-fn cells_due_at(die: Die, blob: Blob, tick: Int) -> List<Cell> {
+fn cells_due_at(die: Die, blob: Blob, warmed_at: Int?, tick: Int) -> List<Cell> {
   var pour = Pour(die, blob)
-  for _ in 1..tick { pour.step() }
+  for _ in 1..tick { play_tick(edit pour, warmed_at) }
 
+  if warmed_at == pour.tick { pour.warm() }
   heats = pour.arrivals()
   grid.cells_where(cell => heats[cell] > 0)
 }
 
-// The cells that had wax beside them, at this tick, that was still hot enough to enter.
-fn live_fronts(die: Die, arrivals: [Arrival?], tick: Int) -> List<Cell> {
+// The cells that had wax beside them, at this tick, that was still hot enough to enter, or that a
+// later warming made so.
+fn live_fronts(die: Die, warmed_at: Int?, arrivals: [Arrival?], tick: Int) -> List<Cell> {
   grid.cells_where(cell => grid.neighbors(cell).any(next => {
-    arrivals[next] is some(arrival) and arrival.sets_at() - tick > die.cuts[cell].chill
+    arrivals[next] is some(arrival) and arrival.sets_at(warmed_at) - tick > die.cuts[cell].chill
   }))
 }
 

@@ -40,7 +40,7 @@ test "the record says when each cell filled and set, just as the pour had it" {
     for cell, wax in pour.wax {
       arrival = casting.arrivals[cell]
       expect (wax != :empty) == (arrival is some(came) and came.tick <= tick)
-      expect (wax == :set) == (arrival is some(came) and came.sets_at() <= tick)
+      expect (wax == :set) == (arrival is some(came) and came.sets_at(none) <= tick)
     }
   }
 }
@@ -61,4 +61,36 @@ test "a bubble of one cell stays empty, and costs the second star" {
   expect casting.arrivals[nook] is none
   expect casting.flaws == all_of([nook], :trapped_air)
   expect verdict.judge(casting, 8) == Verdict { stars: 1, percent: 93, scars: 8 }
+}
+
+test "warming carries wax down a runner that it would have set in" {
+  (die, blob) = (engraved(:narrow, :narrow), Blob { cells: 40, heat: 50 })
+  expect Casting(die, blob).flaws == all_of(column(8, 9), :too_cold)
+  expect Casting(die, blob, warmed_at: 3).flaws.is_empty()
+}
+
+test "but once the runner's tip has set, warming can't melt it" {
+  // The tip is the runner's second cell, which fills at tick 9 with 7° and so sets at 16.
+  (die, blob) = (engraved(:narrow, :narrow), Blob { cells: 40, heat: 30 })
+  expect Casting(die, blob, warmed_at: 15).arrivals[at(4)] == Arrival { tick: 17, heat: 12 }
+  too_late = Casting(die, blob, warmed_at: 16)
+  expect too_late.arrivals == Casting(die, blob).arrivals and too_late.last_tick() == 50
+}
+
+test "nor does a vent that has frozen spill again" {
+  // Wax reaches the rim with 57° left, and spills 14 cells before it sets there.
+  var die = fixtures.blank()
+  die.engrave(column(-2, -23), :narrow)
+  blob = Blob { cells: 500, heat: 300 }
+  frozen_at = Casting(die, blob).arrivals[at(-23)]?.sets_at(none) else panic("wax gets there")
+  expect Casting(die, blob, warmed_at: frozen_at - 1).tallies.last()?.spilled == 19
+  expect Casting(die, blob, warmed_at: frozen_at).tallies.last()?.spilled == 14
+}
+
+test "warming after the blob has run out moves no wax, but can show that more was needed" {
+  (die, blob) = (engraved(:narrow, :narrow), Blob { cells: 9, heat: 30 })
+  (plain, warmed) = (Casting(die, blob), Casting(die, blob, warmed_at: 12))
+  expect plain.stills_at() == 9 and warmed.arrivals == plain.arrivals
+  expect plain.flaws == all_of(column(6, 9), :too_cold)
+  expect warmed.flaws == all_of(column(6, 9), :ran_out)
 }

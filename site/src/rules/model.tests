@@ -21,6 +21,7 @@ table toll(cut: Cut) -> (Int, Int) {
 data Model {
   die: Die,
   blob: Blob,
+  warmed_at: Int?,
   beside: Map<Cell, List<Cell>>,
   heat: Map<Cell, Int> = Map(),
   spilled: Int = 0,
@@ -28,9 +29,14 @@ data Model {
   missed: Set<Cell> = Set(),
 }
 
-fn Model.new(die: Die, blob: Blob) -> Model {
+fn Model.new(die: Die, blob: Blob, warmed_at: Int?) -> Model {
   cut = grid.cells_where(cell => die.cuts[cell] != :metal)
-  Model { die, blob, beside: Map.of(cut, cell => (cell, cut.filter(other => touch(cell, other)))) }
+  Model {
+    die,
+    blob,
+    warmed_at,
+    beside: Map.of(cut, cell => (cell, cut.filter(other => touch(cell, other)))),
+  }
 }
 
 fn touch(a: Cell, b: Cell) -> Bool { center_of(a).distance_to(center_of(b)).is_near(1.0, 0.01) }
@@ -60,6 +66,10 @@ fn Model.vented(self) -> Set<Cell> {
 }
 
 fn Model.step(edit self, tick: Int) {
+  if @warmed_at == tick {
+    for cell in @heat.keys().filter(it => @heat[it] > 0) { @heat[cell] += 20 }
+  }
+
   (before, vented, had_wax) = (copy @heat, @vented(), @left_over() > 0)
   due = @beside.keys().filter(cell => tick % toll(@die.cuts[cell]).0 == 0)
   for cell in due {
@@ -77,16 +87,17 @@ fn Model.step(edit self, tick: Int) {
   }
 }
 
-fn expect_agreement(die: Die, blob: Blob) {
-  cast = Casting(die, blob)
-  var model = Model(die, blob)
+fn expect_agreement(die: Die, blob: Blob, warmed_at: Int? = none) {
+  cast = Casting(die, blob, warmed_at: warmed_at)
+  var model = Model(die, blob, warmed_at)
   for tick, tally in cast.tallies {
     if tick > 0 { model.step(tick - 1) }
     expect (tally.in_seal, tally.spilled) == (model.heat.size, model.spilled)
+    so_far = if warmed_at is some(warming) and warming < tick { warmed_at } else { none }
     for cell, degrees in model.heat {
       expect cast.arrivals[cell] is some(came)
         and came.tick <= tick
-        and max(came.sets_at() - tick, 0) == degrees
+        and max(came.sets_at(so_far) - tick, 0) == degrees
     }
 
     expect (tick >= cast.stills_at()) == (model.left_over() == cast.tallies.last()?.left_over)
@@ -129,6 +140,19 @@ test "so does one with next to no wax or heat, or with plenty" {
   expect_agreement(fixtures.engraved(:wide, each(Tool.all)), blob)
 }
 
+test "so does one that's warmed, at any tick" (seed: u32) {
+  set_time_limit(120s)
+  var rng = random.new(seed)
+  (die, blob) = (scribbled(edit rng), Blob { cells: rng.below(160), heat: rng.below(110) })
+  expect_agreement(die, blob, warmed_at: rng.below(blob.heat + 2))
+}
+
+test "even if that's just as the blob runs out, or as a cell fills or sets" {
+  set_time_limit(120s)
+  blob = Blob { cells: each(9, 11, 99), heat: 30 }
+  expect_agreement(fixtures.engraved(:narrow, :narrow), blob, warmed_at: each(0..=31))
+}
+
 test "the rim and the neighbors are the ones that measuring finds" {
   face = grid.cells_where(cell => center_of(cell).length() < 23.99)
   expect grid.cells_where(grid.is_on_face) == face
@@ -139,25 +163,33 @@ test "the rim and the neighbors are the ones that measuring finds" {
   }
 }
 
-test "an empty cell that more wax would have filled is blamed on the wax running out" (seed: u32) {
-  set_time_limit(120s)
-  var rng = random.new(seed)
-  die = scribbled(edit rng)
-  ample = Casting(die, Blob { cells: 9999, heat: 40 + rng.below(90) })
+fn expect_fair_blame(ample: Casting, edit rng: random.Rng) {
   needed = ample.blob.cells - ample.tallies[ample.last_tick()].left_over
   for _ in 0..4 {
-    cast = Casting(die, Blob { ..ample.blob, cells: rng.below(min(needed, 100) + 1) })
+    short = Blob { ..ample.blob, cells: rng.below(min(needed, 100) + 1) }
+    cast = Casting(ample.die, short, warmed_at: ample.warmed_at)
     expect cast.flaws.all((cell, flaw) => flaw == :ran_out or ample.flaws.has(cell))
   }
 }
 
-// Watches the plain pour, and notes what each cut cell should read as it goes.
-test "every cell's reading is what a plain pour did there" (seed: u32) {
+test "an empty cell that more wax would have filled is blamed on the wax running out" (seed: u32) {
   set_time_limit(120s)
   var rng = random.new(seed)
-  (die, blob) = (scribbled(edit rng), Blob { cells: rng.below(160), heat: rng.below(130) })
-  cast = Casting(die, blob)
-  var model = Model(die, blob), filled = Map<Cell, Text>(), shut_in = Map<Cell, Int>()
+  die = scribbled(edit rng)
+  expect_fair_blame(Casting(die, Blob { cells: 9999, heat: 40 + rng.below(90) }), edit rng)
+}
+
+test "so is one in a warmed pour, whether the wax ran out before that or after" (seed: u32) {
+  set_time_limit(120s)
+  var rng = random.new(seed)
+  (die, blob) = (scribbled(edit rng), Blob { cells: 9999, heat: 20 + rng.below(70) })
+  expect_fair_blame(Casting(die, blob, warmed_at: rng.below(blob.heat)), edit rng)
+}
+
+// Watches the plain pour, and notes what each cut cell should read as it goes.
+fn expect_plain_readings(die: Die, blob: Blob, warmed_at: Int? = none) {
+  cast = Casting(die, blob, warmed_at: warmed_at)
+  var model = Model(die, blob, warmed_at), filled = Map<Cell, Text>(), shut_in = Map<Cell, Int>()
   for tick in 0..=cast.last_tick() {
     if tick > 0 { model.step(tick - 1) }
     vented = model.vented()
@@ -179,4 +211,17 @@ test "every cell's reading is what a plain pour did there" (seed: u32) {
       expect reading.of(cell, die, cast, tick).ends_with(": {wanted}")
     }
   }
+}
+
+test "every cell's reading is what a plain pour did there" (seed: u32) {
+  set_time_limit(120s)
+  var rng = random.new(seed)
+  expect_plain_readings(scribbled(edit rng), Blob { cells: rng.below(160), heat: rng.below(130) })
+}
+
+test "so is every reading of a warmed pour" (seed: u32) {
+  set_time_limit(120s)
+  var rng = random.new(seed)
+  (die, blob) = (scribbled(edit rng), Blob { cells: rng.below(160), heat: rng.below(110) })
+  expect_plain_readings(die, blob, warmed_at: rng.below(blob.heat + 2))
 }

@@ -9,6 +9,9 @@ pub type Wax = empty | molten(heat: Int) | set
 // `cells` is how much wax there is, and `heat` is how many degrees it can lose before it sets.
 pub data Blob { cells: Size, heat: Size }
 
+// The degrees that warming the die gives to its molten wax.
+pub const warmth = 20
+
 pub type Pour {
   pub readonly die: Die,
   pub readonly blob: Blob,
@@ -80,6 +83,19 @@ pub fn Pour.vented(self) -> List<Bool> {
 }
 
 pub fn Pour.is_over(self) -> Bool { @tick > 0 and not @wax.any(wax => wax is :molten(_)) }
+
+// This takes no time. Wax that has set isn't melted, since it must never move again.
+pub fn Pour.warm(edit self) {
+  claim every cell, before in old @wax {
+    @wax[cell] == if before is :molten(heat) { Wax.molten(heat + 20) } else { before }
+  }
+
+  // It adds no wax, and moves none.
+  claim @spilled == old @spilled and @left_over == old @left_over
+  claim @blob == old @blob and @die == old @die and @tick == old @tick
+
+  @wax = @wax.map(wax => if wax is :molten(heat) { Wax.molten(heat + warmth) } else { wax })
+}
 
 pub fn Pour.step(edit self) {
   // A pocket of air never fills. It's still a pocket afterward, so that holds for good.
@@ -224,7 +240,7 @@ fn Pour.outflow(self) -> Size {
   grid.rim_cells.count(cell => @wax[cell] is :molten(_) and @is_due(@die.cuts[cell]))
 }
 
-// All molten wax cools alike. So a cell never sets before those that it fed,
+// All molten wax cools and is warmed alike. So a cell never sets before those that it fed,
 // and no wax is ever fed through wax that has set.
 fn advance(edit wax: List<Wax>, edit left_over: Size, arrivals: [Int]) {
   require wax.size == arrivals.size

@@ -8,7 +8,7 @@ pub spec fn holds_air(cast: Casting, cell: Cell, tick: Int) -> Bool {
 }
 
 pub spec fn is_molten(cast: Casting, cell: Cell, tick: Int) -> Bool {
-  cast.arrivals[cell] is some(came) and came.tick <= tick < came.tick + came.heat
+  cast.arrivals[cell] is some(came) and came.tick <= tick < came.sets_at(cast.warmed_at)
 }
 
 // The ledger adds up to the blob, and its wax "in the seal" is the cells that are shown filled.
@@ -47,13 +47,13 @@ pub proof fn nothing_flows_through_set_wax(cast: Casting, cell: Cell) {
     any feeder in 0..cell_count {
       are_adjacent(cell, feeder)
         and is_molten(cast, feeder, came.tick - 1)
-        and is_molten(cast, feeder, came.tick + came.heat - 1)
+        and is_molten(cast, feeder, came.sets_at(cast.warmed_at) - 1)
     }
   }
 
   if cast.arrivals[cell] is some(came) {
     (before, after) = (cast.moments[came.tick - 1], cast.moments[came.tick])
-    prove casting.leads_to(before, after)
+    prove casting.leads_to(before, after, cast.warmed_at)
     prove before.is_fed_with(cell, came.heat + cast.die.cuts[cell].chill)
     molten_as_shown(cast, came.tick - 1)
   }
@@ -64,13 +64,13 @@ pub proof fn set_wax_never_spills(cast: Casting, tick: Size) {
   claim cast.tallies[tick + 1].spilled == cast.tallies[tick].spilled
     or any cell in grid.rim_cells { is_molten(cast, cell, tick) }
 
-  prove casting.leads_to(cast.moments[tick], cast.moments[tick + 1])
+  prove casting.leads_to(cast.moments[tick], cast.moments[tick + 1], cast.warmed_at)
 }
 
 // No seal is judged while some of its wax could still move.
 pub proof fn all_wax_has_set_by_the_end(cast: Casting) {
   claim every arrival in cast.arrivals {
-    if arrival is some(came) { came.tick + came.heat < cast.tallies.size }
+    if arrival is some(came) { came.sets_at(cast.warmed_at) < cast.tallies.size }
   }
 }
 

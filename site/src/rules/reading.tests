@@ -3,14 +3,15 @@ import ./die { Tool }
 import ./fixtures { at, column, engraved }
 import ./point { Point }
 import ./pour { Blob }
+import ./verdict
 
 // Pours Wat's die, once it has these strokes down its middle.
-fn wats_pour(strokes: [(Tool, Int, Int)]) -> Casting {
+fn wats_pour(strokes: [(Tool, Int, Int)], warmed_at: Int? = none) -> Casting {
   job = Commission(Patron.wat.order())
   var die = job.arms.blank_die()
   for (tool, from, to) in strokes { die.engrave(column(from, to), tool) }
 
-  Casting(die, job.plan.blob)
+  Casting(die, job.plan.blob, warmed_at: warmed_at)
 }
 
 fn at_the_end(cast: Casting, cell: Cell) -> Text { of(cell, cast.die, cast, cast.last_tick()) }
@@ -61,4 +62,13 @@ test "a cell that's cut differently since the pour gives only its name" {
   recut.engrave([at(-5)], :wide)
   expect [-5, 0, 3, 12].map(y => of(at(y), recut, cast, cast.last_tick()))
     == ["Wide groove", "Well: filled at tick 1, at 119°", "Narrow groove", "Brass"]
+}
+
+test "a cell that filled at the tick of the warming still gives the heat that its wax came with" {
+  set_time_limit(120s)
+  cast = wats_pour([(:wide, -17, 8), (:narrow, 10, 26)], warmed_at: 41)
+  expect at_the_end(cast, at(8)) == "Hollow: filled at tick 41, at 39°"
+  expect at_the_end(cast, at(14)) == "Narrow groove: filled at tick 53, at 40°"
+  expect cast.last_tick() == 100 and verdict.judge(cast, 32).percent == 95
+  expect cast.tallies[100].in_seal == 178 and cast.tallies[100].left_over == 27
 }
