@@ -78,6 +78,9 @@ h2 { margin: 0.4rem 0 0.2rem; font-size: 1.9rem; font-weight: 400; line-height: 
 
 .replay { position: relative }
 #tick { position: absolute; inset: 0 0 auto auto; font-size: 0.9rem; font-variant-numeric: lining-nums tabular-nums }
+.warming { display: flex; align-items: center; gap: 0.75rem; margin-top: 0.4rem }
+.warming button { flex: none }
+#warmed { font-size: 0.9rem; font-variant-numeric: lining-nums; line-height: 1.1 }
 
 .message:empty { margin-top: -1rem }
 

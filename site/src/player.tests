@@ -51,10 +51,23 @@ pub fn cut_down_the_middle(tab: BrowserTab, vent: Str = "Narrow") {
   cut(tab, vent, (0.0, 10.0), (0.0, 26.0))
 }
 
+// Narrows the one-star die's runner, so that the wax sets before the rose is full.
+pub fn pinch_the_runner(tab: BrowserTab) { cut(tab, "Narrow", (0.0, 0.0), (0.0, 3.0)) }
+
 pub fn pour(tab: BrowserTab) {
   tab.click("Pour the wax")
   if tab.is_visible("Let it set") { tab.click("Let it set") }
 }
+
+pub fn replay_at(tab: BrowserTab, tick: Int) { tab.type("Replay the pour", "{tick}") }
+
+pub fn warm_at(tab: BrowserTab, tick: Int) {
+  replay_at(tab, tick)
+  tab.click("Warm the die")
+  tab.click("Let it set")
+}
+
+pub fn ledger(tab: BrowserTab) -> Text { text_of(tab, ".ledger dd") }
 
 // Earns Wat's one-star seal, and goes back to its die.
 pub fn bench_with_one_star() -> BrowserTab {

@@ -246,6 +246,16 @@ pub spec fn Casting.is_full(self) -> Bool {
 
 pub fn Casting.last_tick(self) -> Int { @tallies.size - 1 }
 
+pub fn Casting.is_trial(self) -> Bool { @warmed_at is not none }
+
+// A pour is warmed only once, and only while there's molten wax to take the warmth.
+pub fn Casting.can_warm(self, tick: Int) -> Bool {
+  require 0 <= tick <= @last_tick()
+  claim result == (@warmed_at is none and any wax in @moments[tick].wax { wax is :molten(_) })
+
+  not @is_trial() and @tallies[tick].in_seal > 0 and tick < @last_tick()
+}
+
 // After this tick no wax moves, and it only cools.
 pub fn Casting.stills_at(self) -> Int {
   @tallies.partition_point(tally => tally.left_over > @tallies[@last_tick()].left_over)

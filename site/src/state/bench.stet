@@ -8,7 +8,6 @@ import ../picture/brass
 import ../picture/image { Image }
 import ../picture/relief { Relief }
 import ../rules/casting { Casting }
-import ../rules/verdict
 import ./engraving
 import ./hand
 import ./looking
@@ -73,11 +72,7 @@ fn pour() {
 fn lift() {
   current = @job else return
   cast = pouring.latest else return
-  saves.offer_seal(
-    current.commission.order,
-    cast.die,
-    verdict.judge(cast, current.commission.par()),
-  )
+  saves.offer_seal(current.commission.order, cast, current.commission.par())
   pouring.lift()
 }
 

@@ -14,6 +14,7 @@ pub var time = 0.0
 
 pub live tick = @time.floor().to_int_clamped()
 pub live has_ended = @latest is some(cast) and @tick == cast.last_tick()
+pub live can_warm = @phase is :flowing | :set and @latest is some(cast) and cast.can_warm(@tick)
 
 pub fn start(take cast: Casting) {
   @latest = Frozen.of(cast)
@@ -21,8 +22,17 @@ pub fn start(take cast: Casting) {
   @phase = :flowing
 }
 
+// The warmed pour takes the old one's place, and plays on from the tick that's shown.
+pub fn warm() {
+  if @can_warm and @latest is some(cast) {
+    @latest = Frozen.of(Casting(cast.die, cast.blob, warmed_at: @tick))
+    @phase = :flowing
+  }
+}
+
 task play {
   run while @phase == :flowing
+  restart on @latest?.warmed_at
 
   cast = @latest else return
   var last_frame = await Window.next_frame()

@@ -74,10 +74,12 @@ pub fn read_again() {
 
 pub fn keep_draft(key: Str, die: Die) { @drafts.change(all => all[key] = grooves_of(die)) }
 
-pub fn offer_seal(order: Order, die: Die, judged: Verdict) {
-  if judged.stars == 0 { return }
+// A trial isn't kept, since its grooves wouldn't earn that seal again.
+pub fn offer_seal(order: Order, cast: Casting, par: Int) {
+  judged = verdict.judge(cast, par)
+  if cast.is_trial() or judged.stars == 0 { return }
   @cabinet.change(all => {
     if all.get(order.key) is some(best) and not judged.beats(best.verdict) { return }
-    all[order.key] = KeptSeal { name: order.name, grooves: grooves_of(die), verdict: judged }
+    all[order.key] = KeptSeal { name: order.name, grooves: grooves_of(cast.die), verdict: judged }
   })
 }

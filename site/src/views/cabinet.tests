@@ -99,3 +99,25 @@ test "a worse seal in one tab never replaces a better one from another" {
   second.click("Cabinet")
   expect text_of(second, ".total") == "2 of 24 stars"
 }
+
+test "a warmed pour with fewer scars doesn't replace the kept seal, or what's restored" {
+  set_time_limit(300s)
+  tab = player.bench_with_one_star()
+  (before, kept) = (wats_picture(tab), tab.stored(:local, "seals"))
+  tab.click("Close")
+  player.pinch_the_runner(tab)
+  pour(tab)
+  player.warm_at(tab, 20)
+  tab.click("Lift the signet")
+  expect text_of(tab, ".measure") == "95% of the crest filled, with 22 scars. Par is 32."
+  expect wats_picture(tab) == before and tab.stored(:local, "seals") == kept
+  tab.click("Close")
+  tab.click("Recut the die")
+  tab.click("Restore best")
+  expect player.scars(tab) == 26
+  tab.click("Undo")
+  player.reload(tab)
+  expect player.scars(tab) == 22
+  tab.click("Restore best")
+  expect player.scars(tab) == 26
+}

@@ -7,5 +7,6 @@
 
 .judgment { display: grid; gap: 0.3rem }
 .judgment p { margin: 0 }
+.judgment .trial { color: var(--brass); font-style: italic }
 h3 { display: flex; justify-content: space-between; font-size: 1.5rem; font-weight: 400 }
 .stars { color: var(--brass); letter-spacing: 0.08em; white-space: nowrap }

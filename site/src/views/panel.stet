@@ -1,4 +1,5 @@
 // The controls and figures beside the signet.
+import icons { Icon }
 import ../heraldry/arms { Hollow }
 import ../rules/casting { Casting }
 import ../rules/report
@@ -41,7 +42,7 @@ pub view Panel(job: Frozen<Job>) {
       <Checklist hollows={hollows}/>
     } else if pouring.latest is some(cast) {
       <Ledger cast={cast}/>
-      if pouring.phase != :lifted { <Replay last_tick={cast.last_tick()}/> }
+      if pouring.phase != :lifted { <Replay cast={cast}/> }
       if pouring.has_ended { <Findings hollows={hollows} cast={cast}/> }
     }
     if pouring.phase == :lifted { <Keepsakes order={job.commission.order}/> }
@@ -98,7 +99,9 @@ view Ledger(cast: Frozen<Casting>) {
   </dl>
 }
 
-view Replay(last_tick: Int) {
+view Replay(cast: Frozen<Casting>) {
+  last_tick = cast.last_tick()
+
   <div class="replay">
     <label>
       "Replay the pour"
@@ -111,5 +114,17 @@ view Replay(last_tick: Int) {
       />
     </label>
     <span id="tick" class="muted">"Tick {pouring.tick} of {last_tick}"</span>
+    <div class="warming">
+      <button class="small" disabled={not pouring.can_warm} on.click={pouring.warm()}>
+        <Icon name={icons.flame}/>"Warm the die"
+      </button>
+      <span id="warmed" class="muted" role="status">
+        if cast.warmed_at is some(tick) {
+          "Warmed at tick {tick}."
+        } else if pouring.has_ended and cast.tallies[last_tick].in_seal > 0 {
+          "The wax has set, so wind back first."
+        }
+      </span>
+    </div>
   </div>
 }

@@ -1,9 +1,7 @@
 import test_tabs { BrowserTab, becomes_true, wait }
-import ../player { color_at, cut, cut_down_the_middle, open_bench, pour, scars, text_of }
+import ../player { color_at, cut, cut_down_the_middle, ledger, open_bench, pour, scars, text_of }
 
 with test_tabs
-
-fn ledger(tab: BrowserTab) -> Text { text_of(tab, ".ledger dd") }
 
 fn has_wax(tab: BrowserTab, x: F64, y: F64) -> Bool { color_at(tab, "wax", x, y).a > 200 }
 

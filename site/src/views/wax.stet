@@ -13,6 +13,8 @@ import ../state/pouring
 
 pub view FlowingWax(job: Frozen<Job>, cast: Frozen<Casting>) {
   task paint {
+    restart on cast.warmed_at
+
     pigment = job.commission.order.pigment
     specks = flow.specks_of(cast, job.artwork.cavity)
     var picture = Image(layer.size)
