@@ -1,5 +1,6 @@
 import ../heraldry/arms { Layout }
 import ../heraldry/commission { Commission, Order, Patron }
+import ../rules/fixtures
 import ../rules/grid { Cell }
 import ./artwork { Artwork }
 
@@ -94,4 +95,21 @@ test "a full hollow is all wax and an empty one has none, whatever is in the gro
       expect empty < hollow.cells.size or not pixels.any(pixel => covers.has(pixel))
     }
   }
+}
+
+test "wax that had set doesn't glow again when the die is warmed, though the rest does" {
+  job = Commission(Patron.wat.order())
+  var die = job.arms.blank_die()
+  die.engrave(fixtures.column(-17, 8), :wide)
+  die.engrave(fixtures.column(0, 3) + fixtures.column(10, 26), :narrow)
+
+  // The rose's wax sets at tick 52, and the acorn's at 80.
+  var plain = Image(size), warmed = Image(size)
+  paint(edit plain, specks_for(job, Casting(die, job.plan.blob)), :woad, 53.0)
+  paint(edit warmed, specks_for(job, Casting(die, job.plan.blob, warmed_at: 52)), :woad, 53.0)
+  is_unchanged = [1, 0].map(hollow => pixels_of(job.arms.hollows[hollow]).all(pixel => {
+    plain.bytes[pixel * 4..pixel * 4 + 4] == warmed.bytes[pixel * 4..pixel * 4 + 4]
+  }))
+
+  expect shows_wax(warmed, fixtures.at(6)) and is_unchanged == [true, false]
 }

@@ -1,4 +1,4 @@
-import test_tabs { BrowserTab, becomes_true, css, wait }
+import test_tabs { BrowserTab, TestColor, becomes_true, css, wait }
 import ../player {
   cut, cut_down_the_middle, ledger, mark_at, open_bench, pinch_the_runner, pour, reading_at, scars,
   replay_at, text_of, warm_at,
@@ -149,4 +149,29 @@ test "warming gives the same seal whether the wax is flowing or being replayed" 
   pour(tab)
   warm_at(tab, shown)
   expect saved_picture(tab) == flowing
+}
+
+// Samples the wax from the well to the foot of the rose.
+fn wax_at(tab: BrowserTab, tick: Int) -> List<TestColor> {
+  replay_at(tab, tick)
+  List.filled_by(61, step => player.color_at(tab, "wax", 0.0, F64(step) / 2.0 - 17.0))
+}
+
+test "the wax looks just as it did up to the warming, and glows hotter and longer after it" {
+  set_time_limit(240s)
+  tab = pinched_bench()
+  pour(tab)
+  plain = [10, 45, 46, 80].map(tick => wax_at(tab, tick))
+  warm_at(tab, 45)
+  expect wax_at(tab, 45) == plain[1] and wax_at(tab, 10) == plain[0]
+
+  // These are at (0, -8) and (0, 11).
+  (acorn, rose) = (18, 56)
+  expect wax_at(tab, 46)[acorn].g > plain[2][acorn].g + 10
+  (late, last) = (wax_at(tab, 80), wax_at(tab, 100))
+  expect late[acorn].r > plain[3][acorn].r + 20 and last[acorn] == plain[3][acorn]
+  expect last[rose].a == 255 and plain[3][rose].a == 0
+
+  // Winding back leaves none of the new ending's wax behind.
+  expect wax_at(tab, 45) == plain[1]
 }

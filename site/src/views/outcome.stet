@@ -61,7 +61,9 @@ pub view Judgment(cast: Casting, par: Int) {
       "{judged.percent}% of the crest filled, with {judged.scars.with_noun("scar", "scars")}. Par is {par}."
     </p>
     <p class="muted advice">{advice(judged, report.worst_flaw(cast, cast.flaws.keys()), par)}</p>
-    if cast.is_trial() { <p class="trial">"A warmed pour is a trial, and isn't kept."</p> }
+    if cast.is_trial() {
+      <p class="trial">"A warmed pour is a trial, and isn't kept."</p>
+    }
   </section>
 }
 

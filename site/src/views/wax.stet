@@ -17,11 +17,22 @@ pub view FlowingWax(job: Frozen<Job>, cast: Frozen<Casting>) {
 
     pigment = job.commission.order.pigment
     specks = flow.specks_of(cast, job.artwork.cavity)
-    var picture = Image(layer.size)
+
+    // A speck blends in how the pour ends, so up to its warming a trial is drawn as the plain pour.
+    plain_specks = if cast.is_trial() {
+      flow.specks_of(Casting(cast.die, cast.blob), job.artwork.cavity)
+    } else {
+      []
+    }
+
+    var picture = Image(layer.size), was_early = false
     await next_draw()
     loop {
       shown = pouring.time
-      flow.paint(edit picture, specks, pigment, shown)
+      is_early = cast.warmed_at is some(tick) and shown <= F64(tick)
+      if is_early != was_early { picture = Image(layer.size) }
+      was_early = is_early
+      flow.paint(edit picture, if is_early { plain_specks } else { specks }, pigment, shown)
       layer.show("wax", picture)
       for drop in spills.drops_at(cast, pouring.tick) { draw_drop(drop, flow.color_of(pigment)) }
 
