@@ -15,6 +15,7 @@ It's a web page written in Stet, whose pages are experimental. It has been tried
 3. Pour the wax, and lift the signet to see your seal. The pointer moves the light, and so do the Left and Right keys.
 4. Recut as often as you like. Blue rings show where air was trapped, and Hint shows a plan that works.
 5. Zoom in to cut single cells, and point at one to read what the wax did there.
+6. If the wax set too soon, wind the replay back and warm the die, to see what 20° more would do.
 
 Filling 90% of the crest earns one star, and all of it two. The third is for doing that with no more scars than par, which is what the Hint's plan leaves. The Cabinet has eight patrons, and makes arms for any name that you type. The browser keeps your grooves and your best seals. Tabs that have the same die open share its grooves, and a cut in one clears Undo in the others. Changing tools or leaving the die ends a stroke and keeps it. If one die's save is damaged, only that one is lost. The **?** button lists the keys.
 

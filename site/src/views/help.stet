@@ -2,6 +2,7 @@
 import icons { Icon }
 import widgets/dialog
 import widgets/shortcuts { Command }
+import ../rules/pour { warmth }
 import ../rules/verdict { passing_percent }
 import ../state/bench
 import ../state/engraving { Implement }
@@ -93,6 +94,11 @@ view Rules() {
       "From 2× every cell is outlined: hollows are dark, wide grooves orange and narrow ones green. "
       "Burnish then rubs out a cell at a time. Point at a cell or touch it to read what it is, "
       "and after a pour, when the wax reached it and how hot, or why none did."
+    </p>
+    <h3>"Try more heat"</h3>
+    <p>
+      "Once in a pour, Warm the die gives the molten wax {warmth}° more at the tick that's shown, "
+      "though wax that has set stays set. A warmed pour is only a trial, so its seal isn't kept."
     </p>
     <h3>"Leave few scars"</h3>
     <p><Stars count={1}/>" Fill {passing_percent}% of the crest."</p>

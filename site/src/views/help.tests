@@ -116,3 +116,10 @@ test "How to play explains the loupe, and lists its keys" {
   expect tab.is_visible("Use the loupe")
   expect ["Look", "Zoom in", "Zoom out"].all(label => tab.count(css("dialog dt", text: label)) == 1)
 }
+
+test "it mentions warming the die" {
+  set_time_limit(120s)
+  tab = open_bench()
+  tab.click("How to play")
+  expect tab.has_text(css("dialog"), "Warm the die gives the molten wax 20° more")
+}
