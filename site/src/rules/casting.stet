@@ -63,20 +63,27 @@ pub spec fn is_pour_so_far(moments: [Pour], die: Die, blob: Blob, warmed_at: Int
 
 pub spec fn leads_to(before: Pour, after: Pour, warmed_at: Int?) -> Bool {
   not before.is_over()
-    and stepped(before, warmed_at) returns _
-    and after == stepped(before, warmed_at)
+    and readied(before, warmed_at) returns _
+    and stepped(readied(before, warmed_at)) returns _
+    and after == stepped(readied(before, warmed_at))
 }
 
-// A claim can't call `play_tick` itself, since that edits its pour.
-pub fn stepped(before: Pour, warmed_at: Int?) -> Pour {
+// A claim can't call `step` itself, since that edits its pour.
+pub fn stepped(before: Pour) -> Pour {
   var after = before
-  play_tick(edit after, warmed_at)
+  after.step()
   after
 }
 
-fn play_tick(edit pour: Pour, warmed_at: Int?) {
+// Nor can it call `warm_if_due`.
+pub fn readied(before: Pour, warmed_at: Int?) -> Pour {
+  var after = before
+  warm_if_due(edit after, warmed_at)
+  after
+}
+
+fn warm_if_due(edit pour: Pour, warmed_at: Int?) {
   if warmed_at == pour.tick { pour.warm() }
-  pour.step()
 }
 
 pub spec fn records_cells(arrivals: [Arrival?], warmed_at: Int?, moments: [Pour]) -> Bool {
@@ -140,7 +147,8 @@ pub fn Casting.new(die: Die, blob: Blob, warmed_at: Int? = none) -> Casting {
     // The record keeps up with the pour.
     invariant records_cells(arrivals, warmed_at, moments) and records_tallies(tallies, moments)
 
-    play_tick(edit pour, warmed_at)
+    warm_if_due(edit pour, warmed_at)
+    pour.step()
     spec moments = moments + [pour]
     tallies.push(tally_of(pour))
     note_arrivals(pour, edit arrivals)
@@ -223,9 +231,11 @@ table diagnose(is_joined: Bool, was_missed: Bool, is_vented: Bool, is_starved: B
 // The cells whose turn it was to fill at this tick, whether or not there was wax for them.
 fn cells_due_at(die: Die, blob: Blob, warmed_at: Int?, tick: Int) -> List<Cell> {
   var pour = Pour(die, blob)
-  for _ in 1..tick { play_tick(edit pour, warmed_at) }
+  for _ in 1..tick {
+    pour.step()
+    warm_if_due(edit pour, warmed_at)
+  }
 
-  if warmed_at == pour.tick { pour.warm() }
   heats = pour.arrivals()
   grid.cells_where(cell => heats[cell] > 0)
 }

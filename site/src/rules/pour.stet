@@ -90,6 +90,10 @@ pub fn Pour.warm(edit self) {
     @wax[cell] == if before is :molten(heat) { Wax.molten(heat + 20) } else { before }
   }
 
+  claim every region: List<Bool> {
+    if (old self).is_pocket(region) { @is_pocket(region) }
+  }
+
   // It adds no wax, and moves none.
   claim @spilled == old @spilled and @left_over == old @left_over
   claim @blob == old @blob and @die == old @die and @tick == old @tick

@@ -2,6 +2,7 @@
 // worded by that record alone, and the pour comes into only their proofs.
 import ./casting { Casting }
 import ./grid { Cell, are_adjacent, cell_count }
+import ./pour
 
 pub spec fn holds_air(cast: Casting, cell: Cell, tick: Int) -> Bool {
   cast.die.cuts[cell] != :metal and not (cast.arrivals[cell] is some(came) and came.tick <= tick)
@@ -54,7 +55,8 @@ pub proof fn nothing_flows_through_set_wax(cast: Casting, cell: Cell) {
   if cast.arrivals[cell] is some(came) {
     (before, after) = (cast.moments[came.tick - 1], cast.moments[came.tick])
     prove casting.leads_to(before, after, cast.warmed_at)
-    prove before.is_fed_with(cell, came.heat + cast.die.cuts[cell].chill)
+    prove casting.readied(before, cast.warmed_at)
+      .is_fed_with(cell, came.heat + cast.die.cuts[cell].chill)
     molten_as_shown(cast, came.tick - 1)
   }
 }
@@ -74,21 +76,67 @@ pub proof fn all_wax_has_set_by_the_end(cast: Casting) {
   }
 }
 
-proof fn molten_as_shown(cast: Casting, tick: Size) {
+// What the promises here call molten is just what the pour had molten, warmed or not.
+pub proof fn is_molten_just_as_poured(cast: Casting, cell: Cell, tick: Size) {
+  require tick < cast.tallies.size
+  claim is_molten(cast, cell, tick) == (cast.moments[tick].wax[cell] is :molten(_))
+}
+
+// Warming melts nothing. Wax that has set by one tick is still set at every later one.
+pub proof fn set_wax_stays_set(cast: Casting, cell: Cell, tick: Size, later: Size) {
+  require tick <= later < cast.tallies.size
+  claim if cast.moments[tick].wax[cell] == :set { cast.moments[later].wax[cell] == :set }
+}
+
+// Up to the tick of its warming, a pour has every cell and figure that the unwarmed one has.
+pub proof fn warming_leaves_the_past_alone(plain: Casting, warmed: Casting, tick: Size) {
+  require plain.die == warmed.die and plain.blob == warmed.blob
+  require plain.warmed_at is none and warmed.warmed_at is some(at) and tick <= at
+  require tick < plain.tallies.size
+  claim tick < warmed.tallies.size and warmed.moments[tick] == plain.moments[tick]
+  claim warmed.tallies[tick] == plain.tallies[tick]
+
+  if tick > 0 {
+    warming_leaves_the_past_alone(plain, warmed, tick - 1)
+    ticks_count_up(warmed, tick - 1)
+    prove casting.leads_to(plain.moments[tick - 1], plain.moments[tick], none)
+    prove casting.leads_to(warmed.moments[tick - 1], warmed.moments[tick], warmed.warmed_at)
+  }
+}
+
+proof fn ticks_count_up(cast: Casting, tick: Size) {
   require tick < cast.moments.size
+  claim cast.moments[tick].tick == tick
+
+  if tick > 0 { ticks_count_up(cast, tick - 1) }
+}
+
+// The degrees that wax with this heat at this tick will get from a later warming.
+spec fn warmth_to_come(cast: Casting, tick: Int, heat: Int) -> Int {
+  if cast.warmed_at is some(at) and tick < at < tick + heat { pour.warmth } else { 0 }
+}
+
+proof fn molten_as_shown(cast: Casting, tick: Size) {
+  require tick + 1 < cast.moments.size
   claim every cell in 0..cell_count {
-    if cast.moments[tick].wax[cell] is :molten(heat) {
+    if casting.readied(cast.moments[tick], cast.warmed_at).wax[cell] is :molten(heat) {
       cast.arrivals[cell] is some(came)
         and came.tick <= tick
         and heat > 0
-        and came.tick + came.heat == tick + heat
+        and came.sets_at(cast.warmed_at) == tick + heat + warmth_to_come(cast, tick, heat)
     }
   }
+
+  ticks_count_up(cast, tick)
 }
 
 proof fn stays_a_pocket(cast: Casting, pocket: [Bool], from: Size, to: Size) {
   require from <= to < cast.moments.size and cast.moments[from].is_pocket(pocket)
   claim cast.moments[to].is_pocket(pocket)
 
-  if from < to { stays_a_pocket(cast, pocket, from, to - 1) }
+  if from < to {
+    stays_a_pocket(cast, pocket, from, to - 1)
+    prove casting.leads_to(cast.moments[to - 1], cast.moments[to], cast.warmed_at)
+    prove casting.readied(cast.moments[to - 1], cast.warmed_at).is_pocket(pocket)
+  }
 }

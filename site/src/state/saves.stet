@@ -74,12 +74,19 @@ pub fn read_again() {
 
 pub fn keep_draft(key: Str, die: Die) { @drafts.change(all => all[key] = grooves_of(die)) }
 
-// A trial isn't kept, since its grooves wouldn't earn that seal again.
 pub fn offer_seal(order: Order, cast: Casting, par: Int) {
-  judged = verdict.judge(cast, par)
-  if cast.is_trial() or judged.stars == 0 { return }
+  seal = seal_to_keep(order, cast, par) else return
   @cabinet.change(all => {
-    if all.get(order.key) is some(best) and not judged.beats(best.verdict) { return }
-    all[order.key] = KeptSeal { name: order.name, grooves: grooves_of(cast.die), verdict: judged }
+    if all.get(order.key) is some(best) and not seal.verdict.beats(best.verdict) { return }
+    all[order.key] = seal
   })
+}
+
+// A trial isn't kept, since its grooves wouldn't earn that seal again.
+fn seal_to_keep(order: Order, cast: Casting, par: Int) -> KeptSeal? {
+  claim (result is not none) == (cast.warmed_at is none and verdict.judge(cast, par).stars > 0)
+
+  judged = verdict.judge(cast, par)
+  if cast.is_trial() or judged.stars == 0 { return none }
+  KeptSeal { name: order.name, grooves: grooves_of(cast.die), verdict: judged }
 }
