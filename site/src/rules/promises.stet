@@ -137,6 +137,5 @@ proof fn stays_a_pocket(cast: Casting, pocket: [Bool], from: Size, to: Size) {
   if from < to {
     stays_a_pocket(cast, pocket, from, to - 1)
     prove casting.leads_to(cast.moments[to - 1], cast.moments[to], cast.warmed_at)
-    prove casting.readied(cast.moments[to - 1], cast.warmed_at).is_pocket(pocket)
   }
 }
