@@ -12,27 +12,23 @@ import ../state/hand
 import ../state/pouring
 
 pub view FlowingWax(job: Frozen<Job>, cast: Frozen<Casting>) {
+  // Every pour begins unwarmed, and these go on showing it up to the tick of any warming. Its new
+  // specks can't, since they blend in how it ends.
+  var plain_specks = flow.specks_of(cast, job.artwork.cavity)
+
   task paint {
     restart on cast.warmed_at
 
     pigment = job.commission.order.pigment
-    specks = flow.specks_of(cast, job.artwork.cavity)
-
-    // A speck blends in how the pour ends, so up to its warming a trial is drawn as the plain pour.
-    plain_specks = if cast.is_trial() {
-      flow.specks_of(Casting(cast.die, cast.blob), job.artwork.cavity)
-    } else {
-      []
-    }
-
-    var picture = Image(layer.size), was_early = false
+    warm_specks = if cast.is_trial() { flow.specks_of(cast, job.artwork.cavity) } else { [] }
+    var picture = Image(layer.size), was_warm = false
     await next_draw()
     loop {
       shown = pouring.time
-      is_early = cast.warmed_at is some(tick) and shown <= F64(tick)
-      if is_early != was_early { picture = Image(layer.size) }
-      was_early = is_early
-      flow.paint(edit picture, if is_early { plain_specks } else { specks }, pigment, shown)
+      is_warm = cast.warmed_at is some(tick) and shown > F64(tick)
+      if is_warm != was_warm { picture = Image(layer.size) }
+      was_warm = is_warm
+      flow.paint(edit picture, if is_warm { warm_specks } else { @plain_specks }, pigment, shown)
       layer.show("wax", picture)
       for drop in spills.drops_at(cast, pouring.tick) { draw_drop(drop, flow.color_of(pigment)) }
 
