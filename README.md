@@ -52,7 +52,7 @@ Once the die is recut, readings tell of that pour until the next pour, another d
 
 The button can be used once in a pour, and only at a tick when some wax is molten. So it's disabled before any wax has entered, and also at the last tick, where the replay says to wind back. Afterward the replay says "Warmed at tick 20.", whichever tick it shows. The next pour begins unwarmed.
 
-A warmed pour is a trial. It's judged as any other, and its picture can be saved, but it never changes the Cabinet or what Restore best brings back. Its rings and readings last after a recut, as any pour's do. If the blob had already run out, warming moves no wax, but a cell that it makes warm enough to reach is then blamed on the wax running out.
+A warmed pour is a trial. It's judged as any other, and its picture can be saved, but it never changes the Cabinet or what Restore best brings back. Its rings and readings last after a recut, as any pour's do. If the blob had already run out, warming moves no wax, but if it makes stalled wax hot enough to go on, the cells beyond are then blamed on the wax running out.
 
 ## The rim
 
@@ -63,6 +63,7 @@ A name in Latin, Greek or Cyrillic is spaced out letter by letter, and so is one
 ## Limits
 
 - Cells fill on a shared beat. So a run of narrow cells takes four ticks each, but the first takes from one to four, and a single narrow cell may not slow the wax.
+- Warming works the pour out again, so it pauses the page for as long as pouring does.
 - A browser that's killed can lose the last minute of saves, and two tabs that save at once can lose a change.
 - Two encodings of "Zoë" are two names, each with its own arms.
 
@@ -87,11 +88,11 @@ The brief left these open:
 
 ### Proved
 
-A pour is run to its end and recorded, and the page draws and judges that record. The record is proved to have each cell and each figure just as the pour had it, at every tick. The brief's rules are proved of both, for every die and every blob, in rules/pour.stet and rules/promises.stet:
+A pour is run to its end and recorded, and the page draws and judges that record. The record is proved to have each cell and each figure just as the pour had it, at every tick. The brief's rules are proved of both, for every die and every blob, warmed at any tick or not at all, in rules/pour.stet and rules/promises.stet:
 
 - Wax poured equals wax in the seal plus wax spilled or left over, in whole cells, at every tick. The wax in the seal is the cells that are recorded as filled.
 - A pocket of air with no open path to the rim never fills.
-- Wax that has set never moves again. It stays in its cell, and new wax comes only from the well's middle, or from molten wax beside it that sets no sooner than it does. Nothing spills unless there's molten wax at the rim.
+- Wax that has set never moves again. It stays in its cell, and stays set even if the die is warmed. New wax comes only from the well's middle, or from molten wax beside it that sets no sooner than it does. Nothing spills unless there's molten wax at the rim.
 
 So are these:
 
@@ -99,6 +100,9 @@ So are these:
 - A wide groove's turn comes more often than a narrow one's, and wax cools on entering any cell.
 - Each molten cell at the rim spills one cell of wax at each of its turns, while the blob lasts. No wax comes back from a spill, or goes back into the blob.
 - Molten wax loses a degree at each tick. Every pour ends, with all the wax in the die set.
+- Warming gives each cell of molten wax 20°, and changes no other cell and no figure. Up to and including the tick of its warming, a pour has just the cells, heats and figures that the unwarmed one has.
+- A pour is found fit to warm just when it hasn't been warmed, and has molten wax at that tick. That the button follows this is only tested.
+- A pour yields a seal to keep just when it's unwarmed and has a star. That the Cabinet takes no other is only tested.
 - No tool can move the crest or the well, add to them or take from them. It cuts every other cell of the face that it runs over, and nothing else.
 - The stars and the percentage follow from the record's filled cells and the die's grooves, as described above. Every empty cell of the crest is listed as a flaw, and no other is.
 - Of two seals for one puzzle, the one that's ranked better never has fewer stars.
@@ -107,11 +111,11 @@ So are these:
 - The lens's power is always from 1× to 4×, and its view never goes beyond what 1× shows. Turning a point of the die into its place in the view, and back, gives that point again. Those last two hold to a billionth of a cell. That the page draws by the lens is only tested.
 - Every puzzle that's set has an answer. The tools can cut the Hint's plan into the blank die, and with the puzzle's blob that earns three stars. This holds because each plan is checked by a real pour, on every call, and what's proved is that nothing can skip the check. The search panics if 200 tries all fail it.
 
-A proof says nothing about a call that panics, and none is about views/ or canvas/. Those about the lens are the only ones in picture/, and the one about saved grooves is the only one in state/.
+A proof says nothing about a call that panics, and none is about views/ or canvas/. Those about the lens are the only ones in picture/, and those about saved grooves and the seal to keep are the only ones in state/.
 
 ### Only tested
 
-- **What the proofs take as given:** which cells are neighbors, on the face or at the rim, and the table's ticks and degrees. rules/model.tests has a plain pour that measures the grid and has its own numbers, and compares the two at every tick.
+- **What the proofs take as given:** which cells are neighbors, on the face or at the rim, and the table's ticks and degrees. rules/model.tests has a plain pour that measures the grid and has its own numbers, and compares the two at every tick, warmed and unwarmed.
 - **What they leave open:** which cells get the last of the blob, and the reason that's given for each empty cell. A cell that more wax would have filled is always blamed on the wax running out, though one that's blamed on that may need a vent as well.
 - **That the search finds a puzzle,** for the patrons, some twenty names and generated seeds, and that its arms make a blank die with separate hollows. No claim says that par is low or that the blob is tight.
 - **That puzzles stay as they are.** The crest, well, wax, heat and par are pinned for the patrons and nine names. So are the three wells, and the cells of every charge in every place. A save from the first version has to go on earning its three stars.
@@ -120,6 +124,7 @@ A proof says nothing about a call that panics, and none is about views/ or canva
 - **The rim,** which canvas/lettering.tests reads back from the page's pixels. Drawn mixes of Latin, Hebrew, Arabic and digits are compared with a plain model of the heading's order and joins. Those tests need fonts for these scripts, and have been run with Liberation and DejaVu.
 - **Restore best:** that it reads the right seal back from the save and starts from a blank die, that one Undo reverses it, and that it changes no seal and no other die. The Cabinet pictures that seal, whatever has been cut since.
 - **The loupe on the page:** that zooming, moving the view and reading cut nothing and change no pour, with any tool in hand, and that the cell that's cut or read is the one drawn under the pointer. The tests find each place by measuring the brass's picture. Every cell's reading is also compared with the plain pour at every tick. Fingers have only been simulated, and never tried on a real phone.
+- **Warming on the page:** that it happens at the tick that's shown, and gives the same saved picture whether the wax was flowing or being replayed. The wax is drawn as before up to that tick, and a hollow that had set doesn't glow again. A warmed seal leaves the Cabinet and Restore best as they were, and the next pour is unwarmed.
 - Strokes, Undo, the replay's controls, the lamp and saving, in one tab and in two. That includes which par a seal is judged by, and which seal is kept.
 
 ## The code
