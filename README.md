@@ -88,42 +88,55 @@ The brief left these open:
 
 ### Proved
 
-A pour is run to its end and recorded, and the page draws and judges that record. The record is proved to have each cell and each figure just as the pour had it, at every tick. The brief's rules are proved of both, for every die and every blob, warmed at any tick or not at all, in rules/pour.stet and rules/promises.stet:
+The proofs cover the game's rules, and not the page. That the buttons, the pictures, the Cabinet and the saves follow those rules is only tested. A proof also says nothing about a call that panics.
 
-- Wax poured equals wax in the seal plus wax spilled or left over, in whole cells, at every tick. The wax in the seal is the cells that are recorded as filled.
+**The brief's three rules** hold for every die and every blob, warmed or not. They're in rules/pour.stet and rules/promises.stet.
+
+- Wax poured equals wax in the seal plus wax spilled or left over, in whole cells, at every tick. The wax in the seal is just the cells that have filled.
 - A pocket of air with no open path to the rim never fills.
-- Wax that has set never moves again. It stays in its cell, and stays set even if the die is warmed. New wax comes only from the well's middle, or from molten wax beside it that sets no sooner than it does. Nothing spills unless there's molten wax at the rim.
+- Wax that has set never moves again, even if the die is warmed. It stays in its cell, and neither spills nor feeds another. New wax comes only from the well's middle, or from molten wax beside it.
 
-So are these:
+**The pour**
 
-- Wax does advance. Vented air fills when its turn comes, if the wax that feeds it is hot enough and the blob hasn't run out. It fills no sooner, and loses its cell's degrees as it does.
-- A wide groove's turn comes more often than a narrow one's, and wax cools on entering any cell.
+- Air that has a way out fills when its turn comes, if the wax that feeds it is hot enough and the blob hasn't run out. It fills no sooner.
+- A wide groove's turn comes more often than a narrow one's.
+- Wax loses a cell's degrees on entering it, and a degree at each tick. Every pour ends, with all the wax in the die set.
 - Each molten cell at the rim spills one cell of wax at each of its turns, while the blob lasts. No wax comes back from a spill, or goes back into the blob.
-- Molten wax loses a degree at each tick. Every pour ends, with all the wax in the die set.
-- Warming gives each cell of molten wax 20°, and changes no other cell and no figure. Up to and including the tick of its warming, a pour has just the cells, heats and figures that the unwarmed one has.
-- A pour is found fit to warm just when it hasn't been warmed, and has molten wax at that tick. That the button follows this is only tested.
-- A pour yields a seal to keep just when it's unwarmed and has a star. That the Cabinet takes no other is only tested.
-- No tool can move the crest or the well, add to them or take from them. It cuts every other cell of the face that it runs over, and nothing else.
-- The stars and the percentage follow from the record's filled cells and the die's grooves, as described above. Every empty cell of the crest is listed as a flaw, and no other is.
-- Of two seals for one puzzle, the one that's ranked better never has fewer stars.
-- The grooves that are taken from a die to be saved, once they're cut into its blank, make that very die again. So with the same blob and par, it earns the same stars, percentage and scars.
-- What the loupe finds of a cell is what the pour did there. It finds the cell filled just when it has wax at the tick that's asked for, and gives the very tick and heat with which that wax entered. It finds "empty so far" just when the cell is empty and the pour isn't over, and "stayed empty" just when it's over and the empty cell isn't a hollow's. Air that's found trapped had a path to the rim at every earlier tick, and none at the tick that's given. Which reason an empty hollow gets, and the wording, are only tested.
-- The lens's power is always from 1× to 4×, and its view never goes beyond what 1× shows. Turning a point of the die into its place in the view, and back, gives that point again. Those last two hold to a billionth of a cell. That the page draws by the lens is only tested.
-- Every puzzle that's set has an answer. The tools can cut the Hint's plan into the blank die, and with the puzzle's blob that earns three stars. This holds because each plan is checked by a real pour, on every call, and what's proved is that nothing can skip the check. The search panics if 200 tries all fail it.
+- The record that's replayed and judged has every cell and figure just as the pour had it, at every tick.
 
-A proof says nothing about a call that panics, and none is about views/ or canvas/. Those about the lens are the only ones in picture/, and those about saved grooves and the seal to keep are the only ones in state/.
+**Warming**
+
+- It gives each cell of molten wax 20°, and changes no other cell and no figure. Up to and including its tick, the pour is just as it was.
+- It's allowed just when the pour hasn't been warmed, and has molten wax at that tick.
+- A seal is fit to keep just when its pour wasn't warmed and it has a star.
+
+**Cutting and judging**
+
+- No tool can move the crest or the well, add to them or take from them.
+- A tool changes just the brass and grooves in its stroke. Which cells make up a stroke is only tested, and they aren't always those that the pointer crossed: a wobble is straightened, going back along a stroke takes that part back, and below 2× Burnish takes in the cells on each side.
+- The stars, percentage and scars follow from the filled cells, the grooves and par, as "How to play" says. Of two seals for one puzzle, the one that's ranked better never has fewer stars.
+- Every empty cell of the crest is counted as a flaw, and no other is.
+- A die's grooves, cut again into its blank, make that very die. So it earns the same stars, percentage and scars when it's poured unwarmed.
+- Every puzzle that's set has an answer: the Hint's plan can be cut into the blank die, and earns three stars. Each plan is checked by a real pour every time, and what's proved is that nothing can skip that check. The search panics if 200 tries all fail it. That par is no more than the plan's scars is only tested.
+
+**The loupe**
+
+- A cell reads as filled just when it has wax at that tick, and gives the very tick and heat with which the wax entered.
+- An empty cell is "empty so far" until the pour is over. Then a hollow's cell gets a reason, and any other "stayed empty". Which reason it gets is only tested.
+- Air that's said to be trapped at some tick had no path to the rim then, and had one at every earlier tick.
+- The power is always from 1× to 4×. To a billionth of a cell, the view never goes beyond what 1× shows, and a point of the die is found where the view puts it.
 
 ### Only tested
 
 - **What the proofs take as given:** which cells are neighbors, on the face or at the rim, and the table's ticks and degrees. rules/model.tests has a plain pour that measures the grid and has its own numbers, and compares the two at every tick, warmed and unwarmed.
-- **What they leave open:** which cells get the last of the blob, and the reason that's given for each empty cell. A cell that more wax would have filled is always blamed on the wax running out, though one that's blamed on that may need a vent as well.
+- **What they leave open:** which cells get the last of the blob, and the reason that's given for each empty cell. A cell that more wax would have filled is always blamed on the wax running out, though one that's blamed on that may need a vent or more heat as well.
 - **That the search finds a puzzle,** for the patrons, some twenty names and generated seeds, and that its arms make a blank die with separate hollows. No claim says that par is low or that the blob is tight.
 - **That puzzles stay as they are.** The crest, well, wax, heat and par are pinned for the patrons and nine names. So are the three wells, and the cells of every charge in every place. A save from the first version has to go on earning its three stars.
 - **That the page pours the die on the bench, with its puzzle's blob.** The `tested claim`s in state/ check that after every event of every page test. They also check that the tool that's shown is the one that cuts, at the breadth that's shown, and that no stroke outlives its die.
 - **All that the page draws or says.** A full hollow is drawn with wax in every pixel, and an empty one with none. The pictures blend cells together, and draw a bubble a little larger than its cells. A spilled drop never changes once its vent has set.
 - **The rim,** which canvas/lettering.tests reads back from the page's pixels. Drawn mixes of Latin, Hebrew, Arabic and digits are compared with a plain model of the heading's order and joins. Those tests need fonts for these scripts, and have been run with Liberation and DejaVu.
 - **Restore best:** that it reads the right seal back from the save and starts from a blank die, that one Undo reverses it, and that it changes no seal and no other die. The Cabinet pictures that seal, whatever has been cut since.
-- **The loupe on the page:** that zooming, moving the view and reading cut nothing and change no pour, with any tool in hand, and that the cell that's cut or read is the one drawn under the pointer. The tests find each place by measuring the brass's picture. Every cell's reading is also compared with the plain pour at every tick. Fingers have only been simulated, and never tried on a real phone.
+- **The loupe on the page:** that zooming, moving the view and reading cut nothing and change no pour, with any tool in hand, and that the cell that's cut or read is the one drawn under the pointer. The tests find each place by measuring the brass's picture. Every cell's reading is also compared with the plain pour at every tick. Fingers have only been simulated, and never tried on a real phone. A pinch does cut if one of its fingers lands outside the view, or in a corner of it at 1×. That's an open bug, in REVIEWS.md.
 - **Warming on the page:** that it happens at the tick that's shown, and gives the same saved picture whether the wax was flowing or being replayed. The wax is drawn as before up to that tick, and a hollow that had set doesn't glow again. A warmed seal leaves the Cabinet and Restore best as they were, and the next pour is unwarmed.
 - Strokes, Undo, the replay's controls, the lamp and saving, in one tab and in two. That includes which par a seal is judged by, and which seal is kept.
 
