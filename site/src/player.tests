@@ -1,5 +1,5 @@
 // Steps that the page tests share. Places are in cells from the middle of the die.
-import test_tabs { BoundingBox, BrowserTab, TestColor, becomes_true, css, open_tab }
+import test_tabs { BoundingBox, BrowserTab, TestColor, becomes_true, css, open_blank_tab, open_tab }
 
 pub const stage = css("#stage")
 
@@ -8,6 +8,16 @@ pub const stage = css("#stage")
 pub fn open_bench(address: Str = "/") -> BrowserTab {
   tab = open_tab(address)
   tab.set_frame_rate(5)
+  wait_for_die(tab)
+  tab
+}
+
+pub fn open_phone() -> BrowserTab {
+  tab = open_blank_tab()
+  tab.add_touch_screen()
+  tab.resize(360, 740)
+  tab.set_frame_rate(5)
+  tab.visit("/")
   wait_for_die(tab)
   tab
 }

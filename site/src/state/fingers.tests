@@ -1,0 +1,88 @@
+// Which fingers cut, on a phone.
+import test_tabs { BrowserTab, css }
+import ../player { cut_down_the_middle, open_phone, place_of, power, reload, scars, stage }
+
+with test_tabs
+
+// A place is in the stage's pixels, but can be anywhere on the page.
+fn on_page(tab: BrowserTab, place: (F64, F64)) -> (F64, F64) {
+  (frame, page) = (tab.bounding_box(stage), tab.bounding_box(css("main")))
+  (place.0 + frame.x - page.x, place.1 + frame.y - page.y)
+}
+
+fn land(tab: BrowserTab, finger: Int, place: (F64, F64)) {
+  (x, y) = on_page(tab, place)
+  tab.finger_down(css("main"), x, y, finger: finger)
+}
+
+fn slide(tab: BrowserTab, finger: Int, place: (F64, F64)) {
+  (x, y) = on_page(tab, place)
+  tab.finger_move(css("main"), x, y, finger: finger)
+}
+
+fn lift_both(tab: BrowserTab) {
+  tab.finger_up(finger: 1)
+  tab.finger_up(finger: 2)
+}
+
+// Each finger goes from one point of the die to another, as they're drawn before the pinch.
+fn spread(tab: BrowserTab, fingers: [((F64, F64), (F64, F64))]) {
+  ends = fingers.map(((_, to)) => place_of(tab, to.0, to.1))
+  for i, (from, _) in fingers { land(tab, i + 1, place_of(tab, from.0, from.1)) }
+  for i, end in ends { slide(tab, i + 1, end) }
+
+  lift_both(tab)
+}
+
+test "a pinch with a finger in the view's corner zooms and cuts nothing, whichever lands first" {
+  set_time_limit(120s)
+  tab = open_phone()
+  on_brass = ((12.0, 12.0), (4.0, 4.0))
+  in_corner = ((21.0, 21.0), (26.0, 26.0))
+  spread(tab, each([on_brass, in_corner], [in_corner, on_brass]))
+  expect scars(tab) == 0 and tab.is_disabled("Undo")
+
+  // The fingers were 9 cells apart each way, and are now 22.
+  expect power(tab) == "2.4×"
+}
+
+test "nor does it rub anything out" {
+  set_time_limit(120s)
+  tab = open_phone()
+  cut_down_the_middle(tab)
+  tab.click("Burnish")
+  spread(tab, [((0.0, 20.0), (0.0, 12.0)), ((-20.0, 22.0), (-26.0, 27.0))])
+  expect scars(tab) == 26
+  reload(tab)
+  expect scars(tab) == 26
+}
+
+test "a finger just below the view stops a stroke, but one in a corner that lands late doesn't" {
+  set_time_limit(120s)
+  tab = open_phone()
+  tab.click("Zoom in")
+  end = place_of(tab, 8.66, 0.0)
+  land(tab, 1, place_of(tab, 8.66, 9.0))
+  land(tab, 2, (180.0, 362.0))
+  slide(tab, 1, end)
+  lift_both(tab)
+  expect scars(tab) == 0 and tab.is_disabled("Undo")
+
+  tab.click("Zoom out")
+  land(tab, 1, place_of(tab, 8.66, -5.0))
+  slide(tab, 1, place_of(tab, 8.66, 0.0))
+  land(tab, 2, place_of(tab, 21.0, 21.0))
+  slide(tab, 1, place_of(tab, 8.66, 4.0))
+  lift_both(tab)
+  expect scars(tab) == 20 and power(tab) == "1×"
+}
+
+test "a lone finger in a corner scrolls the page, and cuts nothing on its way over the die" {
+  set_time_limit(120s)
+  tab = open_phone()
+  top = tab.bounding_box(stage).y
+  land(tab, 1, place_of(tab, 21.0, 21.0))
+  slide(tab, 1, place_of(tab, 18.0, 0.0))
+  tab.finger_up()
+  expect tab.bounding_box(stage).y < top - 20.0 and scars(tab) == 0
+}
