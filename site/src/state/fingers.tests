@@ -1,6 +1,7 @@
 // Which fingers cut, on a phone.
+import random
 import test_tabs { BrowserTab, css }
-import ../player { cut_down_the_middle, open_phone, place_of, power, reload, scars, stage }
+import ../player { cut, cut_down_the_middle, open_phone, place_of, power, reload, scars, stage }
 
 with test_tabs
 
@@ -85,4 +86,93 @@ test "a lone finger in a corner scrolls the page, and cuts nothing on its way ov
   slide(tab, 1, place_of(tab, 18.0, 0.0))
   tab.finger_up()
   expect tab.bounding_box(stage).y < top - 20.0 and scars(tab) == 0
+}
+
+// Any cut at all would enable Undo on this die, and disable Redo.
+fn phone_with_a_step_to_redo() -> BrowserTab {
+  tab = open_phone()
+  cut(tab, "Wide", (8.66, -5.0), (8.66, 4.0))
+  tab.click("Undo")
+  tab
+}
+
+fn is_untouched(tab: BrowserTab, saved: Text?) -> Bool {
+  scars(tab) == 0
+    and tab.is_disabled("Undo")
+    and tab.is_enabled("Redo")
+    and tab.stored(:local, "drafts") == saved
+}
+
+fn middle_of(tab: BrowserTab, target: Str) -> (F64, F64) {
+  (frame, box) = (tab.bounding_box(stage), tab.bounding_box(target))
+  (box.x + box.width / 2.0 - frame.x, box.y + box.height / 2.0 - frame.y)
+}
+
+table Landing | is_in_view: Bool {
+  brass       | true
+  corner      | true
+  heading     | false
+  under_view  | false
+  button      | false
+  dead_button | false
+}
+
+// The view is 360 pixels square.
+fn somewhere_on(tab: BrowserTab, landing: Landing, edit rng: random.Rng) -> (F64, F64) {
+  (across, down) = (rng.float(), rng.float())
+  match landing {
+    :brass => (200.0 + 60.0 * across, 150.0 + 60.0 * down)
+    :corner => (
+      5.0 + 30.0 * across + 320.0 * F64(rng.below(2)),
+      5.0 + 30.0 * down + 320.0 * F64(rng.below(2)),
+    )
+    :heading => (5.0 + 350.0 * across, -2.0 - 40.0 * down)
+    :under_view => (5.0 + 350.0 * across, 362.0)
+    :button => middle_of(tab, "Redo")
+    :dead_button => middle_of(tab, "Undo")
+  }
+}
+
+test "two fingers never cut, wherever the other lands and whichever lands or lifts first" {
+  set_time_limit(300s)
+  zooms = each(0, 1)
+  var rng = random.new(zooms)
+  tab = phone_with_a_step_to_redo()
+  saved = tab.stored(:local, "drafts")
+  for landing in Landing.all {
+    for on_die in [1, 2] {
+      player.press_all(tab, "- -{" +".repeat(zooms)}")
+      before = power(tab)
+      mine = (110.0 + 20.0 * rng.float(), 130.0 + 100.0 * rng.float())
+      other = somewhere_on(tab, landing, edit rng)
+      (first, second) = if on_die == 1 { (mine, other) } else { (other, mine) }
+      land(tab, 1, first)
+      slide(tab, 1, (first.0, first.1 - 4.0 * rng.float()))
+      land(tab, 2, second)
+      slide(tab, on_die, (mine.0 + (mine.0 - other.0) / 3.0, mine.1 + (mine.1 - other.1) / 3.0))
+      lifts_first = 1 + rng.below(2)
+      tab.finger_up(finger: lifts_first)
+      tab.finger_up(finger: 3 - lifts_first)
+      expect is_untouched(tab, saved)
+      expect (power(tab) != before) == landing.is_in_view
+    }
+  }
+}
+
+test "beside a thumb that rests off the view, no finger cuts, and two still zoom" {
+  set_time_limit(120s)
+  tab = phone_with_a_step_to_redo()
+  saved = tab.stored(:local, "drafts")
+  land(tab, 3, (5.0, 362.0))
+  land(tab, 1, place_of(tab, 8.66, 0.0))
+  tab.finger_up()
+  expect is_untouched(tab, saved)
+  spread(tab, [((8.66, -2.0), (8.66, -6.0)), ((8.66, 2.0), (8.66, 6.0))])
+  tab.finger_up(finger: 3)
+  expect is_untouched(tab, saved) and power(tab) == "3×"
+
+  // Once they've all lifted, a finger is alone again.
+  land(tab, 1, place_of(tab, 8.66, 0.0))
+  tab.finger_up()
+  expect scars(tab) == 2
 }
