@@ -29,7 +29,9 @@ Filling 90% of the crest earns one star, and all of it two. The third is for doi
 
 **Close work.** From 2× up, every cell is outlined. Hollows and the well are dark with a thin border, wide grooves have a thick orange one, and narrow grooves a small green one. Burnish then rubs out only the cells that it passes over. Outlines, chalk and rings are drawn afresh for each view, while the pictures of brass and wax are only enlarged.
 
-**Strokes.** Zooming by button, key or wheel ends a stroke and keeps it, unless the power is already at that end. Above 1×, a stroke that's dragged out of view is cut as far as the edge, and ends there. A second finger that lands before the first has been 10 pixels from where it landed begins a pinch, and drops the stroke. One that lands later is ignored, as is one beside a pen or a mouse that's cutting. With Look, a second finger may land at any time. No finger of a pinch ever cuts.
+**Strokes.** Zooming by button, key or wheel ends a stroke and keeps it, unless the power is already at that end. Above 1×, a stroke that's dragged out of view is cut as far as the edge, and ends there.
+
+**Fingers.** A finger cuts only if it's the only one on the page, from when it lands until it has gone 10 pixels or lifted. Otherwise the grooves, Undo and Redo stay as they were, whichever finger landed first, so no finger of a pinch ever changes a groove. Two that land inside the view's square, corners included, zoom. If the other is outside it, the one inside drags the view. A finger that lands later is ignored, as is one beside a pen or a mouse that's cutting. With Look, a second finger may land at any time. At 1×, a lone finger in a corner scrolls the page.
 
 **Reading a cell.** A line names the cell that was last pointed at, touched or reached by the arrow keys. If a zoom brings another cell under a resting mouse, it names that one. It's blank off the die, and on a die that hasn't been pointed at yet. After a pour, all but brass add what happened:
 
@@ -136,7 +138,7 @@ The proofs cover the game's rules, and not the page. That the buttons, the pictu
 - **All that the page draws or says.** A full hollow is drawn with wax in every pixel, and an empty one with none. The pictures blend cells together, and draw a bubble a little larger than its cells. A spilled drop never changes once its vent has set.
 - **The rim,** which canvas/lettering.tests reads back from the page's pixels. Drawn mixes of Latin, Hebrew, Arabic and digits are compared with a plain model of the heading's order and joins. Those tests need fonts for these scripts, and have been run with Liberation and DejaVu.
 - **Restore best:** that it reads the right seal back from the save and starts from a blank die, that one Undo reverses it, and that it changes no seal and no other die. The Cabinet pictures that seal, whatever has been cut since.
-- **The loupe on the page:** that zooming, moving the view and reading cut nothing and change no pour, with any tool in hand, and that the cell that's cut or read is the one drawn under the pointer. The tests find each place by measuring the brass's picture. Every cell's reading is also compared with the plain pour at every tick. Fingers have only been simulated, and never tried on a real phone. A pinch does cut if one of its fingers lands outside the view, or in a corner of it at 1×. That's an open bug, in REVIEWS.md.
+- **The loupe on the page:** that zooming, moving the view and reading cut nothing and change no pour, with any tool in hand, and that the cell that's cut or read is the one drawn under the pointer. The tests find each place by measuring the brass's picture. Every cell's reading is also compared with the plain pour at every tick. Fingers have only been simulated, and never tried on a real phone.
 - **Warming on the page:** that it happens at the tick that's shown, and gives the same saved picture whether the wax was flowing or being replayed. The wax is drawn as before up to that tick, and a hollow that had set doesn't glow again. A warmed seal leaves the Cabinet and Restore best as they were, and the next pour is unwarmed.
 - Strokes, Undo, the replay's controls, the lamp and saving, in one tab and in two. That includes which par a seal is judged by, and which seal is kept.
 

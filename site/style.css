@@ -29,7 +29,7 @@ main {
 }
 
 .bench > header { grid-area: title; padding-top: clamp(0rem, 30vh - 13rem, 5rem) }
-.work { grid-area: work; align-self: start; aspect-ratio: 1 }
+.work { position: relative; grid-area: work; align-self: start; aspect-ratio: 1 }
 .waiting { display: grid; place-items: center; color: var(--muted-foreground); font-style: italic }
 .panel { position: relative; grid-area: panel; display: flex; flex-direction: column; gap: 1rem }
 

@@ -9,7 +9,7 @@ import ./state/hand
 import ./views/cabinet { Cabinet }
 import ./views/help { Help }
 import ./views/panel { Panel }
-import ./views/stage { Stage }
+import ./views/stage { Corners, Stage }
 
 const config = site.Config { base: "./" }
 
@@ -30,7 +30,7 @@ view Page() {
   var shows_cabinet = false
   var shows_help = false
 
-  <main class="dark" on.keydown={help.run_shortcut(event)}>
+  <main class="dark" on.mount={hand.watch_the_page()} on.keydown={help.run_shortcut(event)}>
     <title>"{@order.name} · Engrave the Signet"</title>
     <div class="bench">
       <header>
@@ -47,8 +47,8 @@ view Page() {
         <p class="blazon">{bench.job?.commission.arms.blazon else ""}</p>
       </header>
       if bench.job is some(job) {
-        // The stage is round, and its corners are off the die too.
-        <div class="work" on.pointerover={if event.target_is_self { hand.stop_reading() }}>
+        <div class="work">
+          <Corners/>
           <Stage key={job.commission.order.key} job={job}/>
         </div>
         <Panel job={job}/>

@@ -176,3 +176,31 @@ test "beside a thumb that rests off the view, no finger cuts, and two still zoom
   tab.finger_up()
   expect scars(tab) == 2
 }
+
+test "nor does one cut beside a finger that's scrolling the page" {
+  set_time_limit(120s)
+  tab = open_phone()
+  land(tab, 1, place_of(tab, 21.0, 21.0))
+  slide(tab, 1, place_of(tab, 21.0, 12.0))
+  land(tab, 2, place_of(tab, 8.66, 0.0))
+  tab.finger_up(finger: 2)
+  tab.finger_up()
+  expect scars(tab) == 0 and tab.is_disabled("Undo")
+}
+
+test "two fingers that are both in corners zoom too" {
+  set_time_limit(120s)
+  tab = open_phone()
+  spread(tab, [((-21.0, 21.0), (-27.0, 21.0)), ((21.0, 21.0), (27.0, 21.0))])
+  expect power(tab) == "1.3×" and scars(tab) == 0
+}
+
+test "a lone finger that only just misses the magnified view cuts nothing" {
+  set_time_limit(120s)
+  tab = open_phone()
+  tab.click("Zoom in")
+  player.point_at(tab, 8.66, 0.0)
+  land(tab, 1, (338.0, 362.0))
+  tab.finger_up()
+  expect scars(tab) == 0 and tab.is_disabled("Undo")
+}

@@ -1,5 +1,6 @@
 // Turns the pointer's and the keyboard's events into strokes, readings, and moves of the loupe and
 // the lamp.
+import browser
 import extra/gestures
 import ../picture/image { bench_side }
 import ../picture/lens { Lens }
@@ -18,6 +19,9 @@ data Holder { landed: PointerEvent, latest: PointerEvent, has_set_off: Bool = fa
 
 // The pointer that's cutting. Once it has set off, any other, such as a resting palm, is ignored.
 var holder: Holder? = none
+
+// No other finger was on the page when the latest one landed.
+var landed_alone = true
 
 // The side that a seal is lit from.
 pub var lamp_side = bench_side
@@ -70,30 +74,50 @@ pub fn let_go() {
   stop_reading()
 }
 
-pub fn pointer_down(event: PointerEvent) {
-  if pouring.phase == :lifted or event.button != 0 { return }
-  if event.touch and @holder is some(first) and first.landed.touch and first.landed.id != event.id {
-    if not first.has_set_off { begin_pinch(first.latest, event) }
-  } else if event.touch and looking.pointer_count > 0 {
-    looking.grab(event)
-  } else if @holder is none or not engraving.is_cutting {
-    take_up_tool(event)
+// The window hears a finger wherever it lands, and does so before the stage.
+pub fn watch_the_page() {
+  window.on_pointerdown(
+    event => if event.pointer_type == "touch" { note_finger(event.is_primary) },
+    capture: true,
+  )
+}
+
+fn note_finger(is_alone: Bool) {
+  @landed_alone = is_alone
+  if not is_alone and @holder is some(first) and first.landed.touch and not first.has_set_off {
+    begin_pinch(first.latest)
   }
 }
 
-fn take_up_tool(event: PointerEvent) {
-  looking.release_all()
-  point_with(event)
-  if engraving.tool_in_effect == :look { return looking.grab(event) }
-  @holder = Holder { landed: event, latest: event }
-  engraving.press(@cursor)
-}
-
-fn begin_pinch(take first: PointerEvent, second: PointerEvent) {
+fn begin_pinch(take first: PointerEvent) {
   @holder = none
   engraving.abandon_stroke()
   looking.grab(first)
-  looking.grab(second)
+}
+
+pub fn pointer_down(event: PointerEvent, is_in_corner: Bool = false) {
+  if pouring.phase == :lifted or event.button != 0 { return }
+
+  // A browser also gives the stage a finger that only just misses it.
+  if is_out_of_view(spot_of(event)) { return }
+  if event.touch and @holder is some(first) and first.landed.touch and first.landed.id != event.id {
+    return
+  }
+
+  if event.touch and looking.pointer_count > 0 {
+    looking.grab(event)
+  } else if @holder is none or not engraving.is_cutting {
+    take_up_tool(event, only_looks: is_in_corner or (event.touch and not @landed_alone))
+  }
+}
+
+fn take_up_tool(event: PointerEvent, only_looks: Bool) {
+  looking.release_all()
+  engraving.raise()
+  point_with(event)
+  if only_looks or engraving.tool_in_effect == :look { return looking.grab(event) }
+  @holder = Holder { landed: event, latest: event }
+  engraving.press(@cursor)
 }
 
 pub fn pointer_move(event: PointerEvent) {

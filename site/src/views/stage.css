@@ -6,9 +6,12 @@
   user-select: none;
 }
 
+.corners { position: absolute; inset: 0 }
+
 .stage[data-phase="engraving"] { cursor: crosshair; touch-action: none }
 
 /* One finger scrolls the page, but a pinch is the loupe's. */
+.corners.pinchable,
 .stage:is([data-phase="flowing"], [data-phase="set"]):not(.magnified) { touch-action: pan-x pan-y }
 
 .stage.magnified { overflow: clip; border-radius: 0; box-shadow: 0 0 0 1px var(--border); touch-action: none }

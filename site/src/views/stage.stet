@@ -69,6 +69,21 @@ pub view Stage(job: Frozen<Job>) {
   </div>
 }
 
+// At 1× the stage is round, and this fills out the view's square behind it. It's off the die, and
+// serves only for the fingers of a pinch.
+pub view Corners() {
+  <div
+    class="corners"
+    class.pinchable={pouring.phase != :lifted}
+    on.pointerover={hand.stop_reading()}
+    on.pointerdown={if event.touch { hand.pointer_down(event, is_in_corner: true) }}
+    on.pointermove={if event.touch { hand.pointer_move(event) }}
+    on.pointerup={hand.pointer_up(event)}
+    on.pointercancel={hand.pointer_cancel(event)}
+    on.pointerleave={if event.touch { hand.pointer_leave() }}
+  ></div>
+}
+
 // How far from the stage's middle a point of the die is drawn.
 fn percent_of(point: Point, through: Lens) -> Point {
   through.spot_of(point).times(100.0 / relief.span)
