@@ -204,3 +204,36 @@ test "a lone finger that only just misses the magnified view cuts nothing" {
   tab.finger_up()
   expect scars(tab) == 0 and tab.is_disabled("Undo")
 }
+
+// The finger lands on the rose's vent, 4 pixels above the view's lower edge, and moves 6 down.
+fn phone_with_a_slipped_finger() -> BrowserTab {
+  tab = open_phone()
+  cut_down_the_middle(tab)
+  tab.click("Burnish")
+  tab.click("Zoom in")
+  (x, y) = place_of(tab, 0.0, 13.7)
+  land(tab, 1, (x, y))
+  slide(tab, 1, (x, y + 6.0))
+  tab
+}
+
+test "a pinch whose first finger has slipped over the view's edge rubs nothing out" {
+  set_time_limit(120s)
+  tab = phone_with_a_slipped_finger()
+  (x, y) = place_of(tab, 0.0, 6.0)
+  land(tab, 2, (x, y))
+  slide(tab, 2, (x, y - 40.0))
+  lift_both(tab)
+  expect power(tab) == "2.8×" and scars(tab) == 26
+  reload(tab)
+  expect scars(tab) == 26
+}
+
+test "a lone finger that slips over it cuts as far as the edge, as one step of Undo" {
+  set_time_limit(120s)
+  tab = phone_with_a_slipped_finger()
+  tab.finger_up()
+  expect scars(tab) == 25
+  tab.click("Undo")
+  expect scars(tab) == 26
+}
