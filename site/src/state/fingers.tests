@@ -237,3 +237,88 @@ test "a lone finger that slips over it cuts as far as the edge, as one step of U
   tab.click("Undo")
   expect scars(tab) == 26
 }
+
+// All that can end a stroke while its finger has hardly moved, and leave the die as the one to cut.
+type Interruption = top | right | bottom | left | zoom | wheel | other_tool | lost_focus
+
+fn leave_room_round_the_view(tab: BrowserTab) { tab.resize(1000, 900) }
+
+// Begins a stroke of one cell of brass at 2×, and has it ended.
+fn interrupt(tab: BrowserTab, interruption: Interruption) {
+  player.press_all(tab, "1 - - +")
+  tab.focus(stage)
+  far = tab.bounding_box(stage).width
+  (x, y) = place_of(tab, 8.66, 0.0)
+  (from, to) = match interruption {
+    :top => ((x, 2.0), (x, -2.0))
+    :right => ((far - 2.0, y), (far + 2.0, y))
+    :bottom => ((x, far - 2.0), (x, far + 2.0))
+    :left => ((2.0, y), (-2.0, y))
+    :zoom | :wheel | :other_tool | :lost_focus => ((x, y), (x + 1.0, y))
+  }
+
+  land(tab, 1, from)
+  slide(tab, 1, to)
+  match interruption {
+    :top | :right | :bottom | :left => {}
+    :zoom => tab.press("+")
+    :wheel => tab.scroll_by(stage, 0.0, -100.0)
+    :other_tool => tab.press("2")
+    :lost_focus => tab.focus("Hint")
+  }
+}
+
+test "however a finger's stroke is ended, it's dropped if a second comes before it sets off" {
+  set_time_limit(300s)
+  tab = phone_with_a_step_to_redo()
+  leave_room_round_the_view(tab)
+  saved = tab.stored(:local, "drafts")
+  for interruption in Interruption.all {
+    for second in [(180.0, 180.0), (180.0, -10.0)] {
+      interrupt(tab, interruption)
+
+      // Another tab would take up a stroke that was saved even for a moment.
+      expect tab.stored(:local, "drafts") == saved
+      land(tab, 2, second)
+      lift_both(tab)
+      expect is_untouched(tab, saved)
+    }
+  }
+}
+
+test "and it's kept, and goes no further, if the finger lifts or sets off alone" {
+  set_time_limit(300s)
+  tab = open_phone()
+  leave_room_round_the_view(tab)
+  for interruption in Interruption.all {
+    for sets_off in [false, true] {
+      interrupt(tab, interruption)
+      expect scars(tab) == 2
+      if sets_off {
+        slide(tab, 1, (250.0, 200.0))
+        land(tab, 2, (180.0, 180.0))
+        tab.finger_up(finger: 2)
+      }
+
+      tab.finger_up()
+      expect scars(tab) == 2
+      tab.click("Undo")
+      expect scars(tab) == 0 and tab.is_disabled("Undo")
+    }
+  }
+}
+
+test "nor does a pinch cut if the wax is poured between its fingers' landings" {
+  set_time_limit(120s)
+  tab = phone_with_a_step_to_redo()
+  saved = tab.stored(:local, "drafts")
+  land(tab, 1, place_of(tab, 8.66, 0.0))
+  tab.press("p")
+  land(tab, 2, place_of(tab, -8.66, 0.0))
+  lift_both(tab)
+  for _ in 0..3 {
+    if not tab.is_visible("Pour the wax") { tab.press("p") }
+  }
+
+  expect is_untouched(tab, saved)
+}
