@@ -40,7 +40,7 @@ tested claim if engraving.is_cutting { @job is not none and pouring.phase == :en
 pub action open(order: Order) {
   restart if running
 
-  engraving.raise()
+  engraving.settle()
   @job = none
   @shows_plan = false
   pouring.forget()
@@ -65,7 +65,7 @@ pub fn take_next_step() {
 
 fn pour() {
   current = @job else return
-  engraving.raise()
+  engraving.settle()
   pouring.start(Casting(engraving.die, current.commission.plan.blob))
 }
 

@@ -26,9 +26,14 @@ var finished = no_die
 var stroke: Stroke? = none
 var history = undoing.History<Die>.new(max_steps: 200)
 
-// This includes the stroke that's under way.
-pub live die = with_stroke(@finished, @stroke)
-pub live is_cutting = @stroke is not none
+// A finger's stroke is in doubt while the finger may yet be the first of a pinch. If it's raised
+// meanwhile, it goes no further, but waits to be confirmed before it's kept.
+var is_in_doubt = false
+var waiting: Stroke? = none
+
+// This includes a stroke that's under way or waiting.
+pub live die = with_stroke(@finished, @stroke else @waiting)
+pub live is_cutting = @stroke is not none or @waiting is not none
 
 // While the die holds wax, every tool acts as Look.
 pub live tool_in_effect = if pouring.phase == :engraving { @tool } else { Implement.look }
@@ -53,7 +58,7 @@ pub fn begin(key: Str, take uncut: Die) {
   @order_key = key
   @blank = uncut
   catch_up()
-  @stroke = none
+  abandon_stroke()
   @tool = :wide
   @history.clear()
 }
@@ -84,8 +89,9 @@ pub fn choose(chosen: Implement) {
   @tool = chosen
 }
 
-pub fn press(cell: Cell) {
-  raise()
+pub fn press(cell: Cell, is_in_doubt: Bool = false) {
+  settle()
+  @is_in_doubt = is_in_doubt
   if @tool_in_effect.cutter is some(cutter) {
     @stroke = Stroke(cutter, cell, is_close: looking.shown.is_close())
   }
@@ -96,7 +102,19 @@ pub fn move_to(cell: Cell) {
 }
 
 pub fn raise() {
-  if @stroke.take() is some(it) { apply(it.covered(), it.tool) }
+  ended = @stroke.take() else return
+  if @is_in_doubt { @waiting = ended } else { apply(ended.covered(), ended.tool) }
+}
+
+pub fn confirm() {
+  @is_in_doubt = false
+  if @waiting.take() is some(it) { apply(it.covered(), it.tool) }
+}
+
+// This is for what can't wait for a finger, so a stroke that's still in doubt is dropped.
+pub fn settle() {
+  raise()
+  abandon_stroke()
 }
 
 // A stroke is saved only once it's raised, and a page that's hidden may never be shown again.
@@ -107,7 +125,10 @@ task raise_on_leaving {
   }
 }
 
-pub fn abandon_stroke() { @stroke = none }
+pub fn abandon_stroke() {
+  @stroke = none
+  @waiting = none
+}
 
 pub fn clear() {
   abandon_stroke()
@@ -115,7 +136,7 @@ pub fn clear() {
 }
 
 pub fn restore_best() {
-  raise()
+  settle()
   catch_up()
   kept = @best else return
   @history.change(edit @finished, it => it = kept)

@@ -113,11 +113,11 @@ pub fn pointer_down(event: PointerEvent, is_in_corner: Bool = false) {
 
 fn take_up_tool(event: PointerEvent, only_looks: Bool) {
   looking.release_all()
-  engraving.raise()
+  engraving.settle()
   point_with(event)
   if only_looks or engraving.tool_in_effect == :look { return looking.grab(event) }
   @holder = Holder { landed: event, latest: event }
-  engraving.press(@cursor)
+  engraving.press(@cursor, is_in_doubt: event.touch)
 }
 
 pub fn pointer_move(event: PointerEvent) {
@@ -141,7 +141,11 @@ fn move_tool(take held: Holder, event: PointerEvent) {
 
   if lens.is_in_frame(spot) { held.latest = event }
   distance = Point(event.x, event.y).distance_to(Point(held.landed.x, held.landed.y))
-  if distance >= pinch_slack { held.has_set_off = true }
+  if distance >= pinch_slack {
+    held.has_set_off = true
+    engraving.confirm()
+  }
+
   @holder = held
 }
 
@@ -149,6 +153,7 @@ pub fn pointer_up(event: PointerEvent) {
   looking.release(event)
   if @holder?.landed.id != event.id { return }
   @holder = none
+  engraving.confirm()
   engraving.raise()
 }
 
