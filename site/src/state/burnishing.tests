@@ -1,6 +1,10 @@
 // How far Burnish reaches from off the die.
+import json { Json }
+import random
 import test_tabs { BrowserTab }
 import ../player { cut, open_bench, point_at, power, scars, wheel }
+import ../rules/grid { Cell }
+import ../rules/point { Point }
 
 with test_tabs
 
@@ -47,4 +51,55 @@ test "a click on the vent's mouth or on the next cell out reaches one cell each 
   tab.click("Undo")
   burnish(tab, [(17.32, 17.0)])
   expect scars(tab) == 29
+}
+
+data Draft { wide: List<Cell>, narrow: List<Cell> }
+
+Draft is Json
+
+const outer_cells: List<Cell> =
+  grid.cells_where(cell => grid.is_on_face(cell) and grid.center_of(cell).length() > 18.0)
+
+// Cuts all of those cells, drags Burnish, and returns the middles of the ones that it rubbed out.
+fn rubbed_out(tab: BrowserTab, from: Point, to: Point) -> List<Point> {
+  tab.store(
+    :local,
+    "drafts",
+    `{"wat":` + json.encode(Draft { wide: [], narrow: outer_cells }) + "\}",
+  )
+  expect scars(tab) == outer_cells.size
+  burnish(tab, [(from.x, from.y), (to.x, to.y)])
+  left = json.decode<Map<Text, Draft>>(tab.stored(:local, "drafts") else "")["wat"].narrow
+  outer_cells.filter(cell => not left.has(cell)).map(grid.center_of)
+}
+
+// The middle of a cell near the right of the rim, or of where one would be if they went on past it.
+fn some_middle(farthest: F64, edit rng: random.Rng) -> Point {
+  near = Point.polar(21.5 + (farthest - 21.5) * rng.float(), 0.7 * (rng.float() - 0.5))
+  column = (near.x / 0.866025).round()
+  Point(column * 0.866025, (near.y - column / 2.0).round() + column / 2.0)
+}
+
+test "Burnish rubs out what's within its reach of the pointer's path, and nothing else" {
+  set_time_limit(300s)
+  tab = open_bench()
+  tab.resize(1280, 800)
+  var rng = random.new(0)
+  for (notches, reach, farthest) in [(0, 1.0, 45.0), (1, 1.0, 26.5), (2, 0.0, 26.5)] {
+    point_at(tab, 27.5, 0.0)
+    wheel(tab, notches)
+    for _ in 0..5 {
+      (from, to) = (some_middle(26.5, edit rng), some_middle(farthest, edit rng))
+      expect rubbed_out(tab, from, from)
+        == outer_cells.map(grid.center_of).filter(it => it.distance_to(from) < reach + 0.01)
+
+      // A run of cells strays from a straight line by less than 0.6.
+      rubbed = rubbed_out(tab, from, to)
+      for middle in outer_cells.map(grid.center_of) {
+        distance = middle.distance_to_segment(from, to)
+        if distance > reach + 0.6 { expect not rubbed.has(middle) }
+        if distance < 0.2 + reach / 2.0 { expect rubbed.has(middle) }
+      }
+    }
+  }
 }
