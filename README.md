@@ -29,7 +29,7 @@ Filling 90% of the crest earns one star, and all of it two. The third is for doi
 
 **Close work.** From 2× up, every cell is outlined. Hollows and the well are dark with a thin border, wide grooves have a thick orange one, and narrow grooves a small green one. Burnish then rubs out only the cells that it passes over. Outlines, chalk and rings are drawn afresh for each view, while the pictures of brass and wax are only enlarged.
 
-**Strokes.** Zooming by button, key or wheel ends a stroke and keeps it, unless the power is already at that end. Above 1×, a stroke that's dragged out of view is cut as far as the edge, and ends there.
+**Strokes.** Zooming by button, key or wheel ends a stroke and keeps it, unless the power is already at that end. Above 1×, a stroke that's dragged out of view is cut as far as the edge, and ends there. Burnish reaches no farther off the die than on it: the cell under the pointer and, below 2×, the six beside it, as if the cells went on past the rim. That goes for a drag too.
 
 **Fingers.** A finger cuts only if it's the only one on the page, from when it lands until it has gone 10 pixels or lifted. Otherwise the grooves, Undo and Redo stay as they were, whichever finger landed first, so no finger of a pinch ever changes a groove. If the view's edge, a zoom or a change of tool ends its stroke before then, the stroke waits unsaved, and is kept once the finger has gone that far or lifted. Pouring, Restore best and leaving the die can't wait, so they drop it. Two that land inside the view's square, corners included, zoom. If the other is outside it, the one inside drags the view. A finger that lands later is ignored, as is one beside a pen or a mouse that's cutting. With Look, a second finger may land at any time. At 1×, a lone finger in a corner scrolls the page.
 

@@ -9,7 +9,7 @@ const size = 448
 // The master's plan with a runner right across it, which plugs some vents too soon.
 fn botched(job: Commission) -> Casting {
   var die = copy job.plan.die
-  die.engrave(grid.line(die.gate, grid.cell_at(grid.center_of(die.gate).times(-1.0))), :wide)
+  die.engrave(fixtures.line(die.gate, grid.cell_at(grid.center_of(die.gate).times(-1.0))), :wide)
   Casting(die, job.plan.blob)
 }
 

@@ -8,7 +8,11 @@ import ./point { Point }
 // The cell of the middle column at this height. The rim is at -23 and 23.
 pub fn at(y: Int) -> Cell { grid.cell_at(Point(0.0, F64(y))) }
 
-pub fn column(from: Int, to: Int) -> List<Cell> { grid.line(at(from), at(to)) }
+pub fn line(from: Cell, to: Cell) -> List<Cell> {
+  grid.line(grid.hex_of(from), grid.hex_of(to)).filter_map(hex => hex.cell())
+}
+
+pub fn column(from: Int, to: Int) -> List<Cell> { line(at(from), at(to)) }
 
 // The well is in the center, from -1 to 1, and a hollow of four cells runs from 6 to 9.
 pub fn blank() -> Die { Die(at(0), column(6, 9)) }

@@ -26,32 +26,55 @@ pub fn neighbors(cell: Cell) -> List<Cell> {
   offsets.filter_map(offset => Cell.of(cell + offset))
 }
 
-pub fn center_of(cell: Cell) -> Point {
-  column = F64(cell % side - middle)
-  Point(column * column_width, F64(cell / side - middle) + column / 2.0)
+// A cell's place, in a grid that goes on past the rim without end.
+pub data Hex { column: Int, row: Int }
+
+pub fn hex_of(cell: Cell) -> Hex {
+  Hex { column: cell % side - middle, row: cell / side - middle }
+}
+
+// Every place on the face or beside it has a cell.
+pub fn Hex.cell(self) -> Cell? {
+  if @column.abs() > middle or @row.abs() > middle { return none }
+  (@row + middle) * side + @column + middle
+}
+
+pub fn Hex.center(self) -> Point {
+  Point(F64(@column) * column_width, F64(@row) + F64(@column) / 2.0)
+}
+
+pub fn Hex.neighbors(self) -> List<Hex> {
+  [(0, -1), (1, -1), (1, 0), (0, 1), (-1, 1), (-1, 0)].map(((across, down)) => Hex {
+    column: @column + across,
+    row: @row + down,
+  })
+}
+
+pub fn center_of(cell: Cell) -> Point { hex_of(cell).center() }
+
+pub fn hex_at(point: Point) -> Hex {
+  column = point.x / column_width
+  left = hex_in_column(column.floor(), point.y)
+  right = hex_in_column(column.ceil(), point.y)
+  if left.center().distance_to(point) <= right.center().distance_to(point) { left } else { right }
+}
+
+fn hex_in_column(column: F64, y: F64) -> Hex {
+  Hex { column: column.to_int_clamped(), row: (y - column / 2.0).round().to_int_clamped() }
 }
 
 // Returns the cell that holds the point. A point beyond the rim gives a cell just off the face.
 pub fn cell_at(point: Point) -> Cell {
   limit = radius + 0.6
   near = if point.length() > limit { point.times(limit / point.length()) } else { point }
-  column = near.x / column_width
-  left = cell_in_column(column.floor(), near.y)
-  right = cell_in_column(column.ceil(), near.y)
-  if center_of(left).distance_to(near) <= center_of(right).distance_to(near) { left } else { right }
-}
-
-fn cell_in_column(column: F64, y: F64) -> Cell {
-  row = (y - column / 2.0).round()
-  (row.to_int_clamped(-middle, middle) + middle) * side
-    + column.to_int_clamped(-middle, middle)
-    + middle
+  hex_at(near).cell() else panic("the rhombus has room to spare")
 }
 
 const face: List<Bool> =
   List.filled_by(cell_count, cell => center_of(cell).length() < radius - 0.01)
 
 pub fn is_on_face(cell: Cell) -> Bool { face[cell] }
+pub fn Hex.is_on_face(self) -> Bool { @cell() is some(cell) and face[cell] }
 
 // Marks the outermost cells of the face. A groove in one of them is open to the outside.
 pub const rim: List<Bool> =
@@ -68,20 +91,20 @@ pub fn cells_where(is_wanted: fn(Cell) -> Bool) -> List<Cell> {
   cells
 }
 
-// An unbroken run of cells along a straight line, including both of its ends.
-pub fn line(from: Cell, to: Cell) -> List<Cell> {
-  (start, end) = (center_of(from), center_of(to))
-  var cells: List<Cell> = [from]
+// An unbroken run along a straight line, including both of its ends.
+pub fn line(from: Hex, to: Hex) -> List<Hex> {
+  (start, end) = (from.center(), to.center())
+  var run: List<Hex> = [from]
   var here = from
   while here != to {
-    remaining = center_of(here).distance_to(end)
-    closer = neighbors(here).filter(next => center_of(next).distance_to(end) < remaining - 0.3)
-    here = closer.min_by(next => detour(start, center_of(next), end))
+    remaining = here.center().distance_to(end)
+    closer = here.neighbors().filter(next => next.center().distance_to(end) < remaining - 0.3)
+    here = closer.min_by(next => detour(start, next.center(), end))
       else panic("some neighbor is always closer")
-    cells.push(here)
+    run.push(here)
   }
 
-  cells
+  run
 }
 
 // This is in thousandths of a cell, so that rounding errors can't decide a tie.

@@ -1,3 +1,5 @@
+import ./fixtures
+
 test "each cell of the face has six neighbors, one cell away" {
   for cell in cells_where(is_on_face) {
     expect neighbors(cell).size == 6
@@ -16,7 +18,7 @@ test "a line from the center to anywhere outside crosses the rim and leaves the 
   for degrees in 0..360 {
     outside = cell_at(Point.polar(500.0, F64(degrees).to_radians()))
     expect not is_on_face(outside)
-    expect line(cell_at(Point {}), outside).any(cell => rim[cell])
+    expect fixtures.line(cell_at(Point {}), outside).any(cell => rim[cell])
   }
 }
 
@@ -26,7 +28,7 @@ test "the rim is only the outermost ring" {
 
 test "a line has no gaps" (a: Cell, b: Cell) {
   (from, to) = (cell_at(center_of(a)), cell_at(center_of(b)))
-  cells = line(from, to)
+  cells = fixtures.line(from, to)
   expect cells.first() == from and cells.last() == to
   for i in 1..cells.size { expect are_adjacent(cells[i - 1], cells[i]) }
 }

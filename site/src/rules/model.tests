@@ -122,7 +122,7 @@ fn scribbled(edit rng: random.Rng) -> Die {
     outside = center.plus(Point.polar(99.0, 6.3 * rng.float()))
     for end in [at(0), grid.cell_at(outside)] {
       tools = [Tool.wide, :wide, :narrow, :narrow, :burnish]
-      die.engrave(grid.line(grid.cell_at(center), end), tools[rng.below(tools.size)])
+      die.engrave(fixtures.line(grid.cell_at(center), end), tools[rng.below(tools.size)])
     }
   }
 

@@ -72,7 +72,10 @@ test "molten wax is always joined to the gate by molten wax, and sets in the end
   var die = engraved(:wide, :narrow)
   for (from, to, tool) in strokes {
     die.engrave(
-      grid.line(grid.cell_at(grid.center_of(from).times(0.2)), grid.cell_at(grid.center_of(to))),
+      fixtures.line(
+        grid.cell_at(grid.center_of(from).times(0.2)),
+        grid.cell_at(grid.center_of(to)),
+      ),
       tool,
     )
   }

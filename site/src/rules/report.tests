@@ -22,7 +22,7 @@ expect outcome(Casting(engraved(:narrow, :narrow), Blob { cells: 90, heat: 30 })
 
 test "a vent halfway along a hollow leaves one bubble, however many cells that has" {
   var die = Die(at(0), column(2, 16))
-  die.engrave(grid.line(at(8), grid.cell_at(Point(30.0, 0.0))), :narrow)
+  die.engrave(fixtures.line(at(8), grid.cell_at(Point(30.0, 0.0))), :narrow)
   cast = Casting(die, plenty)
   expect cast.flaws.size > 5 and outcome(cast, column(2, 16)) == "1 bubble"
 }

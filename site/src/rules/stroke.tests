@@ -2,8 +2,8 @@ import ./fixtures { at, column }
 import ./point { Point }
 
 fn through(tool: Tool, stops: [Cell]) -> Stroke {
-  var stroke = Stroke(tool, at(0))
-  for stop in stops { stroke.move_to(stop) }
+  var stroke = Stroke(tool, grid.hex_of(at(0)))
+  for stop in stops { stroke.move_to(grid.hex_of(stop)) }
 
   stroke
 }
@@ -22,7 +22,8 @@ test "going back along a groove takes it back, but a burnisher can scrub to and 
 test "however a hand wanders, its groove runs unbroken from where it began to where it is" (
   stops: List<Cell>,
 ) {
-  cells = through(:narrow, stops.map(stop => grid.cell_at(grid.center_of(stop))) + [at(7)]).cells
+  cells =
+    through(:narrow, stops.map(stop => grid.cell_at(grid.center_of(stop))) + [at(7)]).covered()
   expect cells.first() == at(0) and cells.last() == at(7)
   for i in 1..cells.size {
     if cells[i - 1..=i].any(grid.is_on_face) { expect grid.are_adjacent(cells[i - 1], cells[i]) }
@@ -35,7 +36,15 @@ test "a hand that overshoots the rim and drifts sideways cuts nothing more" {
 }
 
 test "under the loupe, a burnisher covers only the cells that it passes over" {
-  var stroke = Stroke(:burnish, at(0), is_close: true)
-  stroke.move_to(at(4))
+  var stroke = Stroke(:burnish, grid.hex_of(at(0)), is_close: true)
+  stroke.move_to(grid.hex_of(at(4)))
   expect stroke.covered() == column(0, 4)
+}
+
+test "a burnisher that's dragged across the rim's edge rubs out what it crosses, unlike a groove" {
+  for (tool, is_touched) in [(Tool.burnish, true), (Tool.narrow, false)] {
+    var stroke = Stroke(tool, tip_at(Point(-9.0, 23.0), tool), is_close: true)
+    stroke.move_to(tip_at(Point(9.0, 23.0), tool))
+    expect stroke.covered().has(at(23)) == is_touched
+  }
 }

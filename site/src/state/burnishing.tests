@@ -1,7 +1,7 @@
 // How far Burnish reaches from off the die.
 import json { Json }
 import random
-import test_tabs { BrowserTab }
+import test_tabs { BrowserTab, css }
 import ../player { cut, open_bench, point_at, power, scars, wheel }
 import ../rules/grid { Cell }
 import ../rules/point { Point }
@@ -51,6 +51,20 @@ test "a click on the vent's mouth or on the next cell out reaches one cell each 
   tab.click("Undo")
   burnish(tab, [(17.32, 17.0)])
   expect scars(tab) == 29
+}
+
+test "its ring goes off the die with the pointer, and Space there rubs nothing out" {
+  set_time_limit(120s)
+  tab = bench_with_a_slanting_vent()
+  tab.click("Burnish")
+  tab.focus(player.stage)
+  point_at(tab, 19.05, 19.0)
+  (frame, ring) = (tab.bounding_box(player.stage), tab.bounding_box(css(".cursor")))
+  (x, y) = player.place_of(tab, 19.05, 19.0)
+  expect (ring.x + ring.width / 2.0 - frame.x).is_near(x, 1.0)
+  expect (ring.y + ring.height / 2.0 - frame.y).is_near(y, 1.0)
+  player.press_all(tab, "space space")
+  expect scars(tab) == 30 and player.reading(tab) == ""
 }
 
 data Draft { wide: List<Cell>, narrow: List<Cell> }

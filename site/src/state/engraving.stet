@@ -1,7 +1,7 @@
 // The die as the player has cut it, and the tool in their hand.
 import extra/undo as undoing
 import ../rules/die { Die, Tool }
-import ../rules/grid { Cell }
+import ../rules/grid { Cell, Hex }
 import ../rules/point { Point }
 import ../rules/stroke { Stroke }
 import ./looking
@@ -89,16 +89,16 @@ pub fn choose(chosen: Implement) {
   @tool = chosen
 }
 
-pub fn press(cell: Cell, is_in_doubt: Bool = false) {
+pub fn press(tip: Hex, is_in_doubt: Bool = false) {
   settle()
   @is_in_doubt = is_in_doubt
   if @tool_in_effect.cutter is some(cutter) {
-    @stroke = Stroke(cutter, cell, is_close: looking.shown.is_close())
+    @stroke = Stroke(cutter, tip, is_close: looking.shown.is_close())
   }
 }
 
-pub fn move_to(cell: Cell) {
-  if @stroke?.cells.last() != cell and edit @stroke is some(it) { it.move_to(cell) }
+pub fn move_to(tip: Hex) {
+  if @stroke?.path.last() != tip and edit @stroke is some(it) { it.move_to(tip) }
 }
 
 pub fn raise() {

@@ -3,10 +3,11 @@
 import browser
 import extra/gestures
 import ../picture/image { bench_side }
-import ../picture/lens { Lens }
+import ../picture/lens
 import ../picture/relief
-import ../rules/grid { Cell }
+import ../rules/grid { Cell, Hex }
 import ../rules/point { Point }
+import ../rules/stroke
 import ./engraving
 import ./looking
 import ./pouring
@@ -26,26 +27,28 @@ var landed_alone = true
 // The side that a seal is lit from.
 pub var lamp_side = bench_side
 
-// The cell that was last pointed at, touched or reached by the keys.
-var reached = grid.cell_at(Point {})
+// The place that was last pointed at, touched or reached by the keys.
+var reached = grid.hex_at(Point {})
 
 // The spot where a mouse or a pen is. A zoom can bring another cell under it.
 var hover: Point? = none
 
-// The cell that the tool is over.
-pub live cursor = if @hover is some(spot) { cell_under(spot, looking.at_die) } else { @reached }
+// The place that the tool is over.
+pub live cursor = if @hover is some(spot) { tip_under(spot) } else { @reached }
 
 var is_reading = false
-pub live cell_to_read: Cell? = if @is_reading { @cursor } else { none }
+pub live cell_to_read: Cell? = if @is_reading { @cursor.cell() } else { none }
 
-fn cell_under(spot: Point, through: Lens) -> Cell { grid.cell_at(through.point_under(spot)) }
+fn tip_under(spot: Point) -> Hex {
+  stroke.tip_at(looking.at_die.point_under(spot), engraving.tool_in_effect.cutter)
+}
 
 fn spot_of(event: PointerEvent) -> Point {
   Point(event.x / event.width - 0.5, event.y / event.height - 0.5).times(relief.span)
 }
 
-fn aim_at(cell: Cell) {
-  @reached = cell
+fn aim_at(tip: Hex) {
+  @reached = tip
   @hover = none
   @is_reading = true
 }
@@ -58,9 +61,7 @@ fn is_out_of_view(spot: Point) -> Bool {
 
 fn point_with(event: PointerEvent) {
   spot = spot_of(event)
-  if pouring.phase != :lifted and not is_out_of_view(spot) {
-    aim_at(cell_under(spot, looking.at_die))
-  }
+  if pouring.phase != :lifted and not is_out_of_view(spot) { aim_at(tip_under(spot)) }
 
   @hover = if event.touch or not lens.is_in_frame(spot) { none } else { spot }
 }
@@ -131,7 +132,7 @@ pub fn pointer_move(event: PointerEvent) {
 fn move_tool(take held: Holder, event: PointerEvent) {
   spot = spot_of(event)
   if engraving.is_cutting and is_out_of_view(spot) {
-    aim_at(cell_under(lens.exit_of(spot_of(held.latest), spot), looking.at_die))
+    aim_at(tip_under(lens.exit_of(spot_of(held.latest), spot)))
     engraving.move_to(@cursor)
     engraving.raise()
   } else {
@@ -220,9 +221,9 @@ fn guide_tool(event: KeyEvent) {
 }
 
 // The keys take the tool from the pointer, and the view comes along with it.
-fn reach(cell: Cell) {
-  aim_at(cell)
-  looking.bring_into_sight(grid.center_of(cell))
+fn reach(tip: Hex) {
+  aim_at(tip)
+  looking.bring_into_sight(tip.center())
 }
 
 fn lower_or_raise() {
@@ -231,11 +232,11 @@ fn lower_or_raise() {
 }
 
 fn step_along(direction: F64) {
-  reach(grid.cell_at(grid.center_of(@cursor).plus(Point(0.0, direction))))
+  reach(grid.hex_of(grid.cell_at(@cursor.center().plus(Point(0.0, direction)))))
 }
 
 // Each column is half a cell out of line with the next, so this steps up and down by turns.
 fn step_across(direction: F64) {
-  here = grid.center_of(@cursor)
-  reach(grid.cell_at(Point(here.x + direction, here.y.floor() + 0.25)))
+  here = @cursor.center()
+  reach(grid.hex_of(grid.cell_at(Point(here.x + direction, here.y.floor() + 0.25))))
 }

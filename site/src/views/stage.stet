@@ -3,7 +3,6 @@ import ../canvas/layer
 import ../picture/brass
 import ../picture/lens { Lens }
 import ../picture/relief
-import ../rules/grid
 import ../rules/point { Point }
 import ../state/bench { Job }
 import ../state/engraving
@@ -90,7 +89,7 @@ fn percent_of(point: Point, through: Lens) -> Point {
 }
 
 view Cursor() {
-  center = percent_of(grid.center_of(hand.cursor), looking.shown)
+  center = percent_of(hand.cursor.center(), looking.shown)
 
   <div
     class="cursor cursor-{engraving.tool_in_effect.name}"
