@@ -50,3 +50,60 @@ test "a double click or tap on the open die's tile cuts nothing, but a later cli
     expect scars(tab) == left
   }
 }
+
+table Exit         | opener: Str {
+  tile             | "Cabinet"
+  cabinet_backdrop | "Cabinet"
+  help_backdrop    | "How to play"
+}
+
+// Opens a dialog and closes it with a press. Returns its place, which has brass all round it.
+fn open_and_close(tab: BrowserTab, exit: Exit, pointer: Pointer) -> (F64, F64) {
+  tab.click(exit.opener)
+  wait(1s)
+  place = if exit == :tile { middle_of(tab, wats_tile) } else { (150.0, 400.0) }
+  press(tab, pointer, place)
+  expect tab.count(css("dialog")) == 0
+  place
+}
+
+test "whatever press closed a dialog, just those within 30 pixels and half a second don't cut" {
+  set_time_limit(300s)
+  tab = open_bench()
+  tab.resize(1280, 800)
+  for exit in Exit.all {
+    for pointer in Pointer.all {
+      (x, y) = open_and_close(tab, exit, pointer)
+      press(tab, pointer, (x, y))
+      press(tab, pointer, (x, y + 29.0))
+      expect scars(tab) == 0 and tab.is_disabled("Undo")
+
+      // This is 22 pixels off each way, which makes 31.
+      press(tab, pointer, (x - 22.0, y - 22.0))
+      expect scars(tab) == 2
+      wait(450ms)
+      press(tab, pointer, (x - 20.0, y + 20.0))
+      expect scars(tab) == 2
+      wait(100ms)
+      press(tab, pointer, (x, y))
+      expect scars(tab) == 4
+      tab.click("Clear")
+      reload(tab)
+    }
+  }
+}
+
+test "a press cuts at once if it was a key that closed the dialog, even just after a click" {
+  set_time_limit(120s)
+  tab = open_bench()
+  tab.resize(1280, 800)
+  tab.click(each("Cabinet", "How to play"))
+  wait(1s)
+
+  // This is in the margin of either dialog.
+  place = (250.0, 400.0)
+  press(tab, :mouse, place)
+  tab.press("escape")
+  press(tab, :mouse, place)
+  expect scars(tab) == 2
+}
