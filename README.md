@@ -33,6 +33,8 @@ Filling 90% of the crest earns one star, and all of it two. The third is for doi
 
 **Fingers.** A finger cuts only if it's the only one on the page, from when it lands until it has gone 10 pixels or lifted. Otherwise the grooves, Undo and Redo stay as they were, whichever finger landed first, so no finger of a pinch ever changes a groove. If the view's edge, a zoom or a change of tool ends its stroke before then, the stroke waits unsaved, and is kept once the finger has gone that far or lifted. Pouring, Restore best and leaving the die can't wait, so they drop it. Two that land inside the view's square, corners included, zoom. If the other is outside it, the one inside drags the view. A finger that lands later is ignored, as is one beside a pen or a mouse that's cutting. With Look, a second finger may land at any time. At 1×, a lone finger in a corner scrolls the page.
 
+**After a dialog.** For half a second after a click or a tap closes the Cabinet or "How to play", a press within 30 pixels of it starts no stroke. Any other press cuts as usual.
+
 **Reading a cell.** A line names the cell that was last pointed at, touched or reached by the arrow keys. If a zoom brings another cell under a resting mouse, it names that one. It's blank off the die, and on a die that hasn't been pointed at yet. After a pour, all but brass add what happened:
 
 | The cell, at the tick that's shown | Its reading |

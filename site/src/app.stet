@@ -5,6 +5,7 @@ import site
 import widgets/toasts
 import ./heraldry/commission { Order, Patron }
 import ./state/bench
+import ./state/closing
 import ./state/hand
 import ./views/cabinet { Cabinet }
 import ./views/help { Help }
@@ -26,11 +27,22 @@ task follow_address {
   bench.open(@order)
 }
 
+fn listen_at_the_window() {
+  hand.watch_the_fingers()
+  closing.watch_the_keys()
+}
+
 view Page() {
   var shows_cabinet = false
   var shows_help = false
 
-  <main class="dark" on.mount={hand.watch_the_page()} on.keydown={help.run_shortcut(event)}>
+  fn close_dialog() {
+    @shows_cabinet = false
+    @shows_help = false
+    closing.note_dialog_closed()
+  }
+
+  <main class="dark" on.mount={listen_at_the_window()} on.pointerup={closing.note_click(event)} on.keydown={help.run_shortcut(event)}>
     <title>"{@order.name} · Engrave the Signet"</title>
     <div class="bench">
       <header>
@@ -56,8 +68,8 @@ view Page() {
         <div class="work waiting"><p role="status">"Sinking the die…"</p></div>
       }
     </div>
-    if @shows_cabinet { <Cabinet on.close={@shows_cabinet = false}/> }
-    if @shows_help { <Help on.close={@shows_help = false}/> }
+    if @shows_cabinet { <Cabinet on.close={close_dialog()}/> }
+    if @shows_help { <Help on.close={close_dialog()}/> }
     <toasts.ToastList/>
   </main>
 }

@@ -100,9 +100,10 @@ test "a press cuts at once if it was a key that closed the dialog, even just aft
   tab.click(each("Cabinet", "How to play"))
   wait(1s)
 
-  // This is in the margin of either dialog.
-  place = (250.0, 400.0)
+  // This is in the dialog's margin.
+  place = (tab.bounding_box(css("dialog")).x + 10.0, 400.0)
   press(tab, :mouse, place)
+  expect tab.count(css("dialog")) == 1
   tab.press("escape")
   press(tab, :mouse, place)
   expect scars(tab) == 2

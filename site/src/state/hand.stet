@@ -8,6 +8,7 @@ import ../picture/relief
 import ../rules/grid { Cell, Hex }
 import ../rules/point { Point }
 import ../rules/stroke
+import ./closing
 import ./engraving
 import ./looking
 import ./pouring
@@ -76,7 +77,7 @@ pub fn let_go() {
 }
 
 // The window hears a finger wherever it lands, and does so before the stage.
-pub fn watch_the_page() {
+pub fn watch_the_fingers() {
   window.on_pointerdown(
     event => if event.pointer_type == "touch" { note_finger(event.is_primary) },
     capture: true,
@@ -118,7 +119,7 @@ fn take_up_tool(event: PointerEvent, only_looks: Bool) {
   point_with(event)
   if only_looks or engraving.tool_in_effect == :look { return looking.grab(event) }
   @holder = Holder { landed: event, latest: event }
-  engraving.press(@cursor, is_in_doubt: event.touch)
+  if not closing.is_echo(event) { engraving.press(@cursor, is_in_doubt: event.touch) }
 }
 
 pub fn pointer_move(event: PointerEvent) {
