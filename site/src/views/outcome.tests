@@ -1,4 +1,4 @@
-import test_tabs
+import test_tabs { BrowserTab }
 import ../player { color_at, cut, open_bench, pour, text_of }
 
 fn full(scars: Int) -> Verdict { Verdict { stars: 2, percent: 100, scars } }
@@ -41,4 +41,38 @@ test "the hint chalks the master's plan on the die, and cuts nothing" with test_
   expect color_at(tab, "marks", 0.0, -14.0).a > 0 and player.scars(tab) == 0
   tab.click("Hint")
   expect color_at(tab, "marks", 0.0, -14.0).a == 0
+}
+
+fn bench_with_runner_and_vent(from: (F64, F64), to: (F64, F64)) -> BrowserTab {
+  tab = open_bench()
+  cut(tab, "Wide", (0.0, -17.0), (0.0, 8.0))
+  cut(tab, "Narrow", from, to)
+  tab
+}
+
+fn measure_of_pour(tab: BrowserTab) -> Text {
+  pour(tab)
+  tab.click("Lift the signet")
+  measure = text_of(tab, ".measure")
+  tab.click("Recut the die")
+  measure
+}
+
+test "a hollow whose air could leave only by its runner needs a vent" with test_tabs {
+  set_time_limit(180s)
+  tab = bench_with_runner_and_vent((0.0, -6.0), (26.0, -6.0))
+  expect text_of(tab, ".hollows li") == "Upper acorn joined up | Lower rose needs a vent"
+  expect text_of(tab, ".coach").starts_with("Now let the air out.")
+  expect measure_of_pour(tab) == "26% of the crest filled, with 38 scars. Par is 32."
+  cut(tab, "Narrow", (0.0, 10.0), (0.0, 26.0))
+  expect text_of(tab, ".hollows em") == "joined up | joined up"
+  expect measure_of_pour(tab) == "95% of the crest filled, with 48 scars. Par is 32."
+}
+
+test "a vent from the well or from the runner serves no hollow" with test_tabs {
+  set_time_limit(180s)
+  (y, end, scars) = each((-17.0, (0.0, -26.0), 21), (-14.0, (26.0, -14.0), 38))
+  tab = bench_with_runner_and_vent((0.0, y), end)
+  expect text_of(tab, ".hollows em") == "needs a vent | needs a vent"
+  expect measure_of_pour(tab) == "0% of the crest filled, with {scars} scars. Par is 32."
 }
