@@ -21,6 +21,8 @@ Filling 90% of the crest earns one star, and all of it two. The third is for doi
 
 **Restore best** replaces all of a die's grooves with those of the seal that the Cabinet keeps for it, each with its width. That's one step of Undo, and is saved and shared between tabs as any cut is. A stroke that's under way is ended and kept first, so Undo brings it back. The button is disabled when the die has no kept seal, or already has just its grooves. It never changes the Cabinet or another die.
 
+**The checklist** says that a hollow is "joined up" just when it has a way in from the well and a way out to the rim that share no cell outside that hollow, and the way out doesn't go through the well. Either way may pass through other hollows, and vents may share a way out. A hollow with no way in "needs a runner", and one with a way in but no such pair "needs a vent". "Joined up" doesn't promise that the hollow will fill, since the wax may still set, run out or trap its air.
+
 ## The loupe
 
 **Magnifying.** The power runs from 1× to 4×. Zoom in and Zoom out, or + and -, step to the next of 1×, 2× and 4×, about the view's middle. The wheel and a pinch zoom smoothly, about the pointer or the fingers. The view is square, and never goes beyond what 1× shows. The power is shown to a tenth, and reads 1×, 2× or 4× only when it's just that.

@@ -1,5 +1,6 @@
 import ../rules/casting { Casting }
 import ../rules/fixtures { fingerprint }
+import ../rules/report
 import ../rules/verdict
 
 fn expect_winnable(order: Order) {
@@ -7,6 +8,7 @@ fn expect_winnable(order: Order) {
   expect job.plan.die.cells_of(:hollow) == job.arms.blank_die().cells_of(:hollow)
   expect verdict.judge(Casting(job.plan.die, job.plan.blob), job.par()).stars == 3
   expect verdict.judge(Casting(job.arms.blank_die(), job.plan.blob), job.par()).percent == 0
+  expect job.arms.hollows.all(it => report.readiness(job.plan.die, it.cells) == :joined)
 }
 
 test "every patron's seal can earn three stars" { expect_winnable(each(Patron.all).order()) }

@@ -91,6 +91,4 @@ pub fn Die.cells_of(self, cut: Cut) -> List<Cell> {
 
 pub fn Die.joined_to_well(self) -> List<Bool> { flood.spread(@open(), flood.flags([@gate])) }
 
-pub fn Die.joined_to_rim(self) -> List<Bool> { flood.spread(@open(), grid.rim) }
-
 fn Die.open(self) -> List<Bool> { @cuts.map(cut => cut != :metal) }

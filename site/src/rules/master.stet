@@ -69,7 +69,7 @@ fn next_runner(die: Die, grain: [Int]) -> List<Cell>? {
 // A vent from the far end of a pocket to the rim, or to another vent. It keeps clear of the wax's
 // other paths, which would plug it too soon.
 fn vent_for(pocket: [Cell], die: Die, grain: [Int]) -> List<Cell>? {
-  distances = route.distances(die)
+  distances = route.distances(die, avoiding: :narrow)
   edge = pocket.filter(cell => count_beside(die, cell, [:metal]) > 0)
   mouth = try edge.max_by(
     cell => (distances[cell] else 0, count_beside(die, cell, [:metal]) + grain[cell])

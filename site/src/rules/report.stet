@@ -1,5 +1,6 @@
 // What to tell the player about each hollow.
 import ./casting { Casting, Flaw }
+import ./dead_end
 import ./die { Die }
 import ./flood
 import ./grid { Cell }
@@ -12,9 +13,9 @@ pub table Readiness | words: Str {
 }
 
 pub fn readiness(die: Die, hollow: [Cell]) -> Readiness {
-  (fed, vented) = (die.joined_to_well(), die.joined_to_rim())
+  fed = die.joined_to_well()
   if not hollow.any(cell => fed[cell]) { return :needs_runner }
-  if hollow.any(cell => vented[cell]) { :joined } else { :needs_vent }
+  if dead_end.around(hollow, die) is none { :joined } else { :needs_vent }
 }
 
 // The flaw that left the most of these cells empty.

@@ -1,5 +1,5 @@
 // Shortest paths across a die.
-import ./die { Die }
+import ./die { Cut, Die }
 import ./grid { Cell, cell_count }
 
 data Lead { cost: Int, cell: Cell, from: Cell }
@@ -43,13 +43,13 @@ fn trace_back(came_from: Map<Cell, Cell>, end: Cell) -> List<Cell> {
   path
 }
 
-// How many steps each cell is from the gate, without going through a narrow groove.
-pub fn distances(die: Die) -> List<Int?> {
+// How many steps each cell is from the gate, through any cut cells but those of `avoiding`.
+pub fn distances(die: Die, avoiding: Cut? = none) -> List<Int?> {
   var steps: List<Int?> = List.filled(cell_count, none)
   var queue = Deque<(Cell, Int)>()
   queue.push_back((die.gate, 0))
   while queue.pop_front() is some((cell, distance)) {
-    if steps[cell] is not none or die.cuts[cell] is :metal | :narrow { continue }
+    if steps[cell] is not none or die.cuts[cell] == :metal or avoiding == die.cuts[cell] { continue }
     steps[cell] = distance
     for next in grid.neighbors(cell) { queue.push_back((next, distance + 1)) }
   }
