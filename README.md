@@ -125,6 +125,10 @@ The proofs cover the game's rules, and not the page. That the buttons, the pictu
 - A die's grooves, cut again into its blank, make that very die. So it earns the same stars, percentage and scars when it's poured unwarmed.
 - Every puzzle that's set has an answer: the Hint's plan can be cut into the blank die, and earns three stars. Each plan is checked by a real pour every time, and what's proved is that nothing can skip that check. The search panics if 200 tries all fail it. That par is no more than the plan's scars is only tested.
 
+**The checklist**
+
+- A hollow that's said to need a runner or a vent gets no wax, from any blob, warmed or not. So every hollow of a Hint's plan is "joined up". That the checklist passes no others than its rule allows, and which of the two it asks for, is only tested.
+
 **The loupe**
 
 - A cell reads as filled just when it has wax at that tick, and gives the very tick and heat with which the wax entered.
@@ -136,6 +140,7 @@ The proofs cover the game's rules, and not the page. That the buttons, the pictu
 
 - **What the proofs take as given:** which cells are neighbors, on the face or at the rim, and the table's ticks and degrees. rules/model.tests has a plain pour that measures the grid and has its own numbers, and compares the two at every tick, warmed and unwarmed.
 - **What they leave open:** which cells get the last of the blob, and the reason that's given for each empty cell. A cell that more wax would have filled is always blamed on the wax running out, though one that's blamed on that may need a vent or more heat as well.
+- **The checklist's rule,** which rules/report.tests compares with a plain search for the two ways, on drawn tangles of grooves.
 - **That the search finds a puzzle,** for the patrons, some twenty names and generated seeds, and that its arms make a blank die with separate hollows. No claim says that par is low or that the blob is tight.
 - **That puzzles stay as they are.** The crest, well, wax, heat and par are pinned for the patrons and nine names. So are the three wells, and the cells of every charge in every place. A save from the first version has to go on earning its three stars.
 - **That the page pours the die on the bench, with its puzzle's blob.** The `tested claim`s in state/ check that after every event of every page test. They also check that the tool that's shown is the one that cuts, at the breadth that's shown, and that no stroke outlives its die.

@@ -42,7 +42,12 @@ view Page() {
     closing.note_dialog_closed()
   }
 
-  <main class="dark" on.mount={listen_at_the_window()} on.pointerup={closing.note_click(event)} on.keydown={help.run_shortcut(event)}>
+  <main
+    class="dark"
+    on.mount={listen_at_the_window()}
+    on.pointerup={closing.note_click(event)}
+    on.keydown={help.run_shortcut(event)}
+  >
     <title>"{@order.name} · Engrave the Signet"</title>
     <div class="bench">
       <header>

@@ -89,6 +89,13 @@ pub fn Die.cells_of(self, cut: Cut) -> List<Cell> {
   grid.cells_where(cell => @cuts[cell] == cut)
 }
 
-pub fn Die.joined_to_well(self) -> List<Bool> { flood.spread(@open(), flood.flags([@gate])) }
+pub fn Die.joined_to_well(self) -> List<Bool> {
+  claim result.size == cell_count and result[@gate]
+  claim every cell in 0..cell_count {
+    every next in 0..cell_count {
+      if result[cell] and grid.are_adjacent(cell, next) and @cuts[next] != :metal { result[next] }
+    }
+  }
 
-fn Die.open(self) -> List<Bool> { @cuts.map(cut => cut != :metal) }
+  flood.spread(@cuts.map(cut => cut != :metal), flood.flags([@gate]))
+}

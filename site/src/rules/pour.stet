@@ -132,6 +132,13 @@ pub fn Pour.step(edit self) {
     }
   }
 
+  // That air has a way out, and the blob still has wax for it.
+  claim every cell in 0..cell_count {
+    if old @wax[cell] == :empty and @wax[cell] != :empty {
+      (old self).vented()[cell] and old @left_over > 0
+    }
+  }
+
   // Wax does advance. Hot wax enters vented air at the cut's pace, unless the blob has run out.
   claim every cell in 0..cell_count {
     if (old self).is_ready_to_fill(cell) { @wax[cell] != :empty or @left_over == 0 }
@@ -207,7 +214,7 @@ pub fn Pour.arrivals(self) -> List<Int> {
 
   claim every cell, cut in @die.cuts {
     if result[cell] > 0 {
-      @tick % cut.pace == 0 and @is_fed_with(cell, result[cell] + cut.chill)
+      @vented()[cell] and @tick % cut.pace == 0 and @is_fed_with(cell, result[cell] + cut.chill)
     }
   }
 
@@ -253,6 +260,10 @@ fn advance(edit wax: List<Wax>, edit left_over: Size, arrivals: [Int]) {
   claim every cell in 0..wax.size { may_become(old wax[cell], wax[cell], arrivals[cell]) }
   claim every cell in 0..wax.size {
     if arrivals[cell] > 0 { wax[cell] != :empty or left_over == 0 }
+  }
+
+  claim every cell in 0..wax.size {
+    if old wax[cell] == :empty and old left_over == 0 { wax[cell] == :empty }
   }
 
   for cell, arrival in arrivals {

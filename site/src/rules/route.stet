@@ -49,7 +49,10 @@ pub fn distances(die: Die, avoiding: Cut? = none) -> List<Int?> {
   var queue = Deque<(Cell, Int)>()
   queue.push_back((die.gate, 0))
   while queue.pop_front() is some((cell, distance)) {
-    if steps[cell] is not none or die.cuts[cell] == :metal or avoiding == die.cuts[cell] { continue }
+    if steps[cell] is not none or die.cuts[cell] == :metal or avoiding == die.cuts[cell] {
+      continue
+    }
+
     steps[cell] = distance
     for next in grid.neighbors(cell) { queue.push_back((next, distance + 1)) }
   }
