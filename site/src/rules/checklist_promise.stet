@@ -107,6 +107,7 @@ proof fn the_well_shares_its_air(moment: Pour) {
     }
   }
 
+  // The six cells round the gate make a ring, in which each touches the next.
   gate = moment.die.gate
   neighbors_share_air(moment, gate + grid.offsets[0], gate + grid.offsets[1])
   neighbors_share_air(moment, gate + grid.offsets[1], gate + grid.offsets[2])
