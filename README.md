@@ -71,7 +71,15 @@ A name in Latin, Greek or Cyrillic is spaced out letter by letter, and so is one
 - Cells fill on a shared beat. So a run of narrow cells takes four ticks each, but the first takes from one to four, and a single narrow cell may not slow the wax.
 - Warming works the pour out again, so it pauses the page for as long as pouring does.
 - A browser that's killed can lose the last minute of saves, and two tabs that save at once can lose a change.
+- If the text that holds all the dies' grooves is cut short, every die opens blank, with no notice.
 - Two encodings of "Zoë" are two names, each with its own arms.
+- So are two names that differ only by a curly and a straight apostrophe, or by a doubled space.
+- A groove can be drawn touching a hollow's tip without being joined to it, as at Osric's stars, and it's the checklist that's right.
+- A palm that lands before a pen cuts its cell, and the pen's stroke is ignored.
+- The wheel never scrolls the page from over the die, even at 1×.
+- Going back along a stroke takes that part back, so a runner can't be retraced to branch from it without lifting.
+- Warming can come too late to help a front that has already set, and the page doesn't say so.
+- "The wax ran out" can hide a second cause, such as too little heat or a missing vent.
 
 ## How the wax behaves
 
@@ -148,6 +156,7 @@ The proofs cover the game's rules, and not the page. That the buttons, the pictu
 - **The rim,** which canvas/lettering.tests reads back from the page's pixels. Drawn mixes of Latin, Hebrew, Arabic and digits are compared with a plain model of the heading's order and joins. Those tests need fonts for these scripts, and have been run with Liberation and DejaVu.
 - **Restore best:** that it reads the right seal back from the save and starts from a blank die, that one Undo reverses it, and that it changes no seal and no other die. The Cabinet pictures that seal, whatever has been cut since.
 - **The loupe on the page:** that zooming, moving the view and reading cut nothing and change no pour, with any tool in hand, and that the cell that's cut or read is the one drawn under the pointer. The tests find each place by measuring the brass's picture. Every cell's reading is also compared with the plain pour at every tick. Fingers have only been simulated, and never tried on a real phone.
+- **That no cut is made by accident:** by a finger of a pinch, wherever it lands or slips, by Burnish from off the die, or by the second press of a double click that closes a dialog.
 - **Warming on the page:** that it happens at the tick that's shown, and gives the same saved picture whether the wax was flowing or being replayed. The wax is drawn as before up to that tick, and a hollow that had set doesn't glow again. A warmed seal leaves the Cabinet and Restore best as they were, and the next pour is unwarmed.
 - Strokes, Undo, the replay's controls, the lamp and saving, in one tab and in two. That includes which par a seal is judged by, and which seal is kept.
 
