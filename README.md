@@ -17,7 +17,7 @@ It's a web page written in Stet, whose pages are experimental. It has been tried
 5. Zoom in to cut single cells, and point at one to read what the wax did there.
 6. If the wax set too soon, wind the replay back and warm the die, to see what 20° more would do.
 
-Filling 90% of the crest earns one star, and all of it two. The third is for doing that with no more scars than par, which is what the Hint's plan leaves. The Cabinet has eight patrons, and makes arms for any name that you type. The browser keeps your grooves and your best seals. Tabs that have the same die open share its grooves, and a cut in one clears Undo in the others. Changing tools or leaving the die ends a stroke and keeps it. If one die's save is damaged, only that one is lost. The **?** button lists the keys.
+Filling 90% of the crest earns one star, and all of it two. The third is for doing that with no more scars than par, which is what the Hint's plan leaves. The Cabinet has eight patrons, and makes arms for any name that you type. The browser keeps your grooves and your best seals. Tabs that have the same die open share its grooves, and a cut in one clears Undo in the others. Changing tools or leaving the die ends a stroke and keeps it, though see "Fingers" below for one that has hardly begun. If one die's save is damaged, only that one is lost. The **?** button lists the keys.
 
 **Restore best** replaces all of a die's grooves with those of the seal that the Cabinet keeps for it, each with its width. That's one step of Undo, and is saved and shared between tabs as any cut is. A stroke that's under way is ended and kept first, so Undo brings it back. The button is disabled when the die has no kept seal, or already has just its grooves. It never changes the Cabinet or another die.
 
@@ -33,7 +33,9 @@ Filling 90% of the crest earns one star, and all of it two. The third is for doi
 
 **Strokes.** Zooming by button, key or wheel ends a stroke and keeps it, unless the power is already at that end. Above 1×, a stroke that's dragged out of view is cut as far as the edge, and ends there. Burnish reaches no farther off the die than on it: the cell under the pointer and, below 2×, the six beside it, as if the cells went on past the rim. That goes for a drag too.
 
-**Fingers.** A finger cuts only if it's the only one on the page, from when it lands until it has gone 10 pixels or lifted. Otherwise the grooves, Undo and Redo stay as they were, whichever finger landed first, so no finger of a pinch ever changes a groove. If the view's edge, a zoom or a change of tool ends its stroke before then, the stroke waits unsaved, and is kept once the finger has gone that far or lifted. Pouring, Restore best and leaving the die can't wait, so they drop it. Two that land inside the view's square, corners included, zoom. If the other is outside it, the one inside drags the view. A finger that lands later is ignored, as is one beside a pen or a mouse that's cutting. With Look, a second finger may land at any time. At 1×, a lone finger in a corner scrolls the page.
+**Fingers.** A finger cuts only if it's the only one on the page, from when it lands until it has gone 10 pixels or lifted. Otherwise the grooves, Undo and Redo stay as they were, whichever finger landed first, so no finger of a pinch ever changes a groove. If the view's edge, a zoom or a change of tool ends its stroke before then, the stroke waits unsaved, and is kept once the finger has gone that far or lifted. Pouring, Restore best and leaving the die can't wait, so they drop it.
+
+Two fingers zoom if both land inside the view's square, corners included. If only one does, it drags the view. A finger that lands once another has cut for 10 pixels is ignored, as is one beside a pen or a mouse that's cutting. With Look, a second finger may land at any time. At 1×, a lone finger in a corner scrolls the page.
 
 **After a dialog.** For half a second after a click or a tap closes the Cabinet or "How to play", a press within 30 pixels of it starts no stroke. Any other press cuts as usual.
 
