@@ -78,6 +78,7 @@ A name in Latin, Greek or Cyrillic is spaced out letter by letter, and so is one
 - So are two names that differ only by a curly and a straight apostrophe, or by a doubled space.
 - A groove can be drawn touching a hollow's tip without being joined to it, as at Osric's stars, and it's the checklist that's right.
 - A palm that lands before a pen cuts its cell, and the pen's stroke is ignored.
+- A double click on the open die's tile can press a button behind the Cabinet. With Isolde's die open at 1280 by 800, one at pixel (1000, 460) pressed Clear, and Undo brought the grooves back.
 - The wheel never scrolls the page from over the die, even at 1×.
 - Going back along a stroke takes that part back, so a runner can't be retraced to branch from it without lifting.
 - Warming can come too late to help a front that has already set, and the page doesn't say so.
@@ -89,6 +90,7 @@ The die is a disc of hexagonal cells, and any two cut cells that touch are joine
 
 | Cell | Ticks between turns | Degrees lost on entering | Scars |
 |-|-|-|-|
+| Well | 1 | 1 | 0 |
 | Wide groove | 1 | 1 | 2 |
 | Hollow | 2 | 1 | 0 |
 | Narrow groove | 4 | 8 | 1 |
