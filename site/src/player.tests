@@ -12,6 +12,13 @@ pub fn open_bench(address: Str = "/") -> BrowserTab {
   tab
 }
 
+// This is for a test that needs to know the window's size.
+pub fn open_laptop() -> BrowserTab {
+  tab = open_bench()
+  tab.resize(1280, 800)
+  tab
+}
+
 pub fn open_phone() -> BrowserTab {
   tab = open_blank_tab()
   tab.add_touch_screen()

@@ -1,6 +1,7 @@
 import test_tabs { BrowserTab, css }
 import ../player {
-  bench_with_one_star, color_at, cut, open_bench, pixels, pour, reload, scars, stage, text_of,
+  bench_with_one_star, cut_down_the_middle, open_laptop, point_at, color_at, cut, open_bench,
+  pixels, pour, reload, scars, stage, text_of,
 }
 
 with test_tabs
@@ -79,4 +80,43 @@ test "the button is beside Undo, Redo and Clear, even on a phone" {
   (last, box) = (tab.bounding_box("Clear"), tab.bounding_box(restore))
   expect box.y == tab.bounding_box("Undo").y and box.x >= last.x + last.width
   expect box.x + box.width <= 360.0 and not tab.overflows_horizontally(css(".edits"))
+}
+
+test "in the middle of a stroke, Redo does nothing and Undo drops just that stroke" {
+  set_time_limit(120s)
+  tab = open_laptop()
+  cut_down_the_middle(tab)
+  tab.click("Undo")
+  expect scars(tab) == 16
+  tab.click("Wide")
+  point_at(tab, 8.66, -5.0)
+  tab.pointer_down()
+  point_at(tab, 8.66, 4.0)
+  expect scars(tab) == 36
+  tab.press("ctrl+shift+z")
+  expect scars(tab) == 36
+  tab.press("ctrl+z")
+  expect scars(tab) == 16
+  point_at(tab, 8.66, 9.0)
+  tab.pointer_up()
+  expect scars(tab) == 16
+  tab.press("ctrl+shift+z")
+  expect scars(tab) == 26
+}
+
+test "Restore best drops the stroke of a finger that hasn't set off" {
+  set_time_limit(180s)
+  tab = bench_with_one_star()
+  tab.resize(1280, 800)
+  tab.click("Clear")
+  tab.click("Wide")
+  tab.finger_down(stage, pixels(tab, 8.66), pixels(tab, 0.0))
+  expect scars(tab) == 2
+  tab.press_in(restore, "enter")
+  tab.finger_up()
+  expect scars(tab) == 26
+  for left in [0, 26] {
+    tab.click("Undo")
+    expect scars(tab) == left
+  }
 }

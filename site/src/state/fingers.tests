@@ -69,6 +69,9 @@ test "a finger just below the view stops a stroke, but one in a corner that land
   lift_both(tab)
   expect scars(tab) == 0 and tab.is_disabled("Undo")
 
+  // The finger that's inside the view drags it, and doesn't zoom.
+  expect power(tab) == "2×" and player.in_view(tab) == "x -14 to 14, y -5 to 23"
+
   tab.click("Zoom out")
   land(tab, 1, place_of(tab, 8.66, -5.0))
   slide(tab, 1, place_of(tab, 8.66, 0.0))

@@ -1,6 +1,7 @@
 import test_tabs { BrowserTab, css }
 import ../player {
-  in_view, open_bench, pixels, point_at, pour, power, press_all, reading, scars, stage, whole_die,
+  cut, in_view, open_bench, open_laptop, reading_at, pixels, point_at, pour, power, press_all,
+  reading, scars, stage, whole_die,
 }
 
 with test_tabs
@@ -130,4 +131,37 @@ test "fingers that are down when the die is changed don't stop the next from bei
   slide(tab, 1, 8.66, 4.0)
   tab.finger_up()
   expect scars(tab) == 20 and power(tab) == "1×"
+}
+
+test "a mouse cuts in the corners of a magnified view" {
+  set_time_limit(120s)
+  tab = open_laptop()
+  tab.click("Zoom in")
+  tab.click("Zoom in")
+  cut(tab, "Wide", (6.06, 6.5), (6.06, 6.5))
+  cut(tab, "Narrow", (-6.06, -6.5), (-6.06, -6.5))
+  expect scars(tab) == 3
+  expect reading_at(tab, 6.06, 6.1) == "Wide groove" and reading_at(tab, 6.06, 5.9) == "Brass"
+  expect reading_at(tab, -6.06, -6.1) == "Narrow groove"
+  expect reading_at(tab, -6.06, -5.9) == "Brass"
+}
+
+test "a right click cuts nothing where a left click cuts" {
+  set_time_limit(120s)
+  tab = open_laptop()
+  tab.right_click(stage)
+  expect scars(tab) == 0 and tab.is_disabled("Undo")
+  cut(tab, "Wide", (0.0, 0.0), (0.0, 0.0))
+  expect scars(tab) == 2
+}
+
+test "a stroke that's made by the keys doesn't wait for a finger that's resting on the die" {
+  set_time_limit(120s)
+  tab = open_bench()
+  land(tab, 1, 8.66, 0.0)
+  tab.focus(stage)
+  press_all(tab, "escape space down space")
+  land(tab, 2, -8.66, 0.0)
+  lift_both(tab)
+  expect scars(tab) == 4 and tab.is_enabled("Undo")
 }

@@ -1,5 +1,8 @@
 import test_tabs { BrowserTab }
-import ../player { color_at, cut, open_bench, pour, text_of }
+import ../player {
+  color_at, cut, cut_down_the_middle, ledger, open_bench, open_laptop, pinch_the_runner, reading_at,
+  pour, text_of,
+}
 
 fn full(scars: Int) -> Verdict { Verdict { stars: 2, percent: 100, scars } }
 
@@ -75,4 +78,42 @@ test "a vent from the well or from the runner serves no hollow" with test_tabs {
   tab = bench_with_runner_and_vent((0.0, y), end)
   expect text_of(tab, ".hollows em") == "needs a vent | needs a vent"
   expect measure_of_pour(tab) == "0% of the crest filled, with {scars} scars. Par is 32."
+}
+
+test "the advice tells of trapped air, and then of cold wax once the runner is pinched"
+    with test_tabs {
+  set_time_limit(180s)
+  tab = open_laptop()
+  cut_down_the_middle(tab)
+  pour(tab)
+  expect reading_at(tab, 0.0, -16.0) == "Well: filled at tick 2, at 78°"
+  tab.click("Lift the signet")
+  expect text_of(tab, ".advice")
+    == "Wax plugs each vent that it reaches, so vent the corners that fill last."
+  tab.click("Recut the die")
+  expect text_of(tab, ".coach").starts_with("Blue rings mark the air")
+  pinch_the_runner(tab)
+  pour(tab)
+  tab.click("Lift the signet")
+  expect text_of(tab, ".measure") == "53% of the crest filled, with 22 scars. Par is 32."
+  expect text_of(tab, ".advice")
+    == "It takes 90% to pass. Wax cools as it travels. Make its runners wide, and its journey short."
+}
+
+test "wide vents that spill the blob are reported as the wax running out" with test_tabs {
+  set_time_limit(180s)
+  tab = open_laptop()
+  cut_down_the_middle(tab)
+  cut(tab, "Wide", (0.0, -17.0), (0.0, -26.0))
+  cut(tab, "Wide", (0.0, -17.0), (-20.0, -17.0))
+  expect player.scars(tab) == 74
+  pour(tab)
+  expect ledger(tab) == "205 | 129 | 76 | 0"
+  expect text_of(tab, ".hollows li") == "Upper acorn full | Lower rose the wax ran out"
+  expect reading_at(tab, 0.0, 12.0) == "Hollow: the wax ran out"
+  tab.click("Lift the signet")
+  expect text_of(tab, ".measure") == "53% of the crest filled, with 74 scars. Par is 32."
+  expect text_of(tab, ".advice")
+    == "It takes 90% to pass. "
+      + "Grooves hold wax too, and wide vents spill it. Cut less, and keep vents narrow."
 }

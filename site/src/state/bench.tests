@@ -1,0 +1,25 @@
+import test_tabs { css }
+import ../player { open_laptop, pixels, scars, stage, text_of, wait_for_die }
+
+with test_tabs
+
+test "leaving a die drops a resting finger's stroke, and the next has Wide in hand and no Hint" {
+  set_time_limit(180s)
+  tab = open_laptop()
+  tab.click("Cabinet")
+  tab.click(css(".tile:nth-child(2)"))
+  wait_for_die(tab)
+  tab.click("Narrow")
+  tab.press("h")
+  expect text_of(tab, ".coach").starts_with("The master's plan is in chalk.")
+  tab.finger_down(stage, pixels(tab, 0.0), pixels(tab, 20.0))
+  expect scars(tab) == 1
+  tab.back()
+  wait_for_die(tab)
+  tab.finger_up()
+  expect text_of(tab, "h2") == "Wat the Forester" and scars(tab) == 0
+  expect ["Wide", "Hint"].map(button => tab.attribute(button, "aria-pressed")) == ["true", "false"]
+  tab.forward()
+  wait_for_die(tab)
+  expect text_of(tab, "h2") == "Margery the Pilgrim" and scars(tab) == 0
+}
