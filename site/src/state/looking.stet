@@ -18,6 +18,10 @@ var pinch: Pinch? = none
 pub live shown = if pouring.phase == :lifted { Lens() } else { @at_die }
 pub live pointer_count = @pointers.count()
 
+// At 1× there's no more of the die outside the frame, but above it there are cells that can't be
+// seen.
+pub fn is_out_of_view(spot: Point) -> Bool { @shown.is_magnified() and not lens.is_in_frame(spot) }
+
 pub fn reset() {
   @at_die = Lens()
   release_all()

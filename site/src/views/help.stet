@@ -6,8 +6,8 @@ import ../rules/pour { warmth }
 import ../rules/verdict { passing_percent }
 import ../state/bench
 import ../state/engraving { Implement }
-import ../state/hand
 import ../state/pouring { Phase }
+import ../state/zooming
 import ./outcome { Stars }
 
 type Shortcut = next_step | choose(Implement) | undo | redo | hint | zoom_in | zoom_out
@@ -49,8 +49,8 @@ pub fn run_shortcut(event: KeyEvent) {
     :undo => engraving.undo()
     :redo => engraving.redo()
     :hint => bench.toggle_plan()
-    :zoom_in => hand.zoom_in()
-    :zoom_out => hand.zoom_out()
+    :zoom_in => zooming.step_in()
+    :zoom_out => zooming.step_out()
   }
 }
 

@@ -4,11 +4,14 @@ import ../picture/brass
 import ../picture/lens { Lens }
 import ../picture/relief
 import ../rules/point { Point }
+import ../state/aiming
 import ../state/bench { Job }
 import ../state/engraving
 import ../state/hand
+import ../state/keys
 import ../state/looking
 import ../state/pouring
+import ../state/zooming
 import ./cells { Cells }
 import ./marks { Marks }
 import ./wax { FinishedSeal, FlowingWax }
@@ -41,8 +44,8 @@ pub view Stage(job: Frozen<Job>) {
     on.pointermove={hand.pointer_move(event)}
     on.pointerup={hand.pointer_up(event)}
     on.pointercancel={hand.pointer_cancel(event)}
-    on.wheel={hand.turn_wheel(event)}
-    on.keydown={hand.key_down(event)}
+    on.wheel={zooming.turn_wheel(event)}
+    on.keydown={keys.key_down(event)}
     on.blur={engraving.raise()}
     on.pointerleave={hand.pointer_leave()}
   >
@@ -74,7 +77,7 @@ pub view Corners() {
   <div
     class="corners"
     class.pinchable={pouring.phase != :lifted}
-    on.pointerover={hand.stop_reading()}
+    on.pointerover={aiming.stop_reading()}
     on.pointerdown={if event.touch { hand.pointer_down(event, is_in_corner: true) }}
     on.pointermove={if event.touch { hand.pointer_move(event) }}
     on.pointerup={hand.pointer_up(event)}
@@ -89,11 +92,11 @@ fn percent_of(point: Point, through: Lens) -> Point {
 }
 
 view Cursor() {
-  center = percent_of(hand.cursor.center(), looking.shown)
+  center = percent_of(aiming.cursor.center(), looking.shown)
 
   <div
     class="cursor cursor-{engraving.tool_in_effect.name}"
-    class.reading={hand.cell_to_read is not none}
+    class.reading={aiming.cell_to_read is not none}
     class.close={looking.shown.is_close()}
     class.lowered={engraving.is_cutting}
     style.--power={looking.shown.power()}

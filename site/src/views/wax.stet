@@ -8,7 +8,7 @@ import ../picture/spills { Drop }
 import ../rules/casting { Casting }
 import ../rules/point { Point }
 import ../state/bench { Job }
-import ../state/hand
+import ../state/lamp
 import ../state/pouring
 
 pub view FlowingWax(job: Frozen<Job>, cast: Frozen<Casting>) {
@@ -58,9 +58,9 @@ pub view FinishedSeal(job: Frozen<Job>, cast: Frozen<Casting>) {
     impression = Seal(job.commission.order, job.artwork, cast)
     await next_draw()
     loop {
-      held_at = hand.lamp_side
+      held_at = lamp.side
       layer.show("seal", impression.lit_by(Lamp(held_at)))
-      await until hand.lamp_side != held_at
+      await until lamp.side != held_at
     }
   }
 
