@@ -1,14 +1,10 @@
 // The die as the player has cut it, and the tool in their hand.
-import extra/undo as undoing
 import ../rules/die { Die, Tool }
-import ../rules/grid { Cell, Hex }
-import ../rules/point { Point }
+import ../rules/grid { Hex }
 import ../rules/stroke { Stroke }
+import ./draft
 import ./looking
 import ./pouring
-import ./saves
-
-const no_die = Die(grid.cell_at(Point {}), [])
 
 // What the player can take in hand.
 pub table Implement | cutter: Tool? {
@@ -20,11 +16,7 @@ pub table Implement | cutter: Tool? {
 
 pub var tool = Implement.wide
 
-var order_key = ""
-var blank = no_die
-var finished = no_die
 var stroke: Stroke? = none
-var history = undoing.History<Die>.new(max_steps: 200)
 
 // A finger's stroke is in doubt while the finger may yet be the first of a pinch. If it's raised
 // meanwhile, it goes no further, but waits to be confirmed before it's kept.
@@ -32,17 +24,12 @@ var is_in_doubt = false
 var waiting: Stroke? = none
 
 // This includes a stroke that's under way or waiting.
-pub live die = with_stroke(@finished, @stroke else @waiting)
+pub live die = with_stroke(draft.die, @stroke else @waiting)
 pub live is_cutting = @stroke is not none or @waiting is not none
 
 // While the die holds wax, every tool acts as Look.
 pub live tool_in_effect = if pouring.phase == :engraving { @tool } else { Implement.look }
-pub live can_undo = @history.can_undo()
-pub live can_redo = @history.can_redo()
-
-// The die that made the seal in the cabinet.
-live best = saves.seals.get(@order_key)?.grooves.cut_into(@blank)
-pub live can_restore = @best is some(kept) and kept != @die
+pub live can_restore = draft.best is some(kept) and kept != @die
 
 // The tool that's shown is the one that cuts, and is as broad as it's shown.
 tested claim if @stroke is some(it) {
@@ -55,33 +42,9 @@ fn with_stroke(take base: Die, pass: Stroke?) -> Die {
 }
 
 pub fn begin(key: Str, take uncut: Die) {
-  @order_key = key
-  @blank = uncut
-  catch_up()
+  draft.open(key, uncut)
   abandon_stroke()
   @tool = :wide
-  @history.clear()
-}
-
-// Another tab may be cutting the same die. If this one kept its own copy, or its steps to undo,
-// its next save would wipe out that tab's grooves. A die that holds wax catches up when it's recut.
-task follow_other_tabs {
-  run while pouring.phase == :engraving
-  restart on saves.draft_for(@order_key)
-
-  loop {
-    catch_up()
-    await Window.wait_for(["visibilitychange"])
-  }
-}
-
-fn catch_up() {
-  saves.read_again()
-  saved = saves.draft_for(@order_key).cut_into(@blank)
-  if saved != @finished {
-    @finished = saved
-    @history.clear()
-  }
 }
 
 pub fn choose(chosen: Implement) {
@@ -103,12 +66,12 @@ pub fn move_to(tip: Hex) {
 
 pub fn raise() {
   ended = @stroke.take() else return
-  if @is_in_doubt { @waiting = ended } else { apply(ended.covered(), ended.tool) }
+  if @is_in_doubt { @waiting = ended } else { draft.engrave(ended.covered(), ended.tool) }
 }
 
 pub fn confirm() {
   @is_in_doubt = false
-  if @waiting.take() is some(it) { apply(it.covered(), it.tool) }
+  if @waiting.take() is some(it) { draft.engrave(it.covered(), it.tool) }
 }
 
 // This is for what can't wait for a finger, so a stroke that's still in doubt is dropped.
@@ -132,32 +95,22 @@ pub fn abandon_stroke() {
 
 pub fn clear() {
   abandon_stroke()
-  apply(grid.cells_where(grid.is_on_face), :burnish)
+  draft.engrave(grid.cells_where(grid.is_on_face), :burnish)
 }
 
 pub fn restore_best() {
   settle()
-  catch_up()
-  kept = @best else return
-  @history.change(edit @finished, it => it = kept)
-  save()
+  draft.restore_best()
 }
 
-fn apply(cells: [Cell], used: Tool) {
-  catch_up()
-  @history.change(edit @finished, it => it.engrave(cells, used))
-  save()
-}
-
-fn save() { saves.keep_draft(@order_key, @finished) }
-
-// In the middle of a stroke, that stroke is what gets undone.
+// In the middle of a stroke, that stroke is what gets undone, and nothing can be redone. Either
+// command still takes up what another tab has saved.
 pub fn undo() {
-  catch_up()
-  if @is_cutting { abandon_stroke() } else if @history.undo(edit @finished) { save() }
+  if not @is_cutting { return draft.undo() }
+  abandon_stroke()
+  draft.catch_up()
 }
 
 pub fn redo() {
-  catch_up()
-  if not @is_cutting and @history.redo(edit @finished) { save() }
+  if @is_cutting { draft.catch_up() } else { draft.redo() }
 }

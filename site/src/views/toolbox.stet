@@ -1,6 +1,7 @@
 // The engraver's tools.
 import icons { Icon }
 import ../state/bench
+import ../state/draft
 import ../state/engraving { Implement }
 
 pub table name_of(tool: Implement) -> Str {
@@ -29,10 +30,10 @@ pub view Toolbox() {
     </div>
     <p class="muted">{use_of(engraving.tool)}</p>
     <div class="edits">
-      <button class="ghost small" disabled={not engraving.can_undo} on.click={engraving.undo()}>
+      <button class="ghost small" disabled={not draft.can_undo} on.click={engraving.undo()}>
         <Icon name={icons.undo_2}/>"Undo"
       </button>
-      <button class="ghost small" disabled={not engraving.can_redo} on.click={engraving.redo()}>
+      <button class="ghost small" disabled={not draft.can_redo} on.click={engraving.redo()}>
         <Icon name={icons.redo_2}/>"Redo"
       </button>
       <button
