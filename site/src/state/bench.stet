@@ -8,8 +8,8 @@ import ../picture/brass
 import ../picture/image { Image }
 import ../picture/relief { Relief }
 import ../rules/casting { Casting }
+import ./aiming
 import ./engraving
-import ./hand
 import ./looking
 import ./pouring
 import ./saves
@@ -40,12 +40,13 @@ tested claim if engraving.is_cutting { @job is not none and pouring.phase == :en
 pub action open(order: Order) {
   restart if running
 
-  engraving.settle()
+  // A stage that's taken away doesn't hear its pointers lift.
+  engraving.let_go(:overtaken)
   @job = none
   @shows_plan = false
   pouring.forget()
   looking.reset()
-  hand.let_go()
+  aiming.forget_pointer()
   legend = lettering.relief_of(order.name, layer.size)
   prepared = await worker.run(() => prepare(order, legend)) else prepare(order, legend)
   engraving.begin(order.key, prepared.commission.arms.blank_die())
@@ -65,7 +66,7 @@ pub fn take_next_step() {
 
 fn pour() {
   current = @job else return
-  engraving.settle()
+  engraving.end_stroke(:overtaken)
   pouring.start(Casting(engraving.die, current.commission.plan.blob))
 }
 

@@ -31,7 +31,7 @@ fn guide_tool(event: KeyEvent) {
     "ArrowLeft" => step_across(-1.0)
     "ArrowRight" => step_across(1.0)
     " " if pouring.phase == :engraving => if not event.repeat { lower_or_raise() }
-    "Escape" => engraving.abandon_stroke()
+    "Escape" => engraving.end_stroke(:canceled)
     else => return
   }
 
@@ -47,7 +47,7 @@ fn reach(tip: Hex) {
 
 fn lower_or_raise() {
   reach(aiming.cursor)
-  if engraving.is_cutting { engraving.raise() } else { engraving.press(aiming.cursor) }
+  engraving.lower_or_raise(aiming.cursor)
 }
 
 fn step_along(direction: F64) {

@@ -11,7 +11,7 @@ pub fn turn_wheel(event: PointerEvent) {
   event.prevent_default()
   next_stop = if event.dy < 0.0 { looking.at_die.stop_above() } else { looking.at_die.stop_below() }
   if next_stop is none { return }
-  engraving.raise()
+  engraving.end_stroke(:stopped)
   looking.follow(gestures.wheel(event, always_zooms: true), event.width)
   aiming.point_with(event)
 }
@@ -20,6 +20,6 @@ pub fn step_in() { step_to(looking.at_die.stop_above() else return) }
 pub fn step_out() { step_to(looking.at_die.stop_below() else return) }
 
 fn step_to(power: F64) {
-  engraving.raise()
+  engraving.end_stroke(:stopped)
   looking.zoom_to(power)
 }

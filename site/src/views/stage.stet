@@ -46,7 +46,7 @@ pub view Stage(job: Frozen<Job>) {
     on.pointercancel={hand.pointer_cancel(event)}
     on.wheel={zooming.turn_wheel(event)}
     on.keydown={keys.key_down(event)}
-    on.blur={engraving.raise()}
+    on.blur={engraving.end_stroke(:stopped)}
     on.pointerleave={hand.pointer_leave()}
   >
     if pouring.phase == :lifted and pouring.latest is some(cast) {
