@@ -1,5 +1,5 @@
 import test_tabs { BrowserTab }
-import ./player { color_at, cut, open_bench, pixels, point_at, scars, stage, text_of }
+import ./player { color_at, cut, has_groove, land, open_bench, place_of, scars, slide, text_of }
 
 with test_tabs
 
@@ -12,8 +12,6 @@ test "the first die is bright brass with dark hollows, and has no grooves" {
   expect color_at(tab, "brass", -0.5, -8.0).r < 110
   expect tab.is_disabled("Undo") and tab.is_disabled("Redo") and tab.is_disabled("Clear")
 }
-
-fn has_groove(tab: BrowserTab, x: F64, y: F64) -> Bool { color_at(tab, "grooves", x, y).a > 0 }
 
 test "each tool does what it says, where the pointer is dragged" {
   set_time_limit(120s)
@@ -43,12 +41,12 @@ test "a stroke is one step to undo, and so is Clear" {
 test "a second finger that lands late is ignored, and a touch that's canceled cuts nothing" {
   set_time_limit(120s)
   tab = open_bench()
-  tab.finger_down(stage, pixels(tab, 8.66), pixels(tab, -5.0))
-  tab.finger_move(stage, pixels(tab, 8.66), pixels(tab, 0.0))
-  tab.finger_down(stage, pixels(tab, -8.66), pixels(tab, 0.0), finger: 2)
-  tab.finger_move(stage, pixels(tab, -8.66), pixels(tab, 9.0), finger: 2)
+  land(tab, 1, place_of(tab, 8.66, -5.0))
+  slide(tab, 1, place_of(tab, 8.66, 0.0))
+  land(tab, 2, place_of(tab, -8.66, 0.0))
+  slide(tab, 2, place_of(tab, -8.66, 9.0))
   tab.finger_up(finger: 2)
-  tab.finger_move(stage, pixels(tab, 8.66), pixels(tab, 4.0))
+  slide(tab, 1, place_of(tab, 8.66, 4.0))
   expect scars(tab) == 20
   tab.cancel_touch()
   expect scars(tab) == 0 and tab.is_disabled("Undo")

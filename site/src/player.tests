@@ -19,19 +19,26 @@ pub fn open_laptop() -> BrowserTab {
   tab
 }
 
-pub fn open_phone() -> BrowserTab {
+pub fn open_phone(address: Str = "/") -> BrowserTab {
   tab = open_blank_tab()
   tab.add_touch_screen()
   tab.resize(360, 740)
   tab.set_frame_rate(5)
-  tab.visit("/")
+  tab.visit(address)
   wait_for_die(tab)
   tab
 }
 
+// Her tile is the Cabinet's second.
+pub fn change_to_margerys_die(tab: BrowserTab) {
+  tab.click("Cabinet")
+  tab.click(css(".tile:nth-child(2)"))
+  wait_for_die(tab)
+}
+
 pub fn wait_for_die(tab: BrowserTab) { expect becomes_true(5s, () => tab.is_visible(stage)) }
 
-pub fn pixels(tab: BrowserTab, cells: F64) -> F64 {
+fn pixels(tab: BrowserTab, cells: F64) -> F64 {
   (cells / 56.0 + 0.5) * tab.bounding_box(stage).width
 }
 
@@ -51,6 +58,8 @@ pub fn cut(tab: BrowserTab, tool: Str, from: (F64, F64), to: (F64, F64)) {
 pub fn color_at(tab: BrowserTab, layer: Str, x: F64, y: F64) -> TestColor {
   tab.color_at(css("#{layer}"), pixels(tab, x), pixels(tab, y))
 }
+
+pub fn has_groove(tab: BrowserTab, x: F64, y: F64) -> Bool { color_at(tab, "grooves", x, y).a > 0 }
 
 // The marks and the cells aren't stretched with the brass, but have to line up with it in any view.
 pub fn mark_at(tab: BrowserTab, x: F64, y: F64, layer: Str = "marks") -> TestColor {
@@ -86,13 +95,36 @@ pub fn warm_at(tab: BrowserTab, tick: Int) {
 
 pub fn ledger(tab: BrowserTab) -> Text { text_of(tab, ".ledger dd") }
 
+// What the page says of a seal.
+pub data Judgment { title: Text, measure: Text, advice: Text }
+
+// Pours the die, lifts the signet, and goes back to cutting.
+pub fn cast_seal(tab: BrowserTab) -> Judgment {
+  pour(tab)
+  tab.click("Lift the signet")
+  judgment = Judgment {
+    title: text_of(tab, ".judgment h3"),
+    measure: text_of(tab, ".measure"),
+    advice: text_of(tab, ".advice"),
+  }
+
+  tab.click("Recut the die")
+  judgment
+}
+
+// The picture of the seal that's been lifted.
+pub fn saved_picture(tab: BrowserTab) -> List<u8> {
+  before = tab.downloads().size
+  tab.click("Save picture")
+  expect becomes_true(5s, () => tab.downloads().size > before)
+  tab.downloads()[before].body
+}
+
 // Earns Wat's one-star seal, and goes back to its die.
 pub fn bench_with_one_star() -> BrowserTab {
   tab = open_bench()
   cut_down_the_middle(tab)
-  pour(tab)
-  tab.click("Lift the signet")
-  tab.click("Recut the die")
+  _ = cast_seal(tab)
   tab
 }
 
@@ -126,6 +158,44 @@ fn picture_box(tab: BrowserTab) -> BoundingBox {
 pub fn place_of(tab: BrowserTab, x: F64, y: F64) -> (F64, F64) {
   box = picture_box(tab)
   (box.x + (x / 56.0 + 0.5) * box.width, box.y + (y / 56.0 + 0.5) * box.height)
+}
+
+// Where a point of the die would be drawn at 1×, in the stage's pixels.
+pub fn place_at_1x(tab: BrowserTab, x: F64, y: F64) -> (F64, F64) {
+  (pixels(tab, x), pixels(tab, y))
+}
+
+// A pixel of the window, in the stage's pixels.
+pub fn window_pixel(tab: BrowserTab, x: F64, y: F64) -> (F64, F64) {
+  frame = tab.bounding_box(stage)
+  (x - frame.x, y - frame.y)
+}
+
+pub fn middle_of(tab: BrowserTab, target: Str) -> (F64, F64) {
+  box = tab.bounding_box(target)
+  window_pixel(tab, (box.x + box.width / 2.0).round(), (box.y + box.height / 2.0).round())
+}
+
+// Turns a place in the stage's pixels into one in another element's.
+pub fn within(tab: BrowserTab, target: Str, place: (F64, F64)) -> (F64, F64) {
+  (frame, box) = (tab.bounding_box(stage), tab.bounding_box(target))
+  (place.0 + frame.x - box.x, place.1 + frame.y - box.y)
+}
+
+// A finger's place is in the stage's pixels, but can be anywhere on the page.
+pub fn land(tab: BrowserTab, finger: Int, place: (F64, F64)) {
+  (x, y) = within(tab, css("main"), place)
+  tab.finger_down(css("main"), x, y, finger: finger)
+}
+
+pub fn slide(tab: BrowserTab, finger: Int, place: (F64, F64)) {
+  (x, y) = within(tab, css("main"), place)
+  tab.finger_move(css("main"), x, y, finger: finger)
+}
+
+pub fn lift_both(tab: BrowserTab) {
+  tab.finger_up(finger: 1)
+  tab.finger_up(finger: 2)
 }
 
 // The part of the die that's in view, to a tenth of a cell.

@@ -1,18 +1,18 @@
-import test_tabs { css }
-import ../player { open_laptop, pixels, scars, stage, text_of, wait_for_die }
+import test_tabs
+import ../player {
+  change_to_margerys_die, land, open_laptop, place_of, scars, text_of, wait_for_die,
+}
 
 with test_tabs
 
 test "leaving a die drops a resting finger's stroke, and the next has Wide in hand and no Hint" {
   set_time_limit(180s)
   tab = open_laptop()
-  tab.click("Cabinet")
-  tab.click(css(".tile:nth-child(2)"))
-  wait_for_die(tab)
+  change_to_margerys_die(tab)
   tab.click("Narrow")
   tab.press("h")
   expect text_of(tab, ".coach").starts_with("The master's plan is in chalk.")
-  tab.finger_down(stage, pixels(tab, 0.0), pixels(tab, 20.0))
+  land(tab, 1, place_of(tab, 0.0, 20.0))
   expect scars(tab) == 1
   tab.back()
   wait_for_die(tab)

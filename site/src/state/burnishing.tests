@@ -2,7 +2,7 @@
 import json { Json }
 import random
 import test_tabs { BrowserTab, css }
-import ../player { cut, open_bench, point_at, power, scars, wheel }
+import ../player { cut, open_laptop, point_at, power, scars, wheel }
 import ../rules/grid { Cell }
 import ../rules/point { Point }
 
@@ -10,8 +10,7 @@ with test_tabs
 
 // The vent's mouth is at (16.45, 16.5).
 fn bench_with_a_slanting_vent() -> BrowserTab {
-  tab = open_bench()
-  tab.resize(1280, 800)
+  tab = open_laptop()
   cut(tab, "Wide", (0.0, -17.0), (0.0, 8.0))
   cut(tab, "Narrow", (0.0, 10.0), (18.0, 18.0))
   expect scars(tab) == 30
@@ -96,8 +95,7 @@ fn some_middle(farthest: F64, edit rng: random.Rng) -> Point {
 
 test "Burnish rubs out what's within its reach of the pointer's path, and nothing else" {
   set_time_limit(300s)
-  tab = open_bench()
-  tab.resize(1280, 800)
+  tab = open_laptop()
   var rng = random.new(0)
   for (notches, reach, farthest) in [(0, 1.0, 45.0), (1, 1.0, 26.5), (2, 0.0, 26.5)] {
     point_at(tab, 27.5, 0.0)

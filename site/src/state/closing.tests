@@ -1,6 +1,8 @@
 // A press that follows the click or tap that closed a dialog.
 import test_tabs { BrowserTab, css, wait }
-import ../player { cut_down_the_middle, open_bench, reload, scars }
+import ../player {
+  cut_down_the_middle, middle_of, open_laptop, reload, scars, window_pixel, within,
+}
 
 with test_tabs
 
@@ -8,11 +10,10 @@ const wats_tile = css(".tile:nth-child(1)")
 
 type Pointer = mouse | finger
 
-// Places here are in the window's pixels.
+// Places here are in the stage's pixels.
 fn press(tab: BrowserTab, pointer: Pointer, place: (F64, F64)) {
   front = css(if tab.count(css("dialog")) > 0 { "dialog" } else { "main" })
-  box = tab.bounding_box(front)
-  (x, y) = (place.0 - box.x, place.1 - box.y)
+  (x, y) = within(tab, front, place)
   match pointer {
     :mouse => {
       tab.point_at(front, x, y)
@@ -26,16 +27,10 @@ fn press(tab: BrowserTab, pointer: Pointer, place: (F64, F64)) {
   }
 }
 
-fn middle_of(tab: BrowserTab, target: Str) -> (F64, F64) {
-  box = tab.bounding_box(target)
-  ((box.x + box.width / 2.0).round(), (box.y + box.height / 2.0).round())
-}
-
 test "a double click or tap on the open die's tile cuts nothing, but a later click does" {
   set_time_limit(120s)
   pointer = each(Pointer.all)
-  tab = open_bench()
-  tab.resize(1280, 800)
+  tab = open_laptop()
   cut_down_the_middle(tab)
   tab.click("Wide")
   for (pause, left) in [(100ms, 26), (1s, 28)] {
@@ -61,7 +56,7 @@ table Exit         | opener: Str {
 fn open_and_close(tab: BrowserTab, exit: Exit, pointer: Pointer) -> (F64, F64) {
   tab.click(exit.opener)
   wait(1s)
-  place = if exit == :tile { middle_of(tab, wats_tile) } else { (150.0, 400.0) }
+  place = if exit == :tile { middle_of(tab, wats_tile) } else { window_pixel(tab, 150.0, 400.0) }
   press(tab, pointer, place)
   expect tab.count(css("dialog")) == 0
   place
@@ -69,8 +64,7 @@ fn open_and_close(tab: BrowserTab, exit: Exit, pointer: Pointer) -> (F64, F64) {
 
 test "whatever press closed a dialog, just those within 30 pixels and half a second don't cut" {
   set_time_limit(300s)
-  tab = open_bench()
-  tab.resize(1280, 800)
+  tab = open_laptop()
   for exit in Exit.all {
     for pointer in Pointer.all {
       (x, y) = open_and_close(tab, exit, pointer)
@@ -95,13 +89,12 @@ test "whatever press closed a dialog, just those within 30 pixels and half a sec
 
 test "a press cuts at once if it was a key that closed the dialog, even just after a click" {
   set_time_limit(120s)
-  tab = open_bench()
-  tab.resize(1280, 800)
+  tab = open_laptop()
   tab.click(each("Cabinet", "How to play"))
   wait(1s)
 
   // This is in the dialog's margin.
-  place = (tab.bounding_box(css("dialog")).x + 10.0, 400.0)
+  place = window_pixel(tab, tab.bounding_box(css("dialog")).x + 10.0, 400.0)
   press(tab, :mouse, place)
   expect tab.count(css("dialog")) == 1
   tab.press("escape")

@@ -1,7 +1,7 @@
-import test_tabs { BrowserTab, css }
+import test_tabs { css }
 import ../player {
-  bench_with_one_star, cut_down_the_middle, open_laptop, point_at, color_at, cut, open_bench,
-  pixels, pour, reload, scars, stage, text_of,
+  bench_with_one_star, cut, cut_down_the_middle, has_groove, land, open_bench, open_laptop,
+  place_of, point_at, pour, reload, scars, slide, text_of,
 }
 
 with test_tabs
@@ -38,8 +38,6 @@ test "the best seal's grooves come back after Clear and a reload, and earn it ag
   expect text_of(tab, ".measure") == "95% of the crest filled, with 26 scars. Par is 32."
 }
 
-fn has_groove(tab: BrowserTab, x: F64, y: F64) -> Bool { color_at(tab, "grooves", x, y).a > 0 }
-
 test "restoring narrows and removes grooves too, as one step of Undo" {
   set_time_limit(180s)
   tab = bench_with_one_star()
@@ -60,11 +58,11 @@ test "a stroke that's under way is ended and kept first" {
   set_time_limit(180s)
   tab = bench_with_one_star()
   tab.click("Wide")
-  tab.finger_down(stage, pixels(tab, 8.66), pixels(tab, -5.0))
-  tab.finger_move(stage, pixels(tab, 8.66), pixels(tab, 4.0))
+  land(tab, 1, place_of(tab, 8.66, -5.0))
+  slide(tab, 1, place_of(tab, 8.66, 4.0))
   expect scars(tab) == 46
   tab.press_in(restore, "enter")
-  tab.finger_move(stage, pixels(tab, 8.66), pixels(tab, 9.0))
+  slide(tab, 1, place_of(tab, 8.66, 9.0))
   tab.finger_up()
   expect scars(tab) == 26
   tab.click("Undo")
@@ -110,7 +108,7 @@ test "Restore best drops the stroke of a finger that hasn't set off" {
   tab.resize(1280, 800)
   tab.click("Clear")
   tab.click("Wide")
-  tab.finger_down(stage, pixels(tab, 8.66), pixels(tab, 0.0))
+  land(tab, 1, place_of(tab, 8.66, 0.0))
   expect scars(tab) == 2
   tab.press_in(restore, "enter")
   tab.finger_up()

@@ -1,30 +1,12 @@
 // Which fingers cut, on a phone.
 import random
-import test_tabs { BrowserTab, css }
-import ../player { cut, cut_down_the_middle, open_phone, place_of, power, reload, scars, stage }
+import test_tabs { BrowserTab }
+import ../player {
+  cut, cut_down_the_middle, land, lift_both, middle_of, open_phone, place_of, power, reload, scars,
+  slide, stage,
+}
 
 with test_tabs
-
-// A place is in the stage's pixels, but can be anywhere on the page.
-fn on_page(tab: BrowserTab, place: (F64, F64)) -> (F64, F64) {
-  (frame, page) = (tab.bounding_box(stage), tab.bounding_box(css("main")))
-  (place.0 + frame.x - page.x, place.1 + frame.y - page.y)
-}
-
-fn land(tab: BrowserTab, finger: Int, place: (F64, F64)) {
-  (x, y) = on_page(tab, place)
-  tab.finger_down(css("main"), x, y, finger: finger)
-}
-
-fn slide(tab: BrowserTab, finger: Int, place: (F64, F64)) {
-  (x, y) = on_page(tab, place)
-  tab.finger_move(css("main"), x, y, finger: finger)
-}
-
-fn lift_both(tab: BrowserTab) {
-  tab.finger_up(finger: 1)
-  tab.finger_up(finger: 2)
-}
 
 // Each finger goes from one point of the die to another, as they're drawn before the pinch.
 fn spread(tab: BrowserTab, fingers: [((F64, F64), (F64, F64))]) {
@@ -104,11 +86,6 @@ fn is_untouched(tab: BrowserTab, saved: Text?) -> Bool {
     and tab.is_disabled("Undo")
     and tab.is_enabled("Redo")
     and tab.stored(:local, "drafts") == saved
-}
-
-fn middle_of(tab: BrowserTab, target: Str) -> (F64, F64) {
-  (frame, box) = (tab.bounding_box(stage), tab.bounding_box(target))
-  (box.x + box.width / 2.0 - frame.x, box.y + box.height / 2.0 - frame.y)
 }
 
 table Landing | is_in_view: Bool {

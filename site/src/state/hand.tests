@@ -1,30 +1,16 @@
-import test_tabs { BrowserTab, css }
+import test_tabs { BrowserTab }
 import ../player {
-  cut, in_view, open_bench, open_laptop, reading_at, pixels, point_at, pour, power, press_all,
-  reading, scars, stage, whole_die,
+  change_to_margerys_die, cut, in_view, land, lift_both, open_bench, open_laptop, point_at, pour,
+  power, press_all, reading, reading_at, scars, slide, place_at_1x, stage, whole_die,
 }
 
 with test_tabs
 
-// These take the point of the die that would be under the finger at 1×.
-fn land(tab: BrowserTab, finger: Int, x: F64, y: F64) {
-  tab.finger_down(stage, pixels(tab, x), pixels(tab, y), finger: finger)
-}
-
-fn slide(tab: BrowserTab, finger: Int, x: F64, y: F64) {
-  tab.finger_move(stage, pixels(tab, x), pixels(tab, y), finger: finger)
-}
-
-fn lift_both(tab: BrowserTab) {
-  tab.finger_up(finger: 1)
-  tab.finger_up(finger: 2)
-}
-
 fn spread_threefold(tab: BrowserTab) {
-  land(tab, 1, 0.0, -2.0)
-  land(tab, 2, 0.0, 2.0)
-  slide(tab, 1, 0.0, -6.0)
-  slide(tab, 2, 0.0, 6.0)
+  land(tab, 1, place_at_1x(tab, 0.0, -2.0))
+  land(tab, 2, place_at_1x(tab, 0.0, 2.0))
+  slide(tab, 1, place_at_1x(tab, 0.0, -6.0))
+  slide(tab, 2, place_at_1x(tab, 0.0, 6.0))
 }
 
 test "a pinch keeps its points under the fingers, and drops the stroke that it began as" {
@@ -36,7 +22,7 @@ test "a pinch keeps its points under the fingers, and drops the stroke that it b
 
   // The finger that's left goes on dragging the view.
   tab.finger_up(finger: 1)
-  slide(tab, 2, 12.0, 6.0)
+  slide(tab, 2, place_at_1x(tab, 12.0, 6.0))
   tab.finger_up(finger: 2)
   expect in_view(tab) == "x -13.3 to 5.3, y -9.3 to 9.3"
   expect scars(tab) == 0 and tab.is_disabled("Undo")
@@ -45,12 +31,12 @@ test "a pinch keeps its points under the fingers, and drops the stroke that it b
 test "a second finger that lands once the first has set off doesn't zoom or cut" {
   set_time_limit(120s)
   tab = open_bench()
-  land(tab, 1, 8.66, -5.0)
-  slide(tab, 1, 8.66, 0.0)
-  land(tab, 2, -8.66, 0.0)
-  slide(tab, 2, -18.0, 9.0)
+  land(tab, 1, place_at_1x(tab, 8.66, -5.0))
+  slide(tab, 1, place_at_1x(tab, 8.66, 0.0))
+  land(tab, 2, place_at_1x(tab, -8.66, 0.0))
+  slide(tab, 2, place_at_1x(tab, -18.0, 9.0))
   tab.finger_up(finger: 2)
-  slide(tab, 1, 8.66, 4.0)
+  slide(tab, 1, place_at_1x(tab, 8.66, 4.0))
   tab.finger_up(finger: 1)
   expect scars(tab) == 20 and power(tab) == "1×"
 }
@@ -58,12 +44,12 @@ test "a second finger that lands once the first has set off doesn't zoom or cut"
 test "a finger sets off at 10 pixels, even if it then comes back" {
   set_time_limit(120s)
   tab = open_bench()
-  (x, y) = (pixels(tab, 8.66), pixels(tab, 0.0))
+  (x, y) = place_at_1x(tab, 8.66, 0.0)
   for (drift, left) in [(9.5, 0), (10.5, 2)] {
-    tab.finger_down(stage, x, y)
-    tab.finger_move(stage, x, y + drift)
-    tab.finger_move(stage, x, y)
-    land(tab, 2, -8.66, 0.0)
+    land(tab, 1, (x, y))
+    slide(tab, 1, (x, y + drift))
+    slide(tab, 1, (x, y))
+    land(tab, 2, place_at_1x(tab, -8.66, 0.0))
     lift_both(tab)
     expect scars(tab) == left and tab.is_disabled("Undo") == (left == 0)
   }
@@ -74,8 +60,8 @@ test "a palm that lands beside a mouse's stroke is ignored, however soon it come
   tab = open_bench()
   point_at(tab, 8.66, -5.0)
   tab.pointer_down()
-  land(tab, 1, -8.66, 0.0)
-  slide(tab, 1, -18.0, 9.0)
+  land(tab, 1, place_at_1x(tab, -8.66, 0.0))
+  slide(tab, 1, place_at_1x(tab, -18.0, 9.0))
   point_at(tab, 8.66, 4.0)
   tab.finger_up()
   tab.pointer_up()
@@ -86,10 +72,10 @@ test "two fingers drag the view, and leave the power as it was even at 4×" {
   set_time_limit(120s)
   tab = open_bench()
   press_all(tab, "+ +")
-  land(tab, 1, -5.0, 4.0)
-  land(tab, 2, 5.0, 4.0)
-  slide(tab, 1, -13.0, 16.0)
-  slide(tab, 2, -3.0, 16.0)
+  land(tab, 1, place_at_1x(tab, -5.0, 4.0))
+  land(tab, 2, place_at_1x(tab, 5.0, 4.0))
+  slide(tab, 1, place_at_1x(tab, -13.0, 16.0))
+  slide(tab, 2, place_at_1x(tab, -3.0, 16.0))
   lift_both(tab)
   expect power(tab) == "4×" and in_view(tab) == "x -5 to 9, y -10 to 4"
   expect scars(tab) == 0 and tab.is_disabled("Undo")
@@ -101,9 +87,9 @@ test "over wax, a finger scrolls the page at 1× and drags the view above it" {
   tab.resize(360, 500)
   pour(tab)
   top = tab.bounding_box(stage).y
-  land(tab, 1, 0.0, 8.0)
+  land(tab, 1, place_at_1x(tab, 0.0, 8.0))
   expect reading(tab) == "Hollow: had no runner"
-  slide(tab, 1, 0.0, 0.0)
+  slide(tab, 1, place_at_1x(tab, 0.0, 0.0))
   tab.finger_up()
   scrolled = tab.bounding_box(stage).y
   expect scrolled < top - 20.0 and in_view(tab) == whole_die
@@ -111,8 +97,8 @@ test "over wax, a finger scrolls the page at 1× and drags the view above it" {
   spread_threefold(tab)
   lift_both(tab)
   expect power(tab) == "3×"
-  land(tab, 1, 0.0, 9.0)
-  slide(tab, 1, 0.0, 0.0)
+  land(tab, 1, place_at_1x(tab, 0.0, 9.0))
+  slide(tab, 1, place_at_1x(tab, 0.0, 0.0))
   tab.finger_up()
   expect tab.bounding_box(stage).y == scrolled and in_view(tab) == "x -9.3 to 9.3, y -6.3 to 12.3"
 }
@@ -120,15 +106,13 @@ test "over wax, a finger scrolls the page at 1× and drags the view above it" {
 test "fingers that are down when the die is changed don't stop the next from being cut" {
   set_time_limit(120s)
   tab = open_bench()
-  tab.click("Cabinet")
-  tab.click(css(".tile:nth-child(2)"))
-  player.wait_for_die(tab)
+  change_to_margerys_die(tab)
   spread_threefold(tab)
   tab.back()
   player.wait_for_die(tab)
   lift_both(tab)
-  land(tab, 1, 8.66, -5.0)
-  slide(tab, 1, 8.66, 4.0)
+  land(tab, 1, place_at_1x(tab, 8.66, -5.0))
+  slide(tab, 1, place_at_1x(tab, 8.66, 4.0))
   tab.finger_up()
   expect scars(tab) == 20 and power(tab) == "1×"
 }
@@ -158,10 +142,10 @@ test "a right click cuts nothing where a left click cuts" {
 test "a stroke that's made by the keys doesn't wait for a finger that's resting on the die" {
   set_time_limit(120s)
   tab = open_bench()
-  land(tab, 1, 8.66, 0.0)
+  land(tab, 1, place_at_1x(tab, 8.66, 0.0))
   tab.focus(stage)
   press_all(tab, "escape space down space")
-  land(tab, 2, -8.66, 0.0)
+  land(tab, 2, place_at_1x(tab, -8.66, 0.0))
   lift_both(tab)
   expect scars(tab) == 4 and tab.is_enabled("Undo")
 }

@@ -1,8 +1,9 @@
 import random
-import test_tabs { BrowserTab, becomes_true, css }
+import test_tabs { BrowserTab, css }
 import ../player {
-  cut_down_the_middle, place_of, pour, wheel, text_of, cut, in_view, mark_at, open_bench, point_at,
-  power, press_all, reading, reading_at, scars, stage, whole_die,
+  change_to_margerys_die, cut, cut_down_the_middle, in_view, mark_at, open_bench, place_of,
+  point_at, pour, power, press_all, reading, reading_at, replay_at, saved_picture, scars, stage,
+  text_of, wheel, whole_die,
 }
 
 with test_tabs
@@ -184,7 +185,7 @@ test "while the die holds wax a cutting tool drags the view, and reads as it doe
   expect reading_at(tab, 3.46, 13.0) == "Hollow: air trapped at tick 53"
   expect reading_at(tab, 0.0, 20.0) == "Narrow groove: stayed empty"
   expect reading_at(tab, 8.66, 8.0) == "Brass"
-  tab.type("Replay the pour", "40")
+  replay_at(tab, 40)
   expect reading_at(tab, 0.0, 8.0) == "Hollow: empty so far"
   expect in_view(tab) == "x -3 to 11, y 7 to 21"
   press_all(tab, "p p")
@@ -217,13 +218,6 @@ test "from 2× up, Burnish rubs out one cell at a time, and its cursor shrinks t
   tab.click("Zoom out")
   cut(tab, "Burnish", (0.0, 17.0), (0.0, 18.0))
   expect power(tab) == "2×" and scars(tab) == 24 and cells_across_cursor(tab) == "1"
-}
-
-fn saved_picture(tab: BrowserTab) -> List<u8> {
-  before = tab.downloads().size
-  tab.click("Save picture")
-  expect becomes_true(5s, () => tab.downloads().size > before)
-  tab.downloads()[before].body
 }
 
 test "the seal and its picture are whole, and recutting returns to the view and the readings" {
@@ -274,9 +268,7 @@ test "each tab has its own view of the grooves that they share, and another die 
   expect (power(near), power(far)) == ("4×", "1×") and scars(near) == 6 and scars(far) == 6
   expect reading_at(near, 0.0, 1.0) == "Narrow groove"
     and reading_at(far, 0.0, 2.0) == "Wide groove"
-  near.click("Cabinet")
-  near.click(css(".tile:nth-child(2)"))
-  player.wait_for_die(near)
+  change_to_margerys_die(near)
   expect power(near) == "1×" and in_view(near) == whole_die
 }
 

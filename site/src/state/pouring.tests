@@ -1,7 +1,7 @@
 import test_tabs { BrowserTab, TestColor, becomes_true, css, wait }
 import ../player {
-  cut, cut_down_the_middle, ledger, mark_at, open_bench, pinch_the_runner, pour, reading_at, scars,
-  replay_at, text_of, warm_at,
+  cut, cut_down_the_middle, ledger, mark_at, open_bench, pinch_the_runner, pour, reading_at,
+  replay_at, saved_picture, scars, text_of, warm_at,
 }
 
 with test_tabs
@@ -126,13 +126,11 @@ test "the button is there only with the replay, and works only while some wax is
   expect tab.is_visible(trial) and not has_button(tab)
 }
 
-fn saved_picture(tab: BrowserTab) -> List<u8> {
-  count = tab.downloads().size
+fn picture_of_seal(tab: BrowserTab) -> List<u8> {
   tab.click("Lift the signet")
-  tab.click("Save picture")
-  expect becomes_true(5s, () => tab.downloads().size > count)
+  picture = saved_picture(tab)
   tab.click("Recut the die")
-  tab.downloads()[count].body
+  picture
 }
 
 test "warming gives the same seal whether the wax is flowing or being replayed" {
@@ -145,10 +143,10 @@ test "warming gives the same seal whether the wax is flowing or being replayed" 
   expect 10 < shown < 30 and text_of(tab, "#warmed") == "Warmed at tick {shown}."
   expect becomes_true(10s, () => tab.is_visible("Lift the signet"))
   expect text_of(tab, "#tick") == "Tick 100 of 100" and ledger(tab) == "205 | 174 | 0 | 31"
-  flowing = saved_picture(tab)
+  flowing = picture_of_seal(tab)
   pour(tab)
   warm_at(tab, shown)
-  expect saved_picture(tab) == flowing
+  expect picture_of_seal(tab) == flowing
 }
 
 // Samples the wax from the well to the foot of the rose.

@@ -1,6 +1,6 @@
 import test_tabs { BrowserTab }
 import ../heraldry/commission { Commission, Patron }
-import ../player { cut, open_bench, pour, scars, text_of, wait_for_die }
+import ../player { change_to_margerys_die, cut, open_bench, pour, scars, text_of, wait_for_die }
 import ../rules/die { Tool }
 import ../rules/fixtures { blank, column }
 
@@ -203,9 +203,7 @@ test "a die that holds wax takes another tab's grooves only once it's recut" wit
 // Space leaves the tool down, so nothing stops the player from leaving in the middle of a stroke.
 fn bench_with_tool_down() -> BrowserTab {
   tab = open_bench()
-  tab.click("Cabinet")
-  tab.click(test_tabs.css(".tile:nth-child(2)"))
-  wait_for_die(tab)
+  change_to_margerys_die(tab)
   tab.focus(player.stage)
   for key in "space down down down down down".split(' ') { tab.press(key) }
 

@@ -1,28 +1,23 @@
 import test_tabs { BrowserTab, TestColor, css, wait }
-import ../player { cut, cut_down_the_middle, open_bench, pour, text_of, wait_for_die }
+import ../player {
+  cast_seal, change_to_margerys_die, cut, cut_down_the_middle, open_bench, pour, text_of,
+  wait_for_die,
+}
 
 with test_tabs
-
-fn cast_seal(tab: BrowserTab) -> Text {
-  pour(tab)
-  tab.click("Lift the signet")
-  title = text_of(tab, ".judgment h3")
-  tab.click("Recut the die")
-  title
-}
 
 test "venting the bubbles earns more stars, and the cabinet keeps the best seal" {
   set_time_limit(180s)
   tab = open_bench()
   cut_down_the_middle(tab)
-  expect cast_seal(tab) == "It will serve ★☆☆"
+  expect cast_seal(tab).title == "It will serve ★☆☆"
 
   tab.click("Undo")
   cut(tab, "Narrow", (-1.73, 12.0), (-1.73, 26.0))
   cut(tab, "Narrow", (1.73, 12.0), (1.73, 26.0))
-  expect cast_seal(tab) == "A flawless seal ★★☆"
+  expect cast_seal(tab).title == "A flawless seal ★★☆"
   tab.click("Undo")
-  expect cast_seal(tab) == "It will serve ★☆☆"
+  expect cast_seal(tab).title == "It will serve ★☆☆"
 
   tab.click("Cabinet")
   expect text_of(tab, ".total") == "2 of 24 stars"
@@ -64,9 +59,7 @@ test "a tile opens its commission, even in the middle of a pour, and Back return
   tab = open_bench()
   cut_down_the_middle(tab)
   tab.click("Pour the wax")
-  tab.click("Cabinet")
-  tab.click(css(".tile:nth-child(2)"))
-  wait_for_die(tab)
+  change_to_margerys_die(tab)
   expect text_of(tab, "h2") == "Margery the Pilgrim"
   expect tab.is_visible("Pour the wax") and tab.is_disabled("Undo") and player.scars(tab) == 0
   tab.back()
@@ -94,7 +87,7 @@ test "a worse seal in one tab never replaces a better one from another" {
   cut(first, "Wide", (0.0, -17.0), (0.0, 8.0))
   cut(first, "Narrow", (-1.73, 12.0), (-1.73, 26.0))
   cut(first, "Narrow", (1.73, 12.0), (1.73, 26.0))
-  expect cast_seal(first) == "A flawless seal ★★☆"
+  expect cast_seal(first).title == "A flawless seal ★★☆"
   second.click("Lift the signet")
   second.click("Cabinet")
   expect text_of(second, ".total") == "2 of 24 stars"

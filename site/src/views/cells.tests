@@ -1,5 +1,7 @@
 import test_tabs { BrowserTab, css }
-import ../player { cut, cut_down_the_middle, mark_at, open_bench, point_at, pour, press_all, wheel }
+import ../player {
+  cut, cut_down_the_middle, mark_at, open_bench, point_at, pour, press_all, replay_at, wheel,
+}
 
 with test_tabs
 
@@ -52,9 +54,9 @@ test "a cell loses its tint at the tick that wax fills it, and keeps its border"
   cut_down_the_middle(tab)
   pour(tab)
   press_all(tab, "+")
-  tab.type("Replay the pour", "29")
+  replay_at(tab, 29)
   expect look_of(tab, Point(0.0, 2.0)) == "Wide groove"
-  tab.type("Replay the pour", "30")
+  replay_at(tab, 30)
   expect look_of(tab, Point(0.0, 2.0)) == "untinted" and look_of(tab, Point(0.0, 8.0)) == "Hollow"
   expect mark_at(tab, 0.0, 2.36, layer: "cells").r == 255
 }

@@ -1,12 +1,13 @@
-import test_tabs { BrowserTab, css, open_blank_tab }
+import test_tabs { BrowserTab, css }
 import ../player {
-  cut, cut_down_the_middle, open_bench, pixels, pour, press_all, reading_at, scars, stage, text_of,
+  cut, cut_down_the_middle, land, open_bench, open_phone, pour, press_all, reading_at, replay_at,
+  scars, place_at_1x, stage, text_of,
 }
 
 with test_tabs
 
 fn touch(tab: BrowserTab, x: F64, y: F64) {
-  tab.finger_down(stage, pixels(tab, x), pixels(tab, y))
+  land(tab, 1, place_at_1x(tab, x, y))
   tab.finger_up()
 }
 
@@ -35,11 +36,11 @@ test "the readings of the one-star die follow the replay, which shows its tick" 
   expect reading_at(tab, 0.0, 20.0) == "Narrow groove: stayed empty"
   expect reading_at(tab, 8.66, 0.0) == "Brass"
   expect reading_at(tab, 0.0, 8.0) == "Hollow: filled at tick 41, at 39°"
-  tab.type("Replay the pour", "40")
+  replay_at(tab, 40)
   expect text_of(tab, "#tick") == "Tick 40 of 80" and player.reading(tab) == "Hollow: empty so far"
-  tab.type("Replay the pour", "41")
+  replay_at(tab, 41)
   expect player.reading(tab) == "Hollow: filled at tick 41, at 39°"
-  tab.type("Replay the pour", "79")
+  replay_at(tab, 79)
   expect reading_at(tab, 3.46, 13.0) == "Hollow: empty so far"
 }
 
@@ -79,12 +80,7 @@ test "a seal has no reading, and another die has none of the last one's pour" {
 
 test "on a phone, the die, the zoom buttons and the reading are in sight together" {
   set_time_limit(240s)
-  tab = open_blank_tab()
-  tab.add_touch_screen()
-  tab.resize(360, 740)
-  tab.set_frame_rate(5)
-  tab.visit(each("/", "/?name=WWWWWWWWWWWWWWWWWWWWWWWWWWWW"))
-  player.wait_for_die(tab)
+  tab = open_phone(each("/", "/?name=WWWWWWWWWWWWWWWWWWWWWWWWWWWW"))
   pour(tab)
   tab.tap("Zoom in")
   touch(tab, 0.0, 16.0)

@@ -1,7 +1,7 @@
 import test_tabs { BrowserTab }
 import ../player {
-  color_at, cut, cut_down_the_middle, ledger, open_bench, open_laptop, pinch_the_runner, reading_at,
-  pour, text_of,
+  cast_seal, color_at, cut, cut_down_the_middle, ledger, open_bench, open_laptop, pinch_the_runner,
+  pour, reading_at, text_of,
 }
 
 fn full(scars: Int) -> Verdict { Verdict { stars: 2, percent: 100, scars } }
@@ -53,23 +53,15 @@ fn bench_with_runner_and_vent(from: (F64, F64), to: (F64, F64)) -> BrowserTab {
   tab
 }
 
-fn measure_of_pour(tab: BrowserTab) -> Text {
-  pour(tab)
-  tab.click("Lift the signet")
-  measure = text_of(tab, ".measure")
-  tab.click("Recut the die")
-  measure
-}
-
 test "a hollow whose air could leave only by its runner needs a vent" with test_tabs {
   set_time_limit(180s)
   tab = bench_with_runner_and_vent((0.0, -6.0), (26.0, -6.0))
   expect text_of(tab, ".hollows li") == "Upper acorn joined up | Lower rose needs a vent"
   expect text_of(tab, ".coach").starts_with("Now let the air out.")
-  expect measure_of_pour(tab) == "26% of the crest filled, with 38 scars. Par is 32."
+  expect cast_seal(tab).measure == "26% of the crest filled, with 38 scars. Par is 32."
   cut(tab, "Narrow", (0.0, 10.0), (0.0, 26.0))
   expect text_of(tab, ".hollows em") == "joined up | joined up"
-  expect measure_of_pour(tab) == "95% of the crest filled, with 48 scars. Par is 32."
+  expect cast_seal(tab).measure == "95% of the crest filled, with 48 scars. Par is 32."
 }
 
 test "a vent from the well or from the runner serves no hollow" with test_tabs {
@@ -77,7 +69,7 @@ test "a vent from the well or from the runner serves no hollow" with test_tabs {
   (y, end, scars) = each((-17.0, (0.0, -26.0), 21), (-14.0, (26.0, -14.0), 38))
   tab = bench_with_runner_and_vent((0.0, y), end)
   expect text_of(tab, ".hollows em") == "needs a vent | needs a vent"
-  expect measure_of_pour(tab) == "0% of the crest filled, with {scars} scars. Par is 32."
+  expect cast_seal(tab).measure == "0% of the crest filled, with {scars} scars. Par is 32."
 }
 
 test "the advice tells of trapped air, and then of cold wax once the runner is pinched"
@@ -93,10 +85,9 @@ test "the advice tells of trapped air, and then of cold wax once the runner is p
   tab.click("Recut the die")
   expect text_of(tab, ".coach").starts_with("Blue rings mark the air")
   pinch_the_runner(tab)
-  pour(tab)
-  tab.click("Lift the signet")
-  expect text_of(tab, ".measure") == "53% of the crest filled, with 22 scars. Par is 32."
-  expect text_of(tab, ".advice")
+  pinched = cast_seal(tab)
+  expect pinched.measure == "53% of the crest filled, with 22 scars. Par is 32."
+  expect pinched.advice
     == "It takes 90% to pass. Wax cools as it travels. Make its runners wide, and its journey short."
 }
 

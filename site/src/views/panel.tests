@@ -1,5 +1,7 @@
 import test_tabs { BrowserTab, becomes_true, wait }
-import ../player { color_at, cut, cut_down_the_middle, ledger, open_bench, pour, scars, text_of }
+import ../player {
+  color_at, cut, cut_down_the_middle, ledger, open_bench, pour, replay_at, scars, text_of,
+}
 
 with test_tabs
 
@@ -27,7 +29,7 @@ test "the ledger accounts for every cell, and the replay winds it back" {
   // The well holds 7 cells and the groove 5. Wax reaches the rim at tick 7 with 73° left, and
   // spills a cell for each degree that it loses.
   expect ledger(tab) == "205 | 12 | 73 | 120" and has_wax(tab, 0.0, -26.0)
-  tab.type("Replay the pour", "4")
+  replay_at(tab, 4)
   expect ledger(tab) == "205 | 9 | 0 | 196"
   expect has_wax(tab, 0.0, -20.0) and not has_wax(tab, 0.0, -21.2) and not has_wax(tab, 0.0, -26.0)
 }
