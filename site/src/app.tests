@@ -1,5 +1,5 @@
 import test_tabs { BrowserTab }
-import ./player { color_at, cut, has_groove, land, open_bench, place_of, scars, slide, text_of }
+import ./player { color_at, cut, has_groove, open_bench, scars, text_of }
 
 with test_tabs
 
@@ -36,20 +36,6 @@ test "a stroke is one step to undo, and so is Clear" {
   expect scars(tab) == 20 and not has_groove(tab, -8.66, 0.0)
   tab.click("Redo")
   expect scars(tab) == 30
-}
-
-test "a second finger that lands late is ignored, and a touch that's canceled cuts nothing" {
-  set_time_limit(120s)
-  tab = open_bench()
-  land(tab, 1, place_of(tab, 8.66, -5.0))
-  slide(tab, 1, place_of(tab, 8.66, 0.0))
-  land(tab, 2, place_of(tab, -8.66, 0.0))
-  slide(tab, 2, place_of(tab, -8.66, 9.0))
-  tab.finger_up(finger: 2)
-  slide(tab, 1, place_of(tab, 8.66, 4.0))
-  expect scars(tab) == 20
-  tab.cancel_touch()
-  expect scars(tab) == 0 and tab.is_disabled("Undo")
 }
 
 test "the address picks the commission, and one that makes no sense gives the first" {

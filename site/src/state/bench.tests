@@ -1,6 +1,7 @@
-import test_tabs
+import test_tabs { css }
 import ../player {
-  change_to_margerys_die, land, open_laptop, place_of, scars, text_of, wait_for_die,
+  change_to_margerys_die, cut, land, open_bench, open_laptop, place_of, scars, text_of,
+  wait_for_die,
 }
 
 with test_tabs
@@ -22,4 +23,18 @@ test "leaving a die drops a resting finger's stroke, and the next has Wide in ha
   tab.forward()
   wait_for_die(tab)
   expect text_of(tab, "h2") == "Margery the Pilgrim" and scars(tab) == 0
+}
+
+test "while the next die is being sunk, Undo leaves the last one alone" {
+  set_time_limit(120s)
+  tab = open_bench()
+  cut(tab, "Wide", (8.66, -5.0), (8.66, 4.0))
+  tab.click("Cabinet")
+  tab.click(css(".tile:nth-child(2)"))
+  tab.focus("Cabinet")
+  expect tab.is_visible("Sinking the die…")
+  tab.press("ctrl+z")
+  tab.back()
+  wait_for_die(tab)
+  expect scars(tab) == 20
 }

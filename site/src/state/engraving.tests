@@ -1,7 +1,7 @@
 import test_tabs { css }
 import ../player {
   bench_with_one_star, cut, cut_down_the_middle, has_groove, land, open_bench, open_laptop,
-  place_of, point_at, pour, reload, scars, slide, text_of,
+  place_of, point_at, pour, press_all, reload, scars, slide, stage, text_of,
 }
 
 with test_tabs
@@ -117,4 +117,27 @@ test "Restore best drops the stroke of a finger that hasn't set off" {
     tab.click("Undo")
     expect scars(tab) == left
   }
+}
+
+test "pouring finishes a stroke that's under way, and Undo waits until the die is recut" {
+  set_time_limit(120s)
+  tab = open_bench()
+  point_at(tab, 8.66, -5.0)
+  tab.pointer_down()
+  point_at(tab, 8.66, 4.0)
+  tab.press("p")
+  point_at(tab, 8.66, 9.0)
+  tab.pointer_up()
+  press_all(tab, "ctrl+z p p p")
+  expect scars(tab) == 20
+}
+
+test "once Narrow is chosen, even in the middle of a stroke, nothing more is cut wide" {
+  set_time_limit(120s)
+  tab = open_bench()
+  tab.focus(stage)
+  press_all(tab, "down space 1 right 2 right right right")
+  expect scars(tab) == 4
+  press_all(tab, "space right space")
+  expect scars(tab) == 6
 }

@@ -1,9 +1,9 @@
-// Which fingers cut, on a phone.
+// Which fingers cut, mostly on a phone.
 import random
 import test_tabs { BrowserTab }
 import ../player {
-  cut, cut_down_the_middle, land, lift_both, middle_of, open_phone, place_of, power, reload, scars,
-  slide, stage,
+  cut, cut_down_the_middle, land, lift_both, middle_of, open_bench, open_phone, place_at_1x,
+  place_of, power, reload, scars, slide, stage,
 }
 
 with test_tabs
@@ -40,7 +40,7 @@ test "nor does it rub anything out" {
   expect scars(tab) == 26
 }
 
-test "a finger just below the view stops a stroke, but one in a corner that lands late doesn't" {
+test "a finger just below the view stops the stroke of one inside it, which then drags the view" {
   set_time_limit(120s)
   tab = open_phone()
   tab.click("Zoom in")
@@ -53,14 +53,56 @@ test "a finger just below the view stops a stroke, but one in a corner that land
 
   // The finger that's inside the view drags it, and doesn't zoom.
   expect power(tab) == "2×" and player.in_view(tab) == "x -14 to 14, y -5 to 23"
+}
 
-  tab.click("Zoom out")
+test "a finger sets off at 10 pixels, even if it then comes back" {
+  set_time_limit(120s)
+  tab = open_bench()
+  (x, y) = place_at_1x(tab, 8.66, 0.0)
+  for (drift, left) in [(9.5, 0), (10.5, 2)] {
+    land(tab, 1, (x, y))
+    slide(tab, 1, (x, y + drift))
+    slide(tab, 1, (x, y))
+    land(tab, 2, place_at_1x(tab, -8.66, 0.0))
+    lift_both(tab)
+    expect scars(tab) == left and tab.is_disabled("Undo") == (left == 0)
+  }
+}
+
+// The first finger cuts 20 scars, and stays down. Halfway along, a second either comes to rest in
+// the view's corner, or is dragged over the brass and lifted.
+fn cut_past_a_late_finger(tab: BrowserTab, rests_in_corner: Bool) {
   land(tab, 1, place_of(tab, 8.66, -5.0))
   slide(tab, 1, place_of(tab, 8.66, 0.0))
-  land(tab, 2, place_of(tab, 21.0, 21.0))
+  if rests_in_corner {
+    land(tab, 2, place_of(tab, 21.0, 21.0))
+  } else {
+    land(tab, 2, place_of(tab, -8.66, 0.0))
+    slide(tab, 2, place_of(tab, -18.0, 9.0))
+    tab.finger_up(finger: 2)
+  }
+
   slide(tab, 1, place_of(tab, 8.66, 4.0))
-  lift_both(tab)
-  expect scars(tab) == 20 and power(tab) == "1×"
+}
+
+test "a second finger that lands once the first has set off doesn't zoom or cut" {
+  set_time_limit(120s)
+  tab = if each(true, false) { open_phone() } else { open_bench() }
+  for rests_in_corner in [false, true] {
+    cut_past_a_late_finger(tab, rests_in_corner)
+    if rests_in_corner { lift_both(tab) } else { tab.finger_up() }
+    expect scars(tab) == 20 and power(tab) == "1×"
+    tab.click("Undo")
+  }
+}
+
+test "a touch that's canceled cuts nothing, however far it has gone" {
+  set_time_limit(120s)
+  tab = open_bench()
+  cut_past_a_late_finger(tab, rests_in_corner: false)
+  expect scars(tab) == 20
+  tab.cancel_touch()
+  expect scars(tab) == 0 and tab.is_disabled("Undo")
 }
 
 test "a lone finger in a corner scrolls the page, and cuts nothing on its way over the die" {

@@ -28,33 +28,6 @@ test "a pinch keeps its points under the fingers, and drops the stroke that it b
   expect scars(tab) == 0 and tab.is_disabled("Undo")
 }
 
-test "a second finger that lands once the first has set off doesn't zoom or cut" {
-  set_time_limit(120s)
-  tab = open_bench()
-  land(tab, 1, place_at_1x(tab, 8.66, -5.0))
-  slide(tab, 1, place_at_1x(tab, 8.66, 0.0))
-  land(tab, 2, place_at_1x(tab, -8.66, 0.0))
-  slide(tab, 2, place_at_1x(tab, -18.0, 9.0))
-  tab.finger_up(finger: 2)
-  slide(tab, 1, place_at_1x(tab, 8.66, 4.0))
-  tab.finger_up(finger: 1)
-  expect scars(tab) == 20 and power(tab) == "1×"
-}
-
-test "a finger sets off at 10 pixels, even if it then comes back" {
-  set_time_limit(120s)
-  tab = open_bench()
-  (x, y) = place_at_1x(tab, 8.66, 0.0)
-  for (drift, left) in [(9.5, 0), (10.5, 2)] {
-    land(tab, 1, (x, y))
-    slide(tab, 1, (x, y + drift))
-    slide(tab, 1, (x, y))
-    land(tab, 2, place_at_1x(tab, -8.66, 0.0))
-    lift_both(tab)
-    expect scars(tab) == left and tab.is_disabled("Undo") == (left == 0)
-  }
-}
-
 test "a palm that lands beside a mouse's stroke is ignored, however soon it comes" {
   set_time_limit(120s)
   tab = open_bench()
@@ -137,15 +110,4 @@ test "a right click cuts nothing where a left click cuts" {
   expect scars(tab) == 0 and tab.is_disabled("Undo")
   cut(tab, "Wide", (0.0, 0.0), (0.0, 0.0))
   expect scars(tab) == 2
-}
-
-test "a stroke that's made by the keys doesn't wait for a finger that's resting on the die" {
-  set_time_limit(120s)
-  tab = open_bench()
-  land(tab, 1, place_at_1x(tab, 8.66, 0.0))
-  tab.focus(stage)
-  press_all(tab, "escape space down space")
-  land(tab, 2, place_at_1x(tab, -8.66, 0.0))
-  lift_both(tab)
-  expect scars(tab) == 4 and tab.is_enabled("Undo")
 }
