@@ -149,7 +149,7 @@ test "an Arabic name's words are joined, and the last comes first" {
   expect_ali_then_muhammad(marks_on_die(tab, order_for(name)))
 }
 
-test "so they are on its seal" {
+test "an Arabic name's words are joined and in order on its seal" {
   set_time_limit(180s)
   job = Commission(order_for("محمد علي"))
   tab = bench_for(job.order.name)
@@ -158,7 +158,7 @@ test "so they are on its seal" {
   expect_ali_then_muhammad(marks_on(tab, "#seal", unlettered_seal(job, layer.size)))
 }
 
-test "and in the cabinet" {
+test "an Arabic name's words are joined and in order in the cabinet" {
   set_time_limit(180s)
   job = Commission(order_for("محمد علي"))
   kept = KeptSeal {

@@ -13,7 +13,7 @@ fn expect_winnable(order: Order) {
 
 test "every patron's seal can earn three stars" { expect_winnable(each(Patron.all).order()) }
 
-test "so can the seal for any name" {
+test "the seal for any name can earn three stars" {
   expect_winnable(order_for("Guest {each(0..12)}") else panic("that's a name"))
 }
 

@@ -69,7 +69,7 @@ test "warming carries wax down a runner that it would have set in" {
   expect Casting(die, blob, warmed_at: 3).flaws.is_empty()
 }
 
-test "but once the runner's tip has set, warming can't melt it" {
+test "warming can't melt a runner's tip once that has set" {
   // The tip is the runner's second cell, which fills at tick 9 with 7° and so sets at 16.
   (die, blob) = (engraved(:narrow, :narrow), Blob { cells: 40, heat: 30 })
   expect Casting(die, blob, warmed_at: 15).arrivals[at(4)] == Arrival { tick: 17, heat: 12 }
@@ -77,7 +77,7 @@ test "but once the runner's tip has set, warming can't melt it" {
   expect too_late.arrivals == Casting(die, blob).arrivals and too_late.last_tick() == 50
 }
 
-test "nor does a vent that has frozen spill again" {
+test "a vent that has frozen doesn't spill again when the die is warmed" {
   // Wax reaches the rim with 57° left, and spills 14 cells before it sets there.
   var die = fixtures.blank()
   die.engrave(column(-2, -23), :narrow)

@@ -135,19 +135,19 @@ test "a casting agrees with a plain pour at every tick" (seed: u32) {
   expect_agreement(scribbled(edit rng), Blob { cells: rng.below(160), heat: rng.below(130) })
 }
 
-test "so does one with next to no wax or heat, or with plenty" {
+test "a casting with next to no wax or heat, or with plenty, agrees with a plain pour" {
   blob = Blob { cells: each(0, 1, 2, 500), heat: each(0, 1, 2, 3, 300) }
   expect_agreement(fixtures.engraved(:wide, each(Tool.all)), blob)
 }
 
-test "so does one that's warmed, at any tick" (seed: u32) {
+test "a casting that's warmed at any tick agrees with a plain pour" (seed: u32) {
   set_time_limit(120s)
   var rng = random.new(seed)
   (die, blob) = (scribbled(edit rng), Blob { cells: rng.below(160), heat: rng.below(110) })
   expect_agreement(die, blob, warmed_at: rng.below(blob.heat + 2))
 }
 
-test "even if that's just as the blob runs out, or as a cell fills or sets" {
+test "a casting warmed as the blob runs out, or as a cell fills or sets, agrees with a plain pour" {
   set_time_limit(120s)
   blob = Blob { cells: each(9, 11, 99), heat: 30 }
   expect_agreement(fixtures.engraved(:narrow, :narrow), blob, warmed_at: each(0..=31))
@@ -179,7 +179,7 @@ test "an empty cell that more wax would have filled is blamed on the wax running
   expect_fair_blame(Casting(die, Blob { cells: 9999, heat: 40 + rng.below(90) }), edit rng)
 }
 
-test "so is one in a warmed pour, whether the wax ran out before that or after" (seed: u32) {
+test "a cell that more wax would have filled is blamed on that in a warmed pour too" (seed: u32) {
   set_time_limit(120s)
   var rng = random.new(seed)
   (die, blob) = (scribbled(edit rng), Blob { cells: 9999, heat: 20 + rng.below(70) })
@@ -219,7 +219,7 @@ test "every cell's reading is what a plain pour did there" (seed: u32) {
   expect_plain_readings(scribbled(edit rng), Blob { cells: rng.below(160), heat: rng.below(130) })
 }
 
-test "so is every reading of a warmed pour" (seed: u32) {
+test "every reading of a warmed pour is what a plain pour did there" (seed: u32) {
   set_time_limit(120s)
   var rng = random.new(seed)
   (die, blob) = (scribbled(edit rng), Blob { cells: rng.below(160), heat: rng.below(110) })

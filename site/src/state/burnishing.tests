@@ -27,7 +27,7 @@ fn burnish(tab: BrowserTab, stops: [(F64, F64)]) {
   tab.pointer_up()
 }
 
-test "a click or a drag on the bench leaves the vent alone, and adds no step to Undo" {
+test "Burnish's click or drag off the die leaves the vent alone, and adds no step to Undo" {
   set_time_limit(120s)
   tab = bench_with_a_slanting_vent()
   burnish(tab, [(19.5, 19.5)])
@@ -42,7 +42,7 @@ test "a click or a drag on the bench leaves the vent alone, and adds no step to 
   expect scars(tab) == 16
 }
 
-test "a click on the vent's mouth or on the next cell out reaches one cell each way" {
+test "Burnish's click on a vent's mouth or on the next cell out reaches one cell each way" {
   set_time_limit(120s)
   tab = bench_with_a_slanting_vent()
   burnish(tab, [(16.45, 16.5)])
@@ -52,7 +52,7 @@ test "a click on the vent's mouth or on the next cell out reaches one cell each 
   expect scars(tab) == 29
 }
 
-test "its ring goes off the die with the pointer, and Space there rubs nothing out" {
+test "Burnish's ring goes off the die with the pointer, and Space there rubs nothing out" {
   set_time_limit(120s)
   tab = bench_with_a_slanting_vent()
   tab.click("Burnish")

@@ -54,7 +54,7 @@ test "restoring narrows and removes grooves too, as one step of Undo" {
 }
 
 // A click would raise the tool just by taking the focus from the die, so this uses a key.
-test "a stroke that's under way is ended and kept first" {
+test "Restore best first ends and keeps a stroke that's under way" {
   set_time_limit(180s)
   tab = bench_with_one_star()
   tab.click("Wide")
@@ -71,7 +71,7 @@ test "a stroke that's under way is ended and kept first" {
   expect scars(tab) == 26
 }
 
-test "the button is beside Undo, Redo and Clear, even on a phone" {
+test "Restore best is beside Undo, Redo and Clear, even on a phone" {
   set_time_limit(120s)
   tab = open_bench()
   tab.resize(360, 740)

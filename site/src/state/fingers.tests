@@ -29,7 +29,7 @@ test "a pinch with a finger in the view's corner zooms and cuts nothing, whichev
   expect power(tab) == "2.4×"
 }
 
-test "nor does it rub anything out" {
+test "a pinch with a finger in the view's corner rubs nothing out with Burnish" {
   set_time_limit(120s)
   tab = open_phone()
   cut_down_the_middle(tab)
@@ -199,7 +199,7 @@ test "beside a thumb that rests off the view, no finger cuts, and two still zoom
   expect scars(tab) == 2
 }
 
-test "nor does one cut beside a finger that's scrolling the page" {
+test "no finger cuts beside one that's scrolling the page" {
   set_time_limit(120s)
   tab = open_phone()
   land(tab, 1, place_of(tab, 21.0, 21.0))
@@ -210,7 +210,7 @@ test "nor does one cut beside a finger that's scrolling the page" {
   expect scars(tab) == 0 and tab.is_disabled("Undo")
 }
 
-test "two fingers that are both in corners zoom too" {
+test "two fingers that are both in the view's corners zoom" {
   set_time_limit(120s)
   tab = open_phone()
   spread(tab, [((-21.0, 21.0), (-27.0, 21.0)), ((21.0, 21.0), (27.0, 21.0))])
@@ -251,7 +251,7 @@ test "a pinch whose first finger has slipped over the view's edge rubs nothing o
   expect scars(tab) == 26
 }
 
-test "a lone finger that slips over it cuts as far as the edge, as one step of Undo" {
+test "a lone finger that slips over the view's edge cuts as far as that, as one step of Undo" {
   set_time_limit(120s)
   tab = phone_with_a_slipped_finger()
   tab.finger_up()
@@ -308,7 +308,7 @@ test "however a finger's stroke is ended, it's dropped if a second comes before 
   }
 }
 
-test "and it's kept, and goes no further, if the finger lifts or sets off alone" {
+test "a finger's ended stroke is kept, and goes no further, if the finger lifts or sets off alone" {
   set_time_limit(300s)
   tab = open_phone()
   leave_room_round_the_view(tab)
@@ -330,7 +330,7 @@ test "and it's kept, and goes no further, if the finger lifts or sets off alone"
   }
 }
 
-test "nor does a pinch cut if the wax is poured between its fingers' landings" {
+test "a pinch cuts nothing if the wax is poured between its fingers' landings" {
   set_time_limit(120s)
   tab = phone_with_a_step_to_redo()
   saved = tab.stored(:local, "drafts")

@@ -22,7 +22,7 @@ test "the arrows move the light on a seal" {
   expect light_on_acorns_left(tab) < facing_the_lamp - 30
 }
 
-test "they light it from every side, just as the pointer does" {
+test "the arrows light a seal from every side, just as the pointer does" {
   set_time_limit(180s)
   tab = lifted_seal()
   var by_key = List<Int>()

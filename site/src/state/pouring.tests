@@ -107,7 +107,7 @@ fn can_warm_at(tab: BrowserTab, tick: Int) -> Bool {
   tab.is_enabled("Warm the die")
 }
 
-test "the button is there only with the replay, and works only while some wax is molten" {
+test "Warm the die is there only with the replay, and works only while some wax is molten" {
   set_time_limit(180s)
   tab = open_bench()
   pour(tab)

@@ -141,7 +141,7 @@ test "a browser that can't save still keeps the grooves on the bench" with test_
   expect scars(tab) == 23
 }
 
-test "so does one that has never saved anything, even across a visit to another die"
+test "a browser that could never save keeps the grooves across a visit to another die"
     with test_tabs {
   set_time_limit(180s)
   tab = open_bench()
@@ -221,7 +221,7 @@ test "going Back in the middle of a stroke keeps its groove" with test_tabs {
   expect scars(tab) == 6
 }
 
-test "so does any other way of leaving the page" with test_tabs {
+test "reloading, leaving, closing or hiding the page mid-stroke keeps its groove" with test_tabs {
   set_time_limit(600s)
   tab = bench_with_tool_down()
   match each("reload", "visit", "close", "hide") {

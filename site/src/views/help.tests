@@ -21,7 +21,7 @@ test "How to play explains the loupe, and lists its keys" {
   expect ["Look", "Zoom in", "Zoom out"].all(label => tab.count(css("dialog dt", text: label)) == 1)
 }
 
-test "it mentions warming the die" {
+test "How to play mentions warming the die" {
   set_time_limit(120s)
   tab = open_bench()
   tab.click("How to play")
