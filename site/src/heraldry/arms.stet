@@ -35,7 +35,7 @@ pub fn generate(layout: Layout, edit rng: Rng) -> Arms {
   Arms {
     blazon: blazon(layout, main, lesser),
     hollows: arrange(layout, main, lesser),
-    gate: grid.cell_at(pick(well_places, edit rng)),
+    gate: grid.cell_at_clamped(pick(well_places, edit rng)),
   }
 }
 
@@ -109,7 +109,7 @@ fn arrange(layout: Layout, main: Charge, lesser: Charge) -> List<Hollow> {
 
 // A charge is centered on a cell, so that a symmetric one has symmetric cells.
 fn place(position: Str, charge: Charge, x: F64, y: F64, radius: F64) -> Hollow {
-  figure = charge.figure().placed(grid.center_of(grid.cell_at(Point(x, y))), radius)
+  figure = charge.figure().placed(grid.center_of(grid.cell_at_clamped(Point(x, y))), radius)
   Hollow { name: "{position} {charge.singular}", cells: figure.cells(), figure }
 }
 

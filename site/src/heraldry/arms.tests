@@ -36,4 +36,4 @@ test every_crest_of {
   :pile    => "47190310"
 }
 
-expect well_places.map(grid.cell_at) == [737, 2251, 1111]
+expect well_places.map(grid.cell_at_clamped) == [737, 2251, 1111]

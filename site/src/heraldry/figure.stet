@@ -106,7 +106,7 @@ pub fn Figure.cells(self) -> List<Cell> {
     grid.neighbors(cell).count(next => near.has(next)) > 2 or @depth_at(grid.center_of(cell)) >= 0.0
   })
 
-  tips = @outline.map(grid.cell_at).filter(tip => not touches(tip, body))
+  tips = @outline.map(grid.cell_at_clamped).filter(tip => not touches(tip, body))
   near.filter(cell => body.has(cell) or touches(cell, tips))
 }
 

@@ -23,7 +23,7 @@ test "every charge is one hollow, and a groove that touches its outline joins it
       cells = figure.cells()
       expect flood.islands(cells).size == 1
       for point in figure.outline {
-        touched = grid.cell_at(point)
+        touched = grid.cell_at_clamped(point)
         expect cells.has(touched) or grid.neighbors(touched).any(next => cells.has(next))
       }
     }

@@ -1,13 +1,11 @@
 // Pictures of the die.
 import ../rules/die { Die }
-import ../rules/grid
+import ../rules/grid { edge }
 import ../rules/point { Point }
 import ./artwork { Artwork }
 import ./grooves
 import ./image { Color, Image, bench_lamp }
 import ./relief { Relief, ease }
-
-pub const edge = grid.radius + 0.6
 
 const polished = Color(208.0, 168.0, 88.0)
 const tarnished = Color(74.0, 52.0, 28.0)

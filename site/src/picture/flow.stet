@@ -4,7 +4,6 @@ import ../heraldry/commission { Pigment }
 import ../rules/casting { Casting }
 import ../rules/grid
 import ../rules/point { Point }
-import ./brass
 import ./grooves
 import ./image { Color, Image, bench_lamp }
 import ./relief { Relief, ease }
@@ -45,7 +44,7 @@ fn blends_of(cast: Casting, uncut: Relief, cavity: Relief) -> Map<Int, Blend> {
     center = grooves.position_of(cast.die, cell)
     is_groove = cast.die.cuts[cell].is_groove()
     relief.each_pixel_near(cavity.size, center, 1.7, (index, point) => {
-      if cavity.heights[index] < 0.001 or point.length() > brass.edge { return }
+      if cavity.heights[index] < 0.001 or point.length() > grid.edge { return }
 
       // The crest shows only its own cells, or a dry vent beside it would look like a bubble.
       if is_groove and uncut.heights[index] >= 0.001 { return }

@@ -9,7 +9,10 @@ const size = 448
 // The master's plan with a runner right across it, which plugs some vents too soon.
 fn botched(job: Commission) -> Casting {
   var die = copy job.plan.die
-  die.engrave(fixtures.line(die.gate, grid.cell_at(grid.center_of(die.gate).times(-1.0))), :wide)
+  die.engrave(
+    fixtures.line(die.gate, grid.cell_at_clamped(grid.center_of(die.gate).times(-1.0))),
+    :wide,
+  )
   Casting(die, job.plan.blob)
 }
 
@@ -62,7 +65,7 @@ test "wax that has set looks the same from then on, and a replay starts from a d
 test "the master's own seal for Isolde has wax in the tip of its left crown" {
   job = Commission(Patron.isolde.order())
   cast = Casting(job.plan.die, job.plan.blob)
-  tip = grid.cell_at(Point(-6.9, -10.0))
+  tip = grid.cell_at_clamped(Point(-6.9, -10.0))
   var picture = Image(size)
   paint(edit picture, specks_for(job, cast), :woad, F64(cast.last_tick()))
   expect cast.die.cuts[tip] == :hollow and cast.flaws.is_empty()

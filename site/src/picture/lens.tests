@@ -73,7 +73,7 @@ test "whatever is done, the view is within bounds and each cell is found where i
         expect view.power() == stop
       }
       :show(target) => {
-        center = grid.center_of(grid.cell_at(grid.center_of(target)))
+        center = grid.center_of(grid.cell_at_clamped(grid.center_of(target)))
         view.bring_into_sight(center)
         expect [-1.0, 1.0].all(it => is_in_frame(view.spot_of(center.plus(Point(it, it)))))
       }

@@ -2,9 +2,9 @@
 // and the poured wax stands on that in relief.
 import ../heraldry/commission { Order }
 import ../rules/casting { Casting }
+import ../rules/grid { edge }
 import ../rules/point { Point }
 import ./artwork { Artwork }
-import ./brass { edge }
 import ./flow
 import ./grooves
 import ./image { Color, Image, Lamp }

@@ -21,7 +21,7 @@ test "the crest stands high only where it filled, and a groove that stayed dry s
 
   var scratched = job.arms.blank_die()
   scratched.engrave(
-    fixtures.line(grid.cell_at(Point(8.66, -3.0)), grid.cell_at(Point(8.66, 3.0))),
+    fixtures.line(grid.cell_at_clamped(Point(8.66, -3.0)), grid.cell_at_clamped(Point(8.66, 3.0))),
     :narrow,
   )
   failed = seal_of(job, scratched)

@@ -10,7 +10,7 @@ pub fn drops_at(cast: Casting, tick: Int) -> List<Drop> {
   spilled_by_outlet(cast, tick).map((cell, amount) => {
     radius = min((amount / pi).cbrt(), 1.9)
     outlet = grid.center_of(cell)
-    Drop { center: outlet.times((grid.radius + 0.6 + radius * 0.6) / outlet.length()), radius }
+    Drop { center: outlet.times((grid.edge + radius * 0.6) / outlet.length()), radius }
   })
 }
 

@@ -33,7 +33,7 @@ test "drops hold the wax that has spilled, and only one whose vent is molten can
   // Each vent is wide from the well, and narrow for its last few cells.
   var die = fixtures.blank()
   for (angle, narrowed) in vents {
-    vent = fixtures.line(grid.cell_at(Point.polar(99.0, F64(angle))), at(0))
+    vent = fixtures.line(grid.cell_at_clamped(Point.polar(99.0, F64(angle))), at(0))
     die.engrave(vent, :wide)
     die.engrave(vent[..narrowed % 8], :narrow)
   }

@@ -17,10 +17,13 @@ claim Cut.wide.pace < Cut.narrow.pace and every cut: Cut { cut.chill > 0 }
 
 pub fn Cut.is_groove(self) -> Bool { self is :wide | :narrow }
 
-pub table Tool | leaves: Cut {
-  wide         | :wide
-  narrow       | :narrow
-  burnish      | :metal
+// A broad tool takes in the cells on each side, since without the loupe nobody can retrace a groove
+// cell for cell. A freehand tool goes just where the pointer does. Any other is steadied, and stops
+// just off the face, from where a broad one would still reach the rim.
+pub table Tool | leaves: Cut | is_freehand: Bool | is_broad: Bool {
+  wide         | :wide       | false             | false
+  narrow       | :narrow     | false             | false
+  burnish      | :metal      | true              | true
 }
 
 // The wax comes in at `gate`, which is the middle of the well.

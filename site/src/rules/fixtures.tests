@@ -6,7 +6,7 @@ import ./grid { Cell }
 import ./point { Point }
 
 // The cell of the middle column at this height. The rim is at -23 and 23.
-pub fn at(y: Int) -> Cell { grid.cell_at(Point(0.0, F64(y))) }
+pub fn at(y: Int) -> Cell { grid.cell_at_clamped(Point(0.0, F64(y))) }
 
 pub fn line(from: Cell, to: Cell) -> List<Cell> {
   grid.line(grid.hex_of(from), grid.hex_of(to)).filter_map(hex => hex.cell())

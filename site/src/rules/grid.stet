@@ -6,6 +6,9 @@ import ./point { Point }
 
 pub const radius = 24.0
 
+// The brass reaches a little farther than the middles of its cells do.
+pub const edge = radius + 0.6
+
 // The cells are numbered across a rhombus that holds the disc with room to spare. That puts each
 // of a cell's six neighbors at a fixed offset from it.
 const side = 59
@@ -14,9 +17,13 @@ const column_width = 0.8660254037844386
 
 pub const cell_count = side * side
 
+// A die, a pour and a save all name their places by these numbers.
 pub type Cell = Int where 0 <= it < cell_count
 
-pub const offsets = [-side, 1 - side, 1, side, side - 1, -1]
+// The columns and rows from a place to its neighbors, clockwise from the one above.
+const steps = [(0, -1), (1, -1), (1, 0), (0, 1), (-1, 1), (-1, 0)]
+
+pub const offsets = steps.map(((across, down)) => down * side + across)
 
 pub fn are_adjacent(a: Int, b: Int) -> Bool { offsets.has(b - a) }
 
@@ -26,7 +33,8 @@ pub fn neighbors(cell: Cell) -> List<Cell> {
   offsets.filter_map(offset => Cell.of(cell + offset))
 }
 
-// A cell's place, in a grid that goes on past the rim without end.
+// A place in a grid that goes on past the rim without end. A tool's tip is at one of these, since
+// it can go where no cell has a number.
 pub data Hex { column: Int, row: Int }
 
 pub fn hex_of(cell: Cell) -> Hex {
@@ -44,14 +52,12 @@ pub fn Hex.center(self) -> Point {
 }
 
 pub fn Hex.neighbors(self) -> List<Hex> {
-  [(0, -1), (1, -1), (1, 0), (0, 1), (-1, 1), (-1, 0)].map(((across, down)) => Hex {
-    column: @column + across,
-    row: @row + down,
-  })
+  steps.map(((across, down)) => Hex { column: @column + across, row: @row + down })
 }
 
 pub fn center_of(cell: Cell) -> Point { hex_of(cell).center() }
 
+// The place that holds the point, however far off that is.
 pub fn hex_at(point: Point) -> Hex {
   column = point.x / column_width
   left = hex_in_column(column.floor(), point.y)
@@ -63,11 +69,13 @@ fn hex_in_column(column: F64, y: F64) -> Hex {
   Hex { column: column.to_int_clamped(), row: (y - column / 2.0).round().to_int_clamped() }
 }
 
-// Returns the cell that holds the point. A point beyond the rim gives a cell just off the face.
-pub fn cell_at(point: Point) -> Cell {
-  limit = radius + 0.6
-  near = if point.length() > limit { point.times(limit / point.length()) } else { point }
-  hex_at(near).cell() else panic("the rhombus has room to spare")
+// A point beyond the brass is first pulled in to its edge, and so gives a place just off the face.
+pub fn hex_at_clamped(point: Point) -> Hex {
+  hex_at(if point.length() > edge { point.times(edge / point.length()) } else { point })
+}
+
+pub fn cell_at_clamped(point: Point) -> Cell {
+  hex_at_clamped(point).cell() else panic("the rhombus has room to spare")
 }
 
 const face: List<Bool> =

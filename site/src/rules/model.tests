@@ -120,9 +120,9 @@ fn scribbled(edit rng: random.Rng) -> Die {
   var die = Die(at(0), crest)
   for center in centers {
     outside = center.plus(Point.polar(99.0, 6.3 * rng.float()))
-    for end in [at(0), grid.cell_at(outside)] {
+    for end in [at(0), grid.cell_at_clamped(outside)] {
       tools = [Tool.wide, :wide, :narrow, :narrow, :burnish]
-      die.engrave(fixtures.line(grid.cell_at(center), end), tools[rng.below(tools.size)])
+      die.engrave(fixtures.line(grid.cell_at_clamped(center), end), tools[rng.below(tools.size)])
     }
   }
 

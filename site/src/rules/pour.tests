@@ -73,8 +73,8 @@ test "molten wax is always joined to the gate by molten wax, and sets in the end
   for (from, to, tool) in strokes {
     die.engrave(
       fixtures.line(
-        grid.cell_at(grid.center_of(from).times(0.2)),
-        grid.cell_at(grid.center_of(to)),
+        grid.cell_at_clamped(grid.center_of(from).times(0.2)),
+        grid.cell_at_clamped(grid.center_of(to)),
       ),
       tool,
     )

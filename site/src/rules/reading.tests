@@ -24,7 +24,7 @@ test "with no pour, a cell gives its name, and one that's off the die gives noth
 test "the one-star die's cells tell when the wax came, or that it didn't" {
   set_time_limit(120s)
   cast = wats_pour([(:wide, -17, 8), (:narrow, 10, 26)])
-  bubble = grid.cell_at(Point(3.46, 13.0))
+  bubble = grid.cell_at_clamped(Point(3.46, 13.0))
   expect cast.last_tick() == 80
   expect at_the_end(cast, at(-17)) == "Well: filled at tick 1, at 79°"
   expect at_the_end(cast, at(2)) == "Wide groove: filled at tick 30, at 50°"
@@ -32,7 +32,7 @@ test "the one-star die's cells tell when the wax came, or that it didn't" {
   expect at_the_end(cast, at(14)) == "Narrow groove: filled at tick 53, at 20°"
   expect at_the_end(cast, bubble) == "Hollow: air trapped at tick 53"
   expect at_the_end(cast, at(20)) == "Narrow groove: stayed empty"
-  expect at_the_end(cast, grid.cell_at(Point(8.66, 0.0))) == "Brass"
+  expect at_the_end(cast, grid.cell_at_clamped(Point(8.66, 0.0))) == "Brass"
 
   expect of(at(8), cast.die, cast, 40) == "Hollow: empty so far"
   expect of(at(8), cast.die, cast, 41) == "Hollow: filled at tick 41, at 39°"

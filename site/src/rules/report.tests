@@ -24,7 +24,7 @@ expect outcome(Casting(engraved(:narrow, :narrow), Blob { cells: 90, heat: 30 })
 
 test "a vent halfway along a hollow leaves one bubble, however many cells that has" {
   var die = Die(at(0), column(2, 16))
-  die.engrave(fixtures.line(at(8), grid.cell_at(Point(30.0, 0.0))), :narrow)
+  die.engrave(fixtures.line(at(8), grid.cell_at_clamped(Point(30.0, 0.0))), :narrow)
   cast = Casting(die, plenty)
   expect cast.flaws.size > 5 and outcome(cast, column(2, 16)) == "1 bubble"
 }
@@ -89,9 +89,9 @@ fn tangle(edit rng: random.Rng) -> (Die, List<List<Cell>>) {
     List.filled_by(3, i => Point.polar(5.0 + 15.0 * rng.float(), 2.0 * F64(i) + rng.float()))
   hollows = centers.map(it => grid.cells_where(cell => it.distance_to(grid.center_of(cell)) < 1.8))
   var die = Die(at(0), hollows.flat_map(it => it))
-  ends = centers.map(grid.cell_at) + [at(0), at(0)]
+  ends = centers.map(grid.cell_at_clamped) + [at(0), at(0)]
   for _ in 0..rng.below(9) {
-    elsewhere = grid.cell_at(Point.polar(40.0 * rng.float(), 6.3 * rng.float()))
+    elsewhere = grid.cell_at_clamped(Point.polar(40.0 * rng.float(), 6.3 * rng.float()))
     to = if rng.below(2) == 0 { elsewhere } else { ends[rng.below(ends.size)] }
     die.engrave(fixtures.line(ends[rng.below(ends.size)], to), Tool.all[rng.below(2)])
   }

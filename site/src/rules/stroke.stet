@@ -10,10 +10,9 @@ pub type Stroke {
   pub readonly path: List<Hex>,
 }
 
-// Where a tool is when the pointer is at this point. Beyond the rim, most stop just off the face.
-// The burnisher would reach the rim from there, so it goes wherever the pointer does.
+// Where a tool is when the pointer is at this point.
 pub fn tip_at(point: Point, tool: Tool?) -> Hex {
-  if tool == :burnish { grid.hex_at(point) } else { grid.hex_of(grid.cell_at(point)) }
+  if tool?.is_freehand == true { grid.hex_at(point) } else { grid.hex_at_clamped(point) }
 }
 
 pub fn Stroke.new(tool: Tool, start: Hex, is_close: Bool = false) -> Stroke {
@@ -23,7 +22,7 @@ pub fn Stroke.new(tool: Tool, start: Hex, is_close: Bool = false) -> Stroke {
 // A hand can move many cells between two events, so this goes through all that lie between.
 pub fn Stroke.move_to(edit self, target: Hex) {
   last = @path[@path.size - 1]
-  if @tool == :burnish {
+  if @tool.is_freehand {
     @path.extend(grid.line(last, target)[1..])
   } else if skirts_the_rim(last, target) {
     @path.push(target)
@@ -47,9 +46,9 @@ fn Stroke.steady(edit self, hex: Hex) {
 
 fn is_within_reach(from: Hex, to: Hex) -> Bool { from == to or from.neighbors().has(to) }
 
-// The burnisher is broad, since without the loupe nobody can retrace a groove cell for cell.
+// Under the loupe, no tool is broad.
 pub fn Stroke.covered(self) -> List<Cell> {
-  is_broad = @tool == :burnish and not @is_close
+  is_broad = @tool.is_broad and not @is_close
   sides = if is_broad { @path.flat_map(hex => hex.neighbors()) } else { [] }
   (@path + sides).filter_map(hex => hex.cell())
 }

@@ -11,7 +11,8 @@ fn through(tool: Tool, stops: [Cell]) -> Stroke {
 test "a quick stroke leaves no gaps" { expect through(:wide, [at(9)]).covered() == column(0, 9) }
 
 test "a wobble is straightened" {
-  expect through(:narrow, [grid.cell_at(Point(0.9, 0.5)), at(1), at(2)]).covered() == column(0, 2)
+  expect through(:narrow, [grid.cell_at_clamped(Point(0.9, 0.5)), at(1), at(2)]).covered()
+    == column(0, 2)
 }
 
 test "going back along a groove takes it back, but a burnisher can scrub to and fro" {
@@ -22,8 +23,8 @@ test "going back along a groove takes it back, but a burnisher can scrub to and 
 test "however a hand wanders, its groove runs unbroken from where it began to where it is" (
   stops: List<Cell>,
 ) {
-  cells =
-    through(:narrow, stops.map(stop => grid.cell_at(grid.center_of(stop))) + [at(7)]).covered()
+  cells = through(:narrow, stops.map(stop => grid.cell_at_clamped(grid.center_of(stop))) + [at(7)])
+    .covered()
   expect cells.first() == at(0) and cells.last() == at(7)
   for i in 1..cells.size {
     if cells[i - 1..=i].any(grid.is_on_face) { expect grid.are_adjacent(cells[i - 1], cells[i]) }
@@ -31,7 +32,7 @@ test "however a hand wanders, its groove runs unbroken from where it began to wh
 }
 
 test "a hand that overshoots the rim and drifts sideways cuts nothing more" {
-  cells = through(:narrow, [at(30), grid.cell_at(Point(12.0, 28.0))]).covered()
+  cells = through(:narrow, [at(30), grid.cell_at_clamped(Point(12.0, 28.0))]).covered()
   expect cells.filter(grid.is_on_face) == column(0, 23)
 }
 

@@ -7,7 +7,7 @@ import ../rules/point { Point }
 import ./pouring
 import ./saves
 
-const no_die = Die(grid.cell_at(Point {}), [])
+const no_die = Die(grid.cell_at_clamped(Point {}), [])
 
 var order_key = ""
 var blank = no_die

@@ -51,11 +51,11 @@ fn lower_or_raise() {
 }
 
 fn step_along(direction: F64) {
-  reach(grid.hex_of(grid.cell_at(aiming.cursor.center().plus(Point(0.0, direction)))))
+  reach(grid.hex_at_clamped(aiming.cursor.center().plus(Point(0.0, direction))))
 }
 
 // Each column is half a cell out of line with the next, so this steps up and down by turns.
 fn step_across(direction: F64) {
   here = aiming.cursor.center()
-  reach(grid.hex_of(grid.cell_at(Point(here.x + direction, here.y.floor() + 0.25))))
+  reach(grid.hex_at_clamped(Point(here.x + direction, here.y.floor() + 0.25)))
 }

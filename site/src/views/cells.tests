@@ -36,7 +36,7 @@ test "in an odd view, a cell is drawn as what it reads, and is the one that a cl
   wheel(tab, 4)
   var kinds = Set<Text>()
   for column in 2..=9 {
-    center = grid.center_of(grid.cell_at(Point(0.866 * F64(column), 6.1)))
+    center = grid.center_of(grid.cell_at_clamped(Point(0.866 * F64(column), 6.1)))
     edge = center.plus(Point.polar(0.44, F64(column)))
     kind = player.reading_at(tab, edge.x, edge.y)
     expect look_of(tab, center) == kind
