@@ -30,6 +30,6 @@ fn spilled_by_outlet(cast: Casting, until: Int) -> Map<Cell, F64> {
 }
 
 fn is_running(cast: Casting, outlet: Cell, tick: Int) -> Bool {
-  arrival = cast.arrivals[outlet] else return false
-  arrival.tick <= tick < arrival.sets_at(cast.warmed_at) and tick % cast.die.cuts[outlet].pace == 0
+  arrival = cast.arrival_by(outlet, tick) else return false
+  tick < arrival.sets_at(cast.warmed_at) and tick % cast.die.cuts[outlet].pace == 0
 }

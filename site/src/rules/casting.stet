@@ -24,7 +24,12 @@ pub fn Arrival.sets_at(self, warmed_at: Int?) -> Int {
 }
 
 // Why a cell of the crest stayed empty.
-pub type Flaw = no_runner | trapped_air | ran_out | too_cold
+pub table Flaw | words: Str {
+  no_runner    | "had no runner"
+  trapped_air  | "its air had no way out"
+  ran_out      | "the wax ran out"
+  too_cold     | "the wax set too soon"
+}
 
 pub type Casting {
   pub readonly die: Die,
@@ -255,6 +260,13 @@ pub spec fn Casting.is_full(self) -> Bool {
 }
 
 pub fn Casting.last_tick(self) -> Int { @tallies.size - 1 }
+
+// How the wax came to a cell, if it has come by this tick.
+pub fn Casting.arrival_by(self, cell: Cell, tick: Int) -> read Arrival? {
+  if @arrivals[cell] is some(came) and came.tick <= tick { came } else { none }
+}
+
+pub fn Casting.has_wax(self, cell: Cell, tick: Int) -> Bool { @arrival_by(cell, tick) is not none }
 
 pub fn Casting.is_trial(self) -> Bool { @warmed_at is not none }
 

@@ -1,5 +1,5 @@
 // What the loupe says of one cell.
-import ./casting { Arrival, Casting }
+import ./casting { Arrival, Casting, Flaw }
 import ./die { Cut, Die }
 import ./flood
 import ./grid { Cell, cell_count }
@@ -9,9 +9,8 @@ pub type Fate =
   | filled(Arrival)
   | empty_so_far
   | stayed_empty
-  | no_runner
-  | ran_out
-  | too_cold
+  // Trapped air also has a tick to tell, so it's the one flaw that has a case of its own.
+  | flawed(Flaw)
   | trapped(tick: Int)
 
 // `pour` is the pour that's shown, if there is one. The die may have been recut since.
@@ -38,9 +37,7 @@ fn words_for(fate: Fate) -> Text {
     :filled(came) => "filled at tick {came.tick}, at {came.heat}°"
     :empty_so_far => "empty so far"
     :stayed_empty => "stayed empty"
-    :no_runner => "had no runner"
-    :ran_out => "the wax ran out"
-    :too_cold => "the wax set too soon"
+    :flawed(flaw) => flaw.words
     :trapped(tick) => "air trapped at tick {tick}"
   }
 }
@@ -62,21 +59,19 @@ pub fn fate_of(cast: Casting, cell: Cell, tick: Int) -> Fate {
       and cast.moments[came.tick].wax[cell] == :molten(came.heat)
   }
 
-  // Trapped air had a way out until that tick, and none then.
+  // Trapped air always gives its tick. It had a way out until then, and none then.
+  claim result != :flawed(:trapped_air)
   claim if result is :trapped(since) {
     0 <= since <= tick
       and not cast.moments[since].vented()[cell]
       and every earlier in 0..since { cast.moments[earlier].vented()[cell] }
   }
 
-  if cast.arrivals[cell] is some(came) and came.tick <= tick { return :filled(came) }
+  if cast.arrival_by(cell, tick) is some(came) { return :filled(came) }
   if tick < cast.last_tick() { return :empty_so_far }
-  match cast.flaws.get(cell) else return :stayed_empty {
-    :no_runner => :no_runner
-    :ran_out => :ran_out
-    :too_cold => :too_cold
-    :trapped_air => :trapped(shut_in_at(cast, cell) else panic("trapped air has no way out"))
-  }
+  flaw = cast.flaws.get(cell) else return :stayed_empty
+  if flaw != :trapped_air { return :flawed(flaw) }
+  :trapped(shut_in_at(cast, cell) else panic("trapped air has no way out"))
 }
 
 // The first tick that left a cell no open path to the rim.
@@ -100,7 +95,5 @@ fn air_at(cast: Casting, tick: Int) -> List<Bool> {
   require 0 <= tick <= cast.last_tick()
   claim result == cast.moments[tick].air()
 
-  List.filled_by(cell_count, cell => {
-    cast.die.cuts[cell] != :metal and not (cast.arrivals[cell] is some(came) and came.tick <= tick)
-  })
+  List.filled_by(cell_count, cell => cast.die.cuts[cell] != :metal and not cast.has_wax(cell, tick))
 }

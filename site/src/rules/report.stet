@@ -28,11 +28,6 @@ pub fn worst_flaw(cast: Casting, cells: [Cell]) -> Flaw? {
 pub fn outcome(cast: Casting, hollow: [Cell]) -> Text {
   worst = worst_flaw(cast, hollow) else return "full"
   trapped = hollow.filter(cell => cast.flaws.get(cell) == :trapped_air)
-  match worst {
-    :no_runner => "had no runner"
-    :ran_out => "the wax ran out"
-    :too_cold => "the wax set too soon"
-    :trapped_air if trapped.size == hollow.size => "its air had no way out"
-    :trapped_air => flood.islands(trapped).size.with_noun("bubble", "bubbles")
-  }
+  if worst != :trapped_air or trapped.size == hollow.size { return worst.words }
+  flood.islands(trapped).size.with_noun("bubble", "bubbles")
 }

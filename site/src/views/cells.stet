@@ -59,10 +59,7 @@ fn draw_cells(pen: CanvasRenderingContext2D) {
 }
 
 fn shows_wax(cell: Cell) -> Bool {
-  pouring.phase != :engraving
-    and pouring.latest is some(cast)
-    and cast.arrivals[cell] is some(came)
-    and came.tick <= pouring.tick
+  pouring.phase != :engraving and pouring.latest is some(cast) and cast.has_wax(cell, pouring.tick)
 }
 
 fn outline(pen: CanvasRenderingContext2D, cells: [Cell], size: F64, weight: F64, color: Str) {
