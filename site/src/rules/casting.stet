@@ -1,35 +1,10 @@
 // A pour that has been run to its end and recorded, so that it can be replayed and judged.
+import ./blame { Flaw }
+import ./casting_spec { is_pour_so_far, is_whole_pour, records_cells, records_tallies, warmth_by }
 import ./die { Die }
-import ./flood
+import ./entries { Arrival, Tally, tally_of }
 import ./grid { Cell, cell_count }
-import ./pour { Blob, Pour, Wax, warmth }
-
-// Where the blob's wax is at one moment.
-pub type Tally {
-  pub readonly poured: Int,
-  pub readonly in_seal: Int,
-  pub readonly spilled: Int,
-  pub readonly left_over: Int,
-}
-  claim @poured == @in_seal + @spilled + @left_over
-
-// When the wax came to a cell, and how hot it was.
-pub data Arrival { tick: Int, heat: Int }
-
-// Molten wax loses a degree at each tick. Wax that came after the warming brought its share of that
-// in with it.
-pub fn Arrival.sets_at(self, warmed_at: Int?) -> Int {
-  unwarmed = @tick + @heat
-  if warmed_at is some(tick) and @tick <= tick < unwarmed { unwarmed + warmth } else { unwarmed }
-}
-
-// Why a cell of the crest stayed empty.
-pub table Flaw | words: Str {
-  no_runner    | "had no runner"
-  trapped_air  | "its air had no way out"
-  ran_out      | "the wax ran out"
-  too_cold     | "the wax set too soon"
-}
+import ./pour { Blob, Pour, warmth }
 
 pub type Casting {
   pub readonly die: Die,
@@ -52,79 +27,6 @@ pub type Casting {
   claim every cell: Cell {
     @flaws.has(cell) == (@die.cuts[cell] == :hollow and @arrivals[cell] is none)
   }
-
-// It starts with this die and blob, goes a step at a time, and stops as soon as it's over.
-pub spec fn is_whole_pour(moments: [Pour], die: Die, blob: Blob, warmed_at: Int?) -> Bool {
-  moments.size > 0
-    and moments[moments.size - 1].is_over()
-    and is_pour_so_far(moments, die, blob, warmed_at)
-}
-
-pub spec fn is_pour_so_far(moments: [Pour], die: Die, blob: Blob, warmed_at: Int?) -> Bool {
-  moments.size > 0
-    and moments[0] == Pour(die, blob)
-    and every tick in 1..moments.size { leads_to(moments[tick - 1], moments[tick], warmed_at) }
-}
-
-pub spec fn leads_to(before: Pour, after: Pour, warmed_at: Int?) -> Bool {
-  not before.is_over()
-    and readied(before, warmed_at) returns _
-    and stepped(readied(before, warmed_at)) returns _
-    and after == stepped(readied(before, warmed_at))
-}
-
-// A claim can't call `step` itself, since that edits its pour.
-pub fn stepped(before: Pour) -> Pour {
-  var after = before
-  after.step()
-  after
-}
-
-// Nor can it call `warm_if_due`.
-pub fn readied(before: Pour, warmed_at: Int?) -> Pour {
-  var after = before
-  warm_if_due(edit after, warmed_at)
-  after
-}
-
-fn warm_if_due(edit pour: Pour, warmed_at: Int?) {
-  if warmed_at == pour.tick { pour.warm() }
-}
-
-pub spec fn records_cells(arrivals: [Arrival?], warmed_at: Int?, moments: [Pour]) -> Bool {
-  arrivals.size == cell_count
-    and (every arrival in arrivals {
-      if arrival is some(came) { 0 < came.tick < moments.size and came.heat > 0 }
-    })
-    and every tick, moment in moments {
-      every cell in 0..cell_count { shows(arrivals[cell], warmed_at, tick, moment.wax[cell]) }
-    }
-}
-
-// How a cell's arrival is read, to tell what the cell held at a tick.
-pub spec fn shows(arrival: Arrival?, warmed_at: Int?, tick: Int, wax: Wax) -> Bool {
-  came = arrival else return wax == :empty
-  was_warmed = warmed_at is some(at) and at < tick and came.tick <= at < came.tick + came.heat
-  heat_left = came.heat - (tick - came.tick) + if was_warmed { warmth } else { 0 }
-  match wax {
-    :empty => tick < came.tick
-    :molten(heat) => came.tick <= tick and heat > 0 and heat == heat_left
-    :set => heat_left <= 0
-  }
-}
-
-pub spec fn records_tallies(tallies: [Tally], moments: [Pour]) -> Bool {
-  tallies.size == moments.size and every tick, moment in moments {
-    tallies[tick].poured == moment.blob.cells
-      and tallies[tick].spilled == moment.spilled
-      and tallies[tick].left_over == moment.left_over
-  }
-}
-
-// The degrees that warming has added to the pour by this tick.
-pub spec fn warmth_by(tick: Int, warmed_at: Int?) -> Int {
-  if warmed_at is some(at) and at < tick { warmth } else { 0 }
-}
 
 pub fn Casting.new(die: Die, blob: Blob, warmed_at: Int? = none) -> Casting {
   claim result.die == die and result.blob == blob and result.warmed_at == warmed_at
@@ -152,7 +54,7 @@ pub fn Casting.new(die: Die, blob: Blob, warmed_at: Int? = none) -> Casting {
     // The record keeps up with the pour.
     invariant records_cells(arrivals, warmed_at, moments) and records_tallies(tallies, moments)
 
-    warm_if_due(edit pour, warmed_at)
+    pour.warm_if_due(warmed_at)
     pour.step()
     spec moments = moments + [pour]
     tallies.push(tally_of(pour))
@@ -160,7 +62,7 @@ pub fn Casting.new(die: Die, blob: Blob, warmed_at: Int? = none) -> Casting {
   }
 
   ran_out_at = tallies.find_where(tally => tally.left_over == 0)
-  flaws = find_flaws(pour, warmed_at, arrivals, ran_out_at)
+  flaws = blame.find_flaws(pour, warmed_at, arrivals, ran_out_at)
   Casting { die, blob, warmed_at, arrivals, tallies, flaws, moments: proof_only(moments) }
 }
 
@@ -180,77 +82,6 @@ fn note_arrivals(pour: Pour, edit arrivals: List<Arrival?>) {
       arrivals[cell] = Arrival { tick: pour.tick, heat }
     }
   }
-}
-
-fn tally_of(pour: Pour) -> Tally {
-  Tally {
-    poured: pour.blob.cells,
-    in_seal: pour.in_seal(),
-    spilled: pour.spilled,
-    left_over: pour.left_over,
-  }
-}
-
-fn find_flaws(
-  pour: Pour,
-  warmed_at: Int?,
-  arrivals: [Arrival?],
-  ran_out_at: Int?,
-) -> Map<Cell, Flaw> {
-  require arrivals.size == cell_count
-  claim every cell: Cell {
-    result.has(cell) == (pour.die.cuts[cell] == :hollow and arrivals[cell] is none)
-  }
-
-  joined = pour.die.joined_to_well()
-  vented = pour.vented()
-  fronts = if ran_out_at is some(tick) {
-    live_fronts(pour.die, warmed_at, arrivals, tick)
-  } else {
-    []
-  }
-
-  last_due = if ran_out_at is some(tick) {
-    cells_due_at(pour.die, pour.blob, warmed_at, tick)
-  } else {
-    []
-  }
-
-  starved = flood.spread(pour.air(), flood.flags(fronts + last_due))
-  empty = pour.die.cells_of(:hollow).filter(cell => arrivals[cell] is none)
-  Map.of(
-    empty,
-    cell => (cell, diagnose(joined[cell], last_due.has(cell), vented[cell], starved[cell])),
-  )
-}
-
-// The last of the blob can shut in a cell that it missed, but no vent would have helped that.
-table diagnose(is_joined: Bool, was_missed: Bool, is_vented: Bool, is_starved: Bool) -> Flaw {
-  false | _     | _     | _     => :no_runner
-  true  | true  | _     | _     => :ran_out
-  true  | false | false | _     => :trapped_air
-  true  | false | true  | true  => :ran_out
-  true  | false | true  | false => :too_cold
-}
-
-// The cells whose turn it was to fill at this tick, whether or not there was wax for them.
-fn cells_due_at(die: Die, blob: Blob, warmed_at: Int?, tick: Int) -> List<Cell> {
-  var pour = Pour(die, blob)
-  for _ in 1..tick {
-    pour.step()
-    warm_if_due(edit pour, warmed_at)
-  }
-
-  heats = pour.arrivals()
-  grid.cells_where(cell => heats[cell] > 0)
-}
-
-// The cells that had wax beside them, at this tick, that was still hot enough to enter, or that a
-// later warming made so.
-fn live_fronts(die: Die, warmed_at: Int?, arrivals: [Arrival?], tick: Int) -> List<Cell> {
-  grid.cells_where(cell => grid.neighbors(cell).any(next => {
-    arrivals[next] is some(arrival) and arrival.sets_at(warmed_at) - tick > die.cuts[cell].chill
-  }))
 }
 
 pub spec fn Casting.is_full(self) -> Bool {

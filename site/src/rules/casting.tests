@@ -27,7 +27,8 @@ test "a runner that froze is blamed on the cold, even if the rest of the wax was
   var die = engraved(:narrow, :narrow)
   die.engrave(column(-2, -23), :wide)
   casting = Casting(die, Blob { cells: 34, heat: 34 })
-  expect casting.tallies.last() == Tally { poured: 34, in_seal: 31, spilled: 3, left_over: 0 }
+  end = casting.tallies[casting.last_tick()]
+  expect (end.poured, end.in_seal, end.spilled, end.left_over) == (34, 31, 3, 0)
   expect casting.flaws == all_of(column(6, 9), :too_cold)
 }
 

@@ -1,5 +1,6 @@
 // The checklist never asks for a runner or a vent that the wax could do without.
 import ./casting { Casting }
+import ./casting_spec { leads_to, readied }
 import ./dead_end { DeadEnd }
 import ./grid { Cell, are_adjacent, cell_count }
 import ./master { Plan }
@@ -28,8 +29,8 @@ proof fn wax_keeps_to_what_is_joined(cast: Casting, tick: Size) {
 
   if tick > 0 {
     wax_keeps_to_what_is_joined(cast, tick - 1)
-    prove casting.leads_to(cast.moments[tick - 1], cast.moments[tick], cast.warmed_at)
-    before = casting.readied(cast.moments[tick - 1], cast.warmed_at)
+    prove leads_to(cast.moments[tick - 1], cast.moments[tick], cast.warmed_at)
+    before = readied(cast.moments[tick - 1], cast.warmed_at)
     prove every cell in 0..cell_count {
       if before.touches_molten(cell) and before.holds_air(cell) { cast.die.joined_to_well()[cell] }
     }
@@ -47,8 +48,8 @@ proof fn a_dead_end_stays_empty(cast: Casting, part: DeadEnd, tick: Size) {
     a_dead_end_stays_empty(cast, part, tick - 1)
     wax_keeps_to_what_is_joined(cast, tick - 1)
     the_well_fills_at_once(cast, tick - 1)
-    prove casting.leads_to(cast.moments[tick - 1], cast.moments[tick], cast.warmed_at)
-    before = casting.readied(cast.moments[tick - 1], cast.warmed_at)
+    prove leads_to(cast.moments[tick - 1], cast.moments[tick], cast.warmed_at)
+    before = readied(cast.moments[tick - 1], cast.warmed_at)
     if every cell in part.mouth { before.wax[cell] != :empty } {
       prove before.is_pocket(part.inside)
     } else if before.left_over > 0 {
@@ -91,8 +92,8 @@ proof fn the_well_fills_at_once(cast: Casting, tick: Size) {
 
   if tick > 0 {
     the_well_fills_at_once(cast, tick - 1)
-    prove casting.leads_to(cast.moments[tick - 1], moment, cast.warmed_at)
-    before = casting.readied(cast.moments[tick - 1], cast.warmed_at)
+    prove leads_to(cast.moments[tick - 1], moment, cast.warmed_at)
+    before = readied(cast.moments[tick - 1], cast.warmed_at)
     if has_only_gate_filled(before) { the_well_shares_its_air(before) }
   }
 }

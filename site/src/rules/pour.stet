@@ -101,6 +101,11 @@ pub fn Pour.warm(edit self) {
   @wax = @wax.map(wax => if wax is :molten(heat) { Wax.molten(heat + warmth) } else { wax })
 }
 
+// A die is warmed between the tick `warmed_at` and the next, so this comes before a step.
+pub fn Pour.warm_if_due(edit self, warmed_at: Int?) {
+  if warmed_at == @tick { @warm() }
+}
+
 pub fn Pour.step(edit self) {
   // A pocket of air never fills. It's still a pocket afterward, so that holds for good.
   claim every region: List<Bool> {

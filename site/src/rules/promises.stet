@@ -1,6 +1,7 @@
 // The brief's three rules, as they hold of the record that the page draws and judges. They're
 // worded by that record alone, and the pour comes into only their proofs.
 import ./casting { Casting }
+import ./casting_spec { leads_to, readied }
 import ./grid { Cell, are_adjacent, cell_count }
 import ./pour
 
@@ -54,9 +55,8 @@ pub proof fn nothing_flows_through_set_wax(cast: Casting, cell: Cell) {
 
   if cast.arrivals[cell] is some(came) {
     (before, after) = (cast.moments[came.tick - 1], cast.moments[came.tick])
-    prove casting.leads_to(before, after, cast.warmed_at)
-    prove casting.readied(before, cast.warmed_at)
-      .is_fed_with(cell, came.heat + cast.die.cuts[cell].chill)
+    prove leads_to(before, after, cast.warmed_at)
+    prove readied(before, cast.warmed_at).is_fed_with(cell, came.heat + cast.die.cuts[cell].chill)
     molten_as_shown(cast, came.tick - 1)
   }
 }
@@ -66,7 +66,7 @@ pub proof fn set_wax_never_spills(cast: Casting, tick: Size) {
   claim cast.tallies[tick + 1].spilled == cast.tallies[tick].spilled
     or any cell in grid.rim_cells { is_molten(cast, cell, tick) }
 
-  prove casting.leads_to(cast.moments[tick], cast.moments[tick + 1], cast.warmed_at)
+  prove leads_to(cast.moments[tick], cast.moments[tick + 1], cast.warmed_at)
 }
 
 // No seal is judged while some of its wax could still move.
@@ -99,8 +99,8 @@ pub proof fn warming_leaves_the_past_alone(plain: Casting, warmed: Casting, tick
   if tick > 0 {
     warming_leaves_the_past_alone(plain, warmed, tick - 1)
     ticks_count_up(warmed, tick - 1)
-    prove casting.leads_to(plain.moments[tick - 1], plain.moments[tick], none)
-    prove casting.leads_to(warmed.moments[tick - 1], warmed.moments[tick], warmed.warmed_at)
+    prove leads_to(plain.moments[tick - 1], plain.moments[tick], none)
+    prove leads_to(warmed.moments[tick - 1], warmed.moments[tick], warmed.warmed_at)
   }
 }
 
@@ -119,7 +119,7 @@ spec fn warmth_to_come(cast: Casting, tick: Int, heat: Int) -> Int {
 proof fn molten_as_shown(cast: Casting, tick: Size) {
   require tick + 1 < cast.moments.size
   claim every cell in 0..cell_count {
-    if casting.readied(cast.moments[tick], cast.warmed_at).wax[cell] is :molten(heat) {
+    if readied(cast.moments[tick], cast.warmed_at).wax[cell] is :molten(heat) {
       cast.arrivals[cell] is some(came)
         and came.tick <= tick
         and heat > 0
@@ -136,6 +136,6 @@ proof fn stays_a_pocket(cast: Casting, pocket: [Bool], from: Size, to: Size) {
 
   if from < to {
     stays_a_pocket(cast, pocket, from, to - 1)
-    prove casting.leads_to(cast.moments[to - 1], cast.moments[to], cast.warmed_at)
+    prove leads_to(cast.moments[to - 1], cast.moments[to], cast.warmed_at)
   }
 }

@@ -1,6 +1,8 @@
 // What the loupe says of one cell.
-import ./casting { Arrival, Casting, Flaw }
+import ./blame { Flaw }
+import ./casting { Casting }
 import ./die { Cut, Die }
+import ./entries { Arrival }
 import ./flood
 import ./grid { Cell, cell_count }
 

@@ -1,5 +1,6 @@
 // What to tell the player about each hollow.
-import ./casting { Casting, Flaw }
+import ./blame { Flaw }
+import ./casting { Casting }
 import ./dead_end
 import ./die { Die }
 import ./flood

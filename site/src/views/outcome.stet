@@ -1,6 +1,7 @@
 // Tells the player how each hollow stands, and what the seal is worth.
 import ../heraldry/arms { Hollow }
-import ../rules/casting { Casting, Flaw }
+import ../rules/blame { Flaw }
+import ../rules/casting { Casting }
 import ../rules/report
 import ../rules/verdict { Verdict, passing_percent }
 import ../state/engraving
