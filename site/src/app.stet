@@ -5,7 +5,7 @@ import site
 import widgets/toasts
 import ./heraldry/commission { Order, Patron }
 import ./state/bench
-import ./state/closing
+import ./state/dialog_echo
 import ./state/hand
 import ./views/cabinet { Cabinet }
 import ./views/help { Help }
@@ -29,7 +29,7 @@ task follow_address {
 
 fn listen_at_the_window() {
   hand.watch_the_fingers()
-  closing.watch_the_keys()
+  dialog_echo.watch_the_keys()
 }
 
 view Page() {
@@ -39,13 +39,13 @@ view Page() {
   fn close_dialog() {
     @shows_cabinet = false
     @shows_help = false
-    closing.note_dialog_closed()
+    dialog_echo.note_dialog_closed()
   }
 
   <main
     class="dark"
     on.mount={listen_at_the_window()}
-    on.pointerup={closing.note_click(event)}
+    on.pointerup={dialog_echo.note_click(event)}
     on.keydown={help.run_shortcut(event)}
   >
     <title>"{@order.name} · Engrave the Signet"</title>

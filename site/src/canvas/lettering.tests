@@ -151,32 +151,32 @@ test "an Arabic name's words are joined, and the last comes first" {
 
 test "an Arabic name's words are joined and in order on its seal" {
   set_time_limit(180s)
-  job = Commission(order_for("محمد علي"))
-  tab = bench_for(job.order.name)
+  puzzle = Commission(order_for("محمد علي"))
+  tab = bench_for(puzzle.order.name)
   player.pour(tab)
   tab.click("Lift the signet")
-  expect_ali_then_muhammad(marks_on(tab, "#seal", unlettered_seal(job, layer.size)))
+  expect_ali_then_muhammad(marks_on(tab, "#seal", unlettered_seal(puzzle, layer.size)))
 }
 
 test "an Arabic name's words are joined and in order in the cabinet" {
   set_time_limit(180s)
-  job = Commission(order_for("محمد علي"))
+  puzzle = Commission(order_for("محمد علي"))
   kept = KeptSeal {
-    name: job.order.name,
+    name: puzzle.order.name,
     grooves: Grooves {},
     verdict: Verdict { stars: 3, percent: 100, scars: 0 },
   }
 
   tab = open_bench()
-  tab.store(:local, "seals", json.encode(Map.of([kept], it => (job.order.key, it))))
+  tab.store(:local, "seals", json.encode(Map.of([kept], it => (puzzle.order.key, it))))
   tab.click("Cabinet")
   wait(1s)
-  expect_ali_then_muhammad(marks_on(tab, ".tile:nth-child(9) canvas", unlettered_seal(job, 336)))
+  expect_ali_then_muhammad(marks_on(tab, ".tile:nth-child(9) canvas", unlettered_seal(puzzle, 336)))
 }
 
-fn unlettered_seal(job: Commission, size: Int) -> Image {
-  cast = Casting(job.arms.blank_die(), job.plan.blob)
-  Seal(job.order, Artwork(job.arms, Relief(size)), cast).lit_by(bench_lamp)
+fn unlettered_seal(puzzle: Commission, size: Int) -> Image {
+  cast = Casting(puzzle.arms.blank_die(), puzzle.plan.blob)
+  Seal(puzzle.order, Artwork(puzzle.arms, Relief(size)), cast).lit_by(bench_lamp)
 }
 
 // The stretch that a name takes up, which has to be clear of the rest of the legend.

@@ -85,16 +85,16 @@ pub fn Commission.par(self) -> Int { @plan.die.scars() }
 
 // Whoever cuts the Hint's grooves with the tools, and pours the blob that they're given, earns
 // three stars.
-pub proof fn every_puzzle_has_an_answer(job: Commission) {
-  spec cast = Casting(job.plan.die, job.plan.blob)
-  claim cut_as_hinted(job) == job.plan.die
+pub proof fn every_puzzle_has_an_answer(puzzle: Commission) {
+  spec cast = Casting(puzzle.plan.die, puzzle.plan.blob)
+  claim cut_as_hinted(puzzle) == puzzle.plan.die
   claim cast.is_full()
-  claim if verdict.judge(cast, job.par()) returns judged { judged.stars == 3 }
+  claim if verdict.judge(cast, puzzle.par()) returns judged { judged.stars == 3 }
 }
 
-pub spec fn cut_as_hinted(job: Commission) -> Die {
-  var die = job.arms.blank_die()
-  die.engrave(job.plan.die.cells_of(:wide), :wide)
-  die.engrave(job.plan.die.cells_of(:narrow), :narrow)
+pub spec fn cut_as_hinted(puzzle: Commission) -> Die {
+  var die = puzzle.arms.blank_die()
+  die.engrave(puzzle.plan.die.cells_of(:wide), :wide)
+  die.engrave(puzzle.plan.die.cells_of(:narrow), :narrow)
   die
 }

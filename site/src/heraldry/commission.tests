@@ -1,14 +1,15 @@
 import ../rules/casting { Casting }
+import ../rules/checklist
 import ../rules/fixtures { fingerprint }
-import ../rules/report
 import ../rules/verdict
 
 fn expect_winnable(order: Order) {
-  job = Commission(order)
-  expect job.plan.die.cells_of(:hollow) == job.arms.blank_die().cells_of(:hollow)
-  expect verdict.judge(Casting(job.plan.die, job.plan.blob), job.par()).stars == 3
-  expect verdict.judge(Casting(job.arms.blank_die(), job.plan.blob), job.par()).percent == 0
-  expect job.arms.hollows.all(it => report.readiness(job.plan.die, it.cells) == :joined)
+  puzzle = Commission(order)
+  expect puzzle.plan.die.cells_of(:hollow) == puzzle.arms.blank_die().cells_of(:hollow)
+  expect verdict.judge(Casting(puzzle.plan.die, puzzle.plan.blob), puzzle.par()).stars == 3
+  expect verdict.judge(Casting(puzzle.arms.blank_die(), puzzle.plan.blob), puzzle.par()).percent
+    == 0
+  expect puzzle.arms.hollows.all(it => checklist.readiness(puzzle.plan.die, it.cells) == :joined)
 }
 
 test "every patron's seal can earn three stars" { expect_winnable(each(Patron.all).order()) }
@@ -45,10 +46,10 @@ expect order_for("é".repeat(500))?.name == "é".repeat(28)
 // All that saved grooves and stars depend on. If a test of this fails, the change would put
 // people's saves on a different puzzle, so don't just paste in the new answer.
 fn puzzle_of(order: Order) -> Text {
-  job = Commission(order)
-  (die, blob) = (job.arms.blank_die(), job.plan.blob)
+  puzzle = Commission(order)
+  (die, blob) = (puzzle.arms.blank_die(), puzzle.plan.blob)
   crest = fingerprint(die.cells_of(:hollow))
-  "crest {crest}, well {die.gate}, wax {blob.cells} at {blob.heat}°, par {job.par()}"
+  "crest {crest}, well {die.gate}, wax {blob.cells} at {blob.heat}°, par {puzzle.par()}"
 }
 
 fn patrons_puzzle(patron: Patron) -> Text { puzzle_of(patron.order()) }

@@ -7,17 +7,17 @@ import ./artwork { Artwork }
 const size = 448
 
 // The master's plan with a runner right across it, which plugs some vents too soon.
-fn botched(job: Commission) -> Casting {
-  var die = copy job.plan.die
+fn botched(puzzle: Commission) -> Casting {
+  var die = copy puzzle.plan.die
   die.engrave(
     fixtures.line(die.gate, grid.cell_at_clamped(grid.center_of(die.gate).times(-1.0))),
     :wide,
   )
-  Casting(die, job.plan.blob)
+  Casting(die, puzzle.plan.blob)
 }
 
-fn specks_for(job: Commission, cast: Casting) -> List<Speck> {
-  specks_of(cast, Artwork(job.arms, Relief(size)).cavity)
+fn specks_for(puzzle: Commission, cast: Casting) -> List<Speck> {
+  specks_of(cast, Artwork(puzzle.arms, Relief(size)).cavity)
 }
 
 fn shows_wax(picture: Image, cell: Cell) -> Bool {
@@ -27,9 +27,9 @@ fn shows_wax(picture: Image, cell: Cell) -> Bool {
 }
 
 test "wax is drawn where the crest filled, and never where it didn't" {
-  job = Commission(each(Patron.wat, Patron.hild, Patron.isolde).order())
-  cast = botched(job)
-  specks = specks_for(job, cast)
+  puzzle = Commission(each(Patron.wat, Patron.hild, Patron.isolde).order())
+  cast = botched(puzzle)
+  specks = specks_for(puzzle, cast)
   expect not cast.flaws.is_empty()
 
   var picture = Image(size)
@@ -39,7 +39,7 @@ test "wax is drawn where the crest filled, and never where it didn't" {
   }
 
   // A cell whose center is outside the outline is drawn as the hollow's wall.
-  for hollow in job.arms.hollows {
+  for hollow in puzzle.arms.hollows {
     for cell in hollow.cells.filter(it => hollow.figure.depth_at(grid.center_of(it)) >= 0.0) {
       expect shows_wax(picture, cell) or cast.flaws.has(cell)
     }
@@ -47,9 +47,9 @@ test "wax is drawn where the crest filled, and never where it didn't" {
 }
 
 test "wax that has set looks the same from then on, and a replay starts from a dry die" {
-  job = Commission(Patron.wat.order())
-  cast = botched(job)
-  specks = specks_for(job, cast)
+  puzzle = Commission(Patron.wat.order())
+  cast = botched(puzzle)
+  specks = specks_for(puzzle, cast)
   var early = Image(size), late = Image(size)
   paint(edit early, specks, :woad, 70.0)
   paint(edit late, specks, :woad, F64(cast.last_tick()))
@@ -63,11 +63,11 @@ test "wax that has set looks the same from then on, and a replay starts from a d
 }
 
 test "the master's own seal for Isolde has wax in the tip of its left crown" {
-  job = Commission(Patron.isolde.order())
-  cast = Casting(job.plan.die, job.plan.blob)
+  puzzle = Commission(Patron.isolde.order())
+  cast = Casting(puzzle.plan.die, puzzle.plan.blob)
   tip = grid.cell_at_clamped(Point(-6.9, -10.0))
   var picture = Image(size)
-  paint(edit picture, specks_for(job, cast), :woad, F64(cast.last_tick()))
+  paint(edit picture, specks_for(puzzle, cast), :woad, F64(cast.last_tick()))
   expect cast.die.cuts[tip] == :hollow and cast.flaws.is_empty()
   expect shows_wax(picture, tip)
 }
@@ -88,10 +88,10 @@ test "a full hollow is all wax and an empty one has none, whatever is in the gro
   seed: u32,
 ) {
   set_time_limit(300s)
-  job = Commission(Order { ..Patron.wat.order(), layout, seed })
-  for cast in [Casting(job.plan.die, job.plan.blob), botched(job)] {
-    covers = Map.of(specks_for(job, cast), speck => (speck.index, speck.cover))
-    for hollow in job.arms.hollows {
+  puzzle = Commission(Order { ..Patron.wat.order(), layout, seed })
+  for cast in [Casting(puzzle.plan.die, puzzle.plan.blob), botched(puzzle)] {
+    covers = Map.of(specks_for(puzzle, cast), speck => (speck.index, speck.cover))
+    for hollow in puzzle.arms.hollows {
       empty = hollow.cells.count(cell => cast.flaws.has(cell))
       pixels = pixels_of(hollow)
       expect empty > 0 or pixels.all(pixel => covers.get(pixel) == 1.0)
@@ -101,16 +101,16 @@ test "a full hollow is all wax and an empty one has none, whatever is in the gro
 }
 
 test "wax that had set doesn't glow again when the die is warmed, though the rest does" {
-  job = Commission(Patron.wat.order())
-  var die = job.arms.blank_die()
+  puzzle = Commission(Patron.wat.order())
+  var die = puzzle.arms.blank_die()
   die.engrave(fixtures.column(-17, 8), :wide)
   die.engrave(fixtures.column(0, 3) + fixtures.column(10, 26), :narrow)
 
   // The rose's wax sets at tick 52, and the acorn's at 80.
   var plain = Image(size), warmed = Image(size)
-  paint(edit plain, specks_for(job, Casting(die, job.plan.blob)), :woad, 53.0)
-  paint(edit warmed, specks_for(job, Casting(die, job.plan.blob, warmed_at: 52)), :woad, 53.0)
-  is_unchanged = [1, 0].map(hollow => pixels_of(job.arms.hollows[hollow]).all(pixel => {
+  paint(edit plain, specks_for(puzzle, Casting(die, puzzle.plan.blob)), :woad, 53.0)
+  paint(edit warmed, specks_for(puzzle, Casting(die, puzzle.plan.blob, warmed_at: 52)), :woad, 53.0)
+  is_unchanged = [1, 0].map(hollow => pixels_of(puzzle.arms.hollows[hollow]).all(pixel => {
     plain.bytes[pixel * 4..pixel * 4 + 4] == warmed.bytes[pixel * 4..pixel * 4 + 4]
   }))
 

@@ -1,20 +1,19 @@
 // The checklist never asks for a runner or a vent that the wax could do without.
 import ./casting { Casting }
 import ./casting_spec { leads_to, readied }
-import ./dead_end { DeadEnd }
+import ./checklist { DeadEnd }
 import ./grid { Cell, are_adjacent, cell_count }
 import ./master { Plan }
 import ./pour { Pour }
-import ./report
 
 pub proof fn only_a_joined_hollow_gets_wax(cast: Casting, hollow: [Cell]) {
   require every cell in hollow { cast.die.cuts[cell] == :hollow }
-  claim if report.readiness(cast.die, hollow) returns said and said != :joined {
+  claim if checklist.readiness(cast.die, hollow) returns said and said != :joined {
     every cell in hollow { cast.arrivals[cell] is none }
   }
 
   wax_keeps_to_what_is_joined(cast, cast.moments.size - 1)
-  if dead_end.around(hollow, cast.die) is some(part) {
+  if checklist.dead_end_around(hollow, cast.die) is some(part) {
     a_dead_end_stays_empty(cast, part, cast.moments.size - 1)
   }
 }
@@ -128,7 +127,7 @@ proof fn neighbors_share_air(moment: Pour, one: Int, other: Int) {
 // So the checklist passes every hollow of a Hint's plan.
 pub proof fn a_plan_has_every_hollow_joined(plan: Plan, hollow: [Cell]) {
   require hollow.size > 0 and every cell in hollow { plan.die.cuts[cell] == :hollow }
-  claim if report.readiness(plan.die, hollow) returns said { said == :joined }
+  claim if checklist.readiness(plan.die, hollow) returns said { said == :joined }
 
   only_a_joined_hollow_gets_wax(Casting(plan.die, plan.blob), hollow)
 }

@@ -1,11 +1,11 @@
+import ./checklist
 import ./fixtures { at, blank, column }
-import ./report
 
 test "the master joins a hollow to the well, and vents its far end" {
   var rng = random.new(1)
   plan = attempt(blank(), edit rng) else panic("this die is easy")
   expect plan.die.cells_of(:wide) == column(2, 5)
-  expect report.readiness(plan.die, plan.die.cells_of(:hollow)) == :joined
+  expect checklist.readiness(plan.die, plan.die.cells_of(:hollow)) == :joined
   expect Casting(plan.die, plan.blob).flaws.is_empty()
 
   // The well, the runner and the hollow hold 15 cells, and 20 more are allowed.

@@ -7,11 +7,11 @@ import ./verdict
 
 // Pours Wat's die, once it has these strokes down its middle.
 fn wats_pour(strokes: [(Tool, Int, Int)], warmed_at: Int? = none) -> Casting {
-  job = Commission(Patron.wat.order())
-  var die = job.arms.blank_die()
+  puzzle = Commission(Patron.wat.order())
+  var die = puzzle.arms.blank_die()
   for (tool, from, to) in strokes { die.engrave(column(from, to), tool) }
 
-  Casting(die, job.plan.blob, warmed_at: warmed_at)
+  Casting(die, puzzle.plan.blob, warmed_at: warmed_at)
 }
 
 fn at_the_end(cast: Casting, cell: Cell) -> Text { of(cell, cast.die, cast, cast.last_tick()) }

@@ -1,23 +1,8 @@
-// What to tell the player about each hollow.
+// What to tell the player about each hollow, after a pour.
 import ./blame { Flaw }
 import ./casting { Casting }
-import ./dead_end
-import ./die { Die }
 import ./flood
 import ./grid { Cell }
-
-// These are ranked, and a hollow has the first that's true of it.
-pub table Readiness | words: Str {
-  needs_runner      | "needs a runner"
-  needs_vent        | "needs a vent"
-  joined            | "joined up"
-}
-
-pub fn readiness(die: Die, hollow: [Cell]) -> Readiness {
-  fed = die.joined_to_well()
-  if not hollow.any(cell => fed[cell]) { return :needs_runner }
-  if dead_end.around(hollow, die) is none { :joined } else { :needs_vent }
-}
 
 // The flaw that left the most of these cells empty.
 pub fn worst_flaw(cast: Casting, cells: [Cell]) -> Flaw? {

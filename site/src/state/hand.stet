@@ -2,7 +2,7 @@
 import browser
 import ../picture/lens
 import ./aiming { spot_of }
-import ./closing
+import ./dialog_echo
 import ./engraving
 import ./lamp
 import ./looking
@@ -44,7 +44,7 @@ fn role_of(press: PointerEvent, is_in_corner: Bool) -> Role {
   if held_by is not none and engraving.is_cutting { return :ignored }
   if is_in_corner or (press.touch and not @landed_alone) { return :looks }
   if engraving.tool_in_effect == :look { return :looks }
-  if closing.is_echo(press) { :holds_idly } else { :cuts }
+  if dialog_echo.is_echo(press) { :holds_idly } else { :cuts }
 }
 
 pub fn pointer_down(event: PointerEvent, is_in_corner: Bool = false) {

@@ -7,7 +7,7 @@ import ../state/saves
 import ./miniature { Miniature }
 import ./outcome { Stars }
 
-fn stars_for(order: Order) -> Int { saves.seals.get(order.key)?.verdict.stars else 0 }
+fn stars_earned(order: Order) -> Int { saves.seals.get(order.key)?.verdict.stars else 0 }
 
 // The orders that were made for a name and have earned a seal.
 fn private_orders() -> List<Order> {
@@ -24,7 +24,7 @@ pub view Cabinet(on.close) {
     <header>
       <h2>"The cabinet"</h2>
       <p class="muted total">
-        "{Patron.all.sum(patron => stars_for(patron.order()))} of {3 * Patron.all.size} stars"
+        "{Patron.all.sum(patron => stars_earned(patron.order()))} of {3 * Patron.all.size} stars"
       </p>
       <button class="ghost icon" aria-label="Close" on.click={on.close()}>
         <Icon name={icons.x}/>
@@ -46,7 +46,7 @@ view Tile(order: Order, ...a) {
   <a class="tile" ...>
     <Miniature order={order} grooves={saves.seals.get(order.key)?.grooves}/>
     <span>{order.name}</span>
-    <Stars count={stars_for(order)}/>
+    <Stars count={stars_earned(order)}/>
   </a>
 }
 

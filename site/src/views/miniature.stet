@@ -38,8 +38,9 @@ pub view Miniature(order: Order, grooves: Grooves?) {
 }
 
 fn portray(order: Order, grooves: Grooves?, legend: Relief) -> Image {
-  job = Commission(order)
-  art = Artwork(job.arms, legend)
+  puzzle = Commission(order)
+  art = Artwork(puzzle.arms, legend)
   cut = grooves else return brass.blank_die(art)
-  Seal(order, art, Casting(cut.cut_into(job.arms.blank_die()), job.plan.blob)).lit_by(bench_lamp)
+  Seal(order, art, Casting(cut.cut_into(puzzle.arms.blank_die()), puzzle.plan.blob))
+    .lit_by(bench_lamp)
 }

@@ -2,6 +2,7 @@
 import ../heraldry/arms { Hollow }
 import ../rules/blame { Flaw }
 import ../rules/casting { Casting }
+import ../rules/checklist
 import ../rules/report
 import ../rules/verdict { Verdict, passing_percent }
 import ../state/engraving
@@ -9,7 +10,7 @@ import ../state/engraving
 pub view Checklist(hollows: [Hollow]) {
   <ul class="hollows" aria-label="Hollows">
     for hollow in hollows key hollow.name {
-      readiness = report.readiness(engraving.die, hollow.cells)
+      readiness = checklist.readiness(engraving.die, hollow.cells)
       <HollowRow name={hollow.name} words={readiness.words} is_good={readiness == :joined}/>
     }
   </ul>

@@ -2,7 +2,7 @@
 import icons { Icon }
 import ../heraldry/arms { Hollow }
 import ../rules/casting { Casting }
-import ../rules/report
+import ../rules/checklist
 import ../state/bench { Job }
 import ../state/engraving
 import ../state/pouring { Phase }
@@ -51,7 +51,7 @@ pub view Panel(job: Frozen<Job>) {
 
 // Says what the die needs next.
 view Coach(hollows: [Hollow]) {
-  needs = hollows.map(hollow => report.readiness(engraving.die, hollow.cells))
+  needs = hollows.map(hollow => checklist.readiness(engraving.die, hollow.cells))
   is_marked = pouring.latest is some(cast) and not cast.flaws.is_empty()
 
   <p class="coach">

@@ -1,4 +1,5 @@
-// If a dialog is closed by a double click or tap, its second press lands on the die behind.
+// If a dialog is closed by a double click or tap, its second press lands on the die behind. This
+// tells such an echo from a press that's meant to cut.
 import browser
 import ../rules/point { Point }
 

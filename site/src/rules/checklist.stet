@@ -1,10 +1,25 @@
-// Wax can't enter a part of the die whose air could leave only by the way that the wax comes in.
+// The checklist's rule: whether a hollow has a way in for its wax, and another way out for its air.
 import ./die { Die }
 import ./flood
 import ./grid { Cell, are_adjacent, cell_count }
 import ./route
 
-// Some cut cells, away from the well and the rim. `mouth` is the other cut cells that they touch.
+// These are ranked, and a hollow has the first that's true of it.
+pub table Readiness | words: Str {
+  needs_runner      | "needs a runner"
+  needs_vent        | "needs a vent"
+  joined            | "joined up"
+}
+
+pub fn readiness(die: Die, hollow: [Cell]) -> Readiness {
+  fed = die.joined_to_well()
+  if not hollow.any(cell => fed[cell]) { return :needs_runner }
+  if dead_end_around(hollow, die) is none { :joined } else { :needs_vent }
+}
+
+// Wax can't enter a part of the die whose air could leave only by the way that the wax comes in.
+// `inside` is some cut cells, away from the well and the rim. `mouth` is the other cut cells that
+// they touch.
 pub data DeadEnd { inside: List<Bool>, mouth: List<Cell> }
 
 pub spec fn DeadEnd.is_in(self, die: Die) -> Bool {
@@ -33,7 +48,7 @@ pub spec fn DeadEnd.has_surrounded(self, cell: Int, die: Die) -> Bool {
 
 // A hollow that the wax can reach has a way in and a separate way out just when it's in no dead
 // end. That's Menger's theorem.
-pub fn around(hollow: [Cell], die: Die) -> DeadEnd? {
+pub fn dead_end_around(hollow: [Cell], die: Die) -> DeadEnd? {
   require every cell in hollow { die.cuts[cell] == :hollow }
   claim if result is some(part) {
     part.is_in(die) and every cell in hollow { part.inside[cell] }
