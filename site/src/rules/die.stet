@@ -26,6 +26,9 @@ pub table Tool | leaves: Cut | is_freehand: Bool | is_broad: Bool {
   burnish      | :metal      | true              | true
 }
 
+// However the table is tuned, no tool adds to the crest or the well.
+claim every tool: Tool { tool.leaves is not :hollow | :well }
+
 // The wax comes in at `gate`, which is the middle of the well.
 pub type Die { pub readonly cuts: List<Cut>, pub readonly gate: Cell }
   claim @cuts.size == cell_count
@@ -53,14 +56,10 @@ pub fn Die.can_engrave(self, cell: Cell) -> Bool {
 
 // Runs a tool over some cells. It passes over the crest, the well and whatever is off the face.
 pub fn Die.engrave(edit self, cells: [Cell], tool: Tool) {
-  // No tool can add to the crest or take from it, so nobody can win by making it smaller.
-  claim every cell in 0..cell_count { (@cuts[cell] == :hollow) == (old @cuts[cell] == :hollow) }
-
-  // Nor can one move the well, add to it or take from it.
   claim @gate == old @gate
-  claim every cell in 0..cell_count { (@cuts[cell] == :well) == (old @cuts[cell] == :well) }
 
-  // It does cut every other cell of the face that it runs over, and changes nothing else.
+  // It cuts the face's brass and grooves that it runs over, and changes nothing else. So nobody can
+  // move the well, or win by making the crest smaller.
   claim every cell, before in old @cuts {
     is_cut = cells.has(cell) and grid.is_on_face(cell) and before is :metal | :wide | :narrow
     @cuts[cell] == if is_cut { tool.leaves } else { before }
@@ -86,7 +85,6 @@ pub fn Die.scars(self) -> Int {
 }
 
 pub fn Die.cells_of(self, cut: Cut) -> List<Cell> {
-  claim every cell: Cell { result.has(cell) == (@cuts[cell] == cut) }
   claim result == range_list(0, cell_count).filter(cell => @cuts[cell] == cut)
 
   grid.cells_where(cell => @cuts[cell] == cut)

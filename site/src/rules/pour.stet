@@ -121,7 +121,8 @@ pub fn Pour.step(edit self) {
     if old @wax[cell] != :empty { @wax[cell] != :empty }
   }
 
-  // Only molten wax at the rim can spill.
+  // Only molten wax at the rim can spill. The next claim covers this one, but gives only a count,
+  // and the proof of `set_wax_never_spills` needs to be told that there's such a cell.
   claim @spilled == old @spilled or any cell in grid.rim_cells { old @wax[cell] is :molten(_) }
 
   // Each such cell spills one cell of wax at its cut's pace, for as long as the blob lasts.

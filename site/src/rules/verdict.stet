@@ -26,6 +26,7 @@ pub fn judge(casting: Casting, par: Int) -> Verdict {
   claim (result.stars == 3) == (casting.is_full() and result.scars <= par)
 
   crest = casting.die.cells_of(:hollow)
+  prove every cell in 0..cell_count { crest.has(cell) == (casting.die.cuts[cell] == :hollow) }
   filled = crest.count(cell => casting.arrivals[cell] is not none)
   grade(filled, crest.size, casting.die.scars(), par)
 }
