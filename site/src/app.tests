@@ -1,5 +1,5 @@
 import test_tabs { BrowserTab }
-import ./player { color_at, cut, has_groove, open_bench, scars, text_of }
+import ./player { color_at, cut, has_groove, ledger, mark_at, open_bench, pour, scars, text_of }
 
 with test_tabs
 
@@ -74,4 +74,21 @@ fn legend_band(tab: BrowserTab) -> List<Int> {
 test "each die has its owner's name round the rim" {
   set_time_limit(120s)
   expect legend_band(open_bench()) != legend_band(open_bench("/?patron=joan"))
+}
+
+test "the README's first seal goes just as it's told" {
+  set_time_limit(180s)
+  tab = open_bench()
+  cut(tab, "Wide", (0.0, -17.0), (0.0, 8.4))
+  expect scars(tab) == 16 and text_of(tab, ".hollows em") == "needs a vent | needs a vent"
+  cut(tab, "Narrow", (0.0, 8.4), (0.0, 26.0))
+  expect scars(tab) == 26 and text_of(tab, ".hollows em") == "joined up | joined up"
+  pour(tab)
+  expect text_of(tab, "#tick") == "Tick 80 of 80" and ledger(tab) == "205 | 176 | 0 | 29"
+  expect text_of(tab, ".hollows em") == "full | 2 bubbles"
+  tab.click("Lift the signet")
+  expect text_of(tab, ".judgment h3") == "It will serve ★☆☆"
+  expect text_of(tab, ".measure") == "95% of the crest filled, with 26 scars. Par is 32."
+  tab.click("Recut the die")
+  expect [-3.8, 3.8].all(x => mark_at(tab, x, 13.0).b == 255)
 }
